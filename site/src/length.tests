@@ -1,0 +1,40 @@
+test "a length is read exactly" {
+  expect parse("12.9") == 12_900_000
+  expect parse(".10005") == 100_050
+  expect parse("25.") == 25_000_000
+  expect parse("1.00500000000") == 1_005_000
+  expect parse("9999.999999") == longest
+}
+
+test "what isn't a length is refused, and never rounded" {
+  expect parse("1.0000001") fails Misreading.too_fine(_)
+  expect parse("0.0") fails Misreading.not_positive(_)
+  expect parse("-3") fails Misreading.not_positive(_)
+  expect parse("10000") fails Misreading.too_long(_)
+  expect parse("99999999999999999999999") fails Misreading.too_long(_)
+  expect parse(each("", ".", "1.2.3", "1e3", "ten", "1/2")) fails Misreading.not_a_number(_)
+}
+
+test "a list may use spaces, commas, semicolons and its own unit" {
+  lengths = parse_list(" 2.5, 5.1,7.7;10mm\n15 mm 1,2,3", :millimetre)
+  expect lengths.map(show) == ["2.5", "5.1", "7.7", "10", "15", "1", "2", "3"]
+  expect parse_list(" , ", :inch).is_empty()
+  expect parse_list("1 in", :millimetre) fails Misreading.not_a_number(_)
+}
+
+test "a comma that may be a decimal mark is refused" {
+  expect parse_list(each("2,5", "2,5, 5,1", "1,000.5"), :millimetre) fails Misreading.unclear_comma(
+    _
+  )
+}
+
+test "figures are padded to line up" {
+  expect places_for([100_000_000, 1_005_000, 1_200_000]) == 3
+  expect (show(100_000_000), padding(100_000_000, 3)) == ("100", ".000")
+  expect (show(1_200_000), padding(1_200_000, 3)) == ("1.2", "00")
+  expect padding(25_000_000, 0) == ""
+}
+
+test "what's shown reads back as the same length" (length: Length) {
+  expect parse(show(length) + padding(length, each(0..=max_places))) == length
+}
