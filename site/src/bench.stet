@@ -1,0 +1,112 @@
+// Everything that's on the technician's bench, and the rules that it always keeps.
+import ./block_set { BlockSet }
+import ./length { Length }
+import ./stack { Letter, Stack }
+
+pub const max_limit = 10
+
+// The most blocks that a stack may have.
+pub type Limit = Int where 1 <= it <= max_limit
+
+pub type Bench {
+  pub readonly box: BlockSet,
+  pub readonly struck: List<Length>,
+  pub readonly limit: Limit,
+  pub readonly stacks: List<Stack>,
+}
+  // Every stack adds up exactly to its length, within the limit.
+  claim every stack in @stacks {
+    stack.blocks.is_empty() or stack.blocks.sum() == stack.length
+  }
+  claim every stack in @stacks { stack.blocks.size <= @limit }
+  // No block appears twice, in one stack or in two.
+  claim every stack in @stacks {
+    every i in 0..stack.blocks.size {
+      every j in 0..i { stack.blocks[i] != stack.blocks[j] }
+    }
+  }
+  claim every i in 0..@stacks.size {
+    every j in 0..i {
+      every block in @stacks[i].blocks { not @stacks[j].blocks.has(block) }
+    }
+  }
+  // Every block that appears is from the box, and isn't struck out.
+  claim every stack in @stacks {
+    every block in stack.blocks { @box.has(block) and not @struck.has(block) }
+  }
+  // A stack has all of its pinned blocks.
+  claim every stack in @stacks {
+    every pin in stack.pins { stack.blocks.is_empty() or stack.blocks.has(pin) }
+  }
+  // A letter names one stack.
+  claim every i in 0..@stacks.size {
+    every j in 0..i { @stacks[i].letter != @stacks[j].letter }
+  }
+
+// A bench that's being worked out, and may break the rules.
+pub data Draft { box: BlockSet, struck: List<Length> = [], limit: Limit, stacks: List<Stack> = [] }
+
+pub fn Bench.new(box: BlockSet, limit: Limit) -> Bench {
+  Bench { box, struck: [], limit, stacks: [] }
+}
+
+// This is the only way to put stacks on a bench, so no slip in the search can break a rule.
+pub fn Bench.from_draft(draft: Draft) -> Bench? {
+  claim if result is some(bench) { identical(bench.draft(), draft) }
+
+  if not draft.stacks.all(stack => draft.allows(stack)) { return none }
+  if not are_all_apart(draft.stacks) { return none }
+  Bench { box: draft.box, struck: draft.struck, limit: draft.limit, stacks: draft.stacks }
+}
+
+pub fn Bench.draft(self) -> Draft {
+  Draft { box: @box, struck: @struck, limit: @limit, stacks: @stacks }
+}
+
+pub fn Bench.stack(self, letter: Letter) -> Stack? {
+  @stacks.first_where(stack => stack.letter == letter)
+}
+
+pub fn Bench.holder(self, block: Length) -> Stack? {
+  @stacks.first_where(stack => stack.holds(block))
+}
+
+pub fn Draft.is_usable(self, block: Length) -> Bool { @box.has(block) and not @struck.has(block) }
+
+// Whether a stack keeps the rules when it's taken by itself.
+pub fn Draft.allows(self, stack: Stack) -> Bool {
+  if not stack.pins.all(pin => @is_usable(pin)) or has_repeats(stack.pins) { return false }
+  if not stack.is_built() { return true }
+
+  stack.blocks.size <= @limit
+    and stack.blocks.sum() == stack.length
+    and stack.blocks.all(block => @is_usable(block))
+    and stack.pins.all(pin => stack.blocks.has(pin))
+    and not has_repeats(stack.blocks)
+}
+
+fn has_repeats(blocks: [Length]) -> Bool {
+  for i in 0..blocks.size {
+    for j in 0..i {
+      if blocks[i] == blocks[j] { return true }
+    }
+  }
+
+  false
+}
+
+fn are_all_apart(stacks: [Stack]) -> Bool {
+  for i in 0..stacks.size {
+    for j in 0..i {
+      if not are_apart(stacks[i], stacks[j]) { return false }
+    }
+  }
+
+  true
+}
+
+fn are_apart(one: Stack, other: Stack) -> Bool {
+  one.letter != other.letter
+    and not one.blocks.any(block => other.holds(block))
+    and not one.pins.any(pin => other.holds(pin))
+}
