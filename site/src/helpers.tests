@@ -13,3 +13,25 @@ pub fn mms(text: Str) -> List<Length> {
 pub fn box_of(text: Str) -> BlockSet {
   block_set.parse(text, :millimetre) catch _ { panic("not a box") }
 }
+
+// Generated tests draw their blocks from these, which are few enough to try every stack.
+pub type Pick = Int where 0 <= it < 12
+
+pub fn small_block(pick: Pick) -> Length { mms("0.5 1 1.01 1.04 1.05 1.1 1.4 1.5 2 3 5 10")[pick] }
+
+pub fn small_blocks(picks: [Pick]) -> List<Length> {
+  var blocks = List<Length>()
+  for pick in Set.of(picks) { blocks.push(small_block(pick)) }
+  blocks
+}
+
+// Every choice of up to `most` of the blocks, including none of them.
+pub fn subsets(blocks: [Length], most: Int) -> List<List<Length>> {
+  var all: List<List<Length>> = [[]]
+  for block in blocks {
+    longer = all.filter(subset => subset.size < most).map(subset => subset + [block])
+    all.append(longer)
+  }
+
+  all
+}

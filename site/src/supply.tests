@@ -1,0 +1,41 @@
+import ./block_set { Standard }
+import ./budget { OutOfTime }
+import ./helpers { Pick, mm, mms, small_block, small_blocks, subsets }
+
+type Most = Int where 0 <= it <= 5
+
+fn make_from(standard: Standard, total: Str, most: Int, steps: Int = 1_000_000) -> List<Length>? {
+  var budget = Budget(steps)
+  Supply(standard.contents().blocks()).make(mm(total), most, edit budget).map(it => it.sorted())
+}
+
+test "the handbooks' stacks are found" {
+  expect make_from(:metric_112, "41.1255", 5).map(it => it.size) == 5
+  expect make_from(:metric_87, "41.125", 5) == mms("1.005 1.12 9 30")
+  expect make_from(:inch_81, "2.6437", 5) == mms("0.1007 0.143 0.4 2")
+  expect make_from(:metric_87, "41.125", 3) is none
+}
+
+test "a search stops when its budget is spent" {
+  expect make_from(:metric_87, "41.125", 5, steps: 300) fails OutOfTime {}
+}
+
+test "the search agrees with trying every stack" (box: List<Pick>, parts: [Pick; 3], most: Most) {
+  blocks = small_blocks(box)
+  total = parts.map(small_block).sum()
+  stacks = subsets(blocks, most)
+  supply = Supply(blocks)
+  var budget = Budget(1_000_000)
+
+  found = supply.make(total, most, edit budget)
+  expect found.map(it => it.size) == stacks.filter(it => it.sum() == total).map(it => it.size).min()
+  if found is some(stack) {
+    expect stack.sum() == total and stacks.any(it => it.sorted() == stack.sorted())
+  }
+
+  totals = stacks.map(it => it.sum())
+  below = supply.make_longest(1, total, most, edit budget)
+  above = supply.make_shortest(total, mm("100"), most, edit budget)
+  expect below.map(it => it.sum()) == totals.filter(it => 0 < it <= total).max()
+  expect above.map(it => it.sum()) == totals.filter(it => it >= total).min()
+}
