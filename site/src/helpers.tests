@@ -1,6 +1,7 @@
 // Short ways to write lengths and boxes in tests.
 import ./block_set { BlockSet }
 import ./length { Length }
+import ./stack { Stack }
 
 pub fn mm(word: Str) -> Length {
   length.parse(word) catch _ { panic("not a length") }
@@ -34,4 +35,17 @@ pub fn subsets(blocks: [Length], most: Int) -> List<List<Length>> {
   }
 
   all
+}
+
+// The slow, plain answer to a search: the fewest blocks in which all of these stacks can be built.
+pub fn fewest_by_trial(stacks: [Stack], blocks: [Length], limit: Int) -> Int? {
+  stack = stacks.first() else return 0
+  var counts = List<Int>()
+  for subset in subsets(blocks, limit) {
+    if subset.sum() != stack.length or not stack.pins.all(pin => subset.has(pin)) { continue }
+    left = blocks.filter(block => not subset.has(block))
+    if fewest_by_trial(stacks[1..], left, limit) is some(count) { counts.push(subset.size + count) }
+  }
+
+  counts.min()
 }

@@ -37,6 +37,27 @@ pub fn Supply.make(self, total: Int, most: Int, edit budget: Budget) -> List<Len
   @make_between(total, total, most, edit budget)
 }
 
+// Like `make`, but takes from `spared` only the blocks that the stack can't do without.
+pub fn Supply.make_sparing(
+  self,
+  spared: [Length],
+  total: Int,
+  most: Int,
+  edit budget: Budget,
+) -> List<Length>? {
+  if @without(spared).make(total, most, edit budget) is some(blocks) { return blocks }
+
+  var best = try @make(total, most, edit budget)
+  borrowed = best.filter(block => spared.has(block))
+  if borrowed.size == 1 { return best }
+  for block in borrowed {
+    left_alone = spared.filter(other => other == block or not best.has(other))
+    if @without(left_alone).make(total, most, edit budget) is some(blocks) { best = blocks }
+  }
+
+  best
+}
+
 // Finds the blocks with the largest total from `low` to `high`.
 pub fn Supply.make_longest(
   self,
