@@ -71,6 +71,11 @@ pub fn Bench.holder(self, block: Length) -> Stack? {
   @stacks.first_where(stack => stack.holds(block))
 }
 
+// Replaces the stack that has the same letter.
+pub fn Draft.put(edit self, take stack: Stack) {
+  if @stacks.find_where(it => it.letter == stack.letter) is some(at) { @stacks[at] = stack }
+}
+
 pub fn Draft.is_usable(self, block: Length) -> Bool { @box.has(block) and not @struck.has(block) }
 
 // Whether a stack keeps the rules when it's taken by itself.

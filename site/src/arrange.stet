@@ -1,0 +1,84 @@
+// Rearranges the stacks after a choice. This only proposes them, and Bench.from_draft decides.
+import ./bench { Draft }
+import ./budget { Budget, OutOfTime }
+import ./length { Length }
+import ./sharing
+import ./stack { Letter, Stack }
+import ./supply { Supply }
+
+// The lengths that need building share these steps, though each gets at least `steps_for_one`.
+const steps_to_fit = 4_000_000
+const steps_to_economize = 600_000
+const steps_for_one = 100_000
+
+pub fn arranged(take draft: Draft, steps: Int = steps_to_fit) -> List<Stack> {
+  broken = draft.stacks.filter(stack => is_broken(draft, stack)).map(stack => stack.letter)
+  waiting = draft.stacks.filter(stack => not stack.is_built()).map(stack => stack.letter)
+  for edit stack in draft.stacks {
+    if broken.has(stack.letter) { stack.blocks.clear() }
+    stack.is_undecided = false
+  }
+
+  // A stack that was standing comes before a length that was only waiting.
+  var steps_left = steps
+  for letter in broken + waiting {
+    allowance = max(steps_left / 2, min(steps, steps_for_one))
+    var budget = Budget(allowance)
+    build(edit draft, letter, edit budget)
+    steps_left -= allowance - budget.steps_left
+  }
+
+  shorten_each(edit draft)
+  if economize(edit draft, built(draft), steps_to_economize) { shorten_each(edit draft) }
+  draft.stacks
+}
+
+fn built(draft: Draft) -> List<Stack> { draft.stacks.filter(stack => stack.is_built()) }
+
+fn is_broken(draft: Draft, stack: Stack) -> Bool {
+  others = draft.stacks.filter(other => other.letter != stack.letter)
+  has_lost_a_block = others.any(other => other.pins.any(pin => stack.blocks.has(pin)))
+  stack.is_built() and (has_lost_a_block or not draft.allows(stack))
+}
+
+// Builds one waiting length, if that can be done with every other stack still standing.
+fn build(edit draft: Draft, letter: Letter, edit budget: Budget) {
+  stack = copy (draft.stacks.first_where(it => it.letter == letter) else panic("no such stack"))
+  group = built(draft) + [stack]
+  fitted = sharing.fit(
+    group,
+    supply_for(draft, group),
+    draft.limit,
+    edit budget,
+  ) catch OutOfTime(_) {
+    return draft.put(Stack { ..stack, is_undecided: true })
+  }
+
+  for member in fitted else [] { draft.put(member) }
+}
+
+// This is quick, so it can tidy a bench that's too crowded for a search of all its stacks.
+fn shorten_each(edit draft: Draft) {
+  var has_shortened = true
+  while has_shortened {
+    has_shortened = false
+    for stack in built(draft) {
+      if economize(edit draft, [stack], steps_for_one) { has_shortened = true }
+    }
+  }
+}
+
+// Returns whether the group now takes fewer blocks.
+fn economize(edit draft: Draft, group: [Stack], steps: Int) -> Bool {
+  var budget = Budget(steps)
+  better = sharing.economize(group, supply_for(draft, group), draft.limit, edit budget)
+  for member in better { draft.put(member) }
+  better != group
+}
+
+// The blocks that aren't struck out, or held by a stack outside the group.
+fn supply_for(draft: Draft, group: [Stack]) -> Supply {
+  outsiders = draft.stacks.filter(stack => not group.any(member => member.letter == stack.letter))
+  held = outsiders.flat_map(stack => stack.blocks + stack.pins)
+  Supply(draft.box.blocks()).without(draft.struck + held)
+}

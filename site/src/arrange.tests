@@ -1,0 +1,54 @@
+import ./bench { Bench, Limit }
+import ./block_set { BlockSet, Standard }
+import ./helpers { box_of, mms }
+
+fn draft_of(box: BlockSet, limit: Limit, text: Str) -> Draft {
+  lengths = mms(text)
+  stacks = List.filled_by(lengths.size, i => Stack { letter: Letter(i), length: lengths[i] })
+  Draft { box, limit, stacks }
+}
+
+fn blocks_of(draft: Draft) -> List<List<Length>> { arranged(draft).map(stack => stack.blocks) }
+
+test "the ten micrometer lengths stand together, from the 87 blocks" {
+  lengths = "2.5 5.1 7.7 10.3 12.9 15 17.6 20.2 22.8 25"
+  draft = draft_of(Standard.metric_87.contents(), 4, lengths)
+  stacks = arranged(draft)
+  expect stacks.all(stack => stack.is_built())
+  expect Bench.from_draft(Draft { ..draft, stacks }) is not none
+}
+
+test "of two lengths that need one block, the earlier gets it" {
+  expect blocks_of(draft_of(box_of("1 4 9"), 2, "5 1 9")) == [mms("1 4"), [], mms("9")]
+}
+
+test "a stack that has to be rebuilt comes before a waiting length" {
+  var draft = draft_of(box_of("1 4 5"), 2, "1 5")
+  draft.stacks[1].blocks = mms("5")
+  draft.struck = mms("5")
+  expect blocks_of(draft) == [[], mms("1 4")]
+}
+
+test "a waiting length keeps its pinned block from the others" {
+  var draft = draft_of(box_of("1 4 5"), 2, "50 5")
+  draft.stacks[0].pins = mms("5")
+  draft.stacks[1].blocks = mms("5")
+  expect blocks_of(draft) == [[], mms("1 4")]
+}
+
+test "a stack is rebuilt to save a block, but not for an equal one" {
+  var draft = draft_of(box_of("1 2 3 4"), 3, "5")
+  for blocks in ["1 4", "2 3"] {
+    draft.stacks[0].blocks = mms(blocks)
+    expect blocks_of(draft) == [mms(blocks)]
+  }
+
+  draft.box = box_of("1 2 3 4 5")
+  expect blocks_of(draft) == [mms("5")]
+}
+
+test "a length is undecided, and not impossible, if the search runs out of time" {
+  draft = draft_of(box_of("1 2 3"), 2, "5")
+  expect arranged(draft, steps: 1).map(it => (it.is_built(), it.is_undecided)) == [(false, true)]
+  expect arranged(draft).map(it => (it.is_built(), it.is_undecided)) == [(true, false)]
+}
