@@ -1,5 +1,7 @@
 // Short ways to write lengths and boxes in tests.
+import ./bench { Bench, Limit }
 import ./block_set { BlockSet }
+import ./choice { carried_out }
 import ./length { Length }
 import ./stack { Stack }
 
@@ -48,4 +50,8 @@ pub fn fewest_by_trial(stacks: [Stack], blocks: [Length], limit: Int) -> Int? {
   }
 
   counts.min()
+}
+
+pub fn bench_of(box: BlockSet, limit: Limit, lengths: Str) -> Bench {
+  carried_out(Bench(box, limit), :add(mms(lengths)))
 }

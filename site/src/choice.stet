@@ -1,0 +1,136 @@
+// What the technician can ask for, and when she's refused.
+import ./arrange { arranged }
+import ./bench { Bench, Draft, Limit }
+import ./block_set { BlockSet }
+import ./length { Length }
+import ./stack { Letter, Stack }
+
+pub type Choice =
+  | add(List<Length>)
+  | remove(Letter)
+  | clear
+  | resize(Letter, Length)
+  | accept(offer: Stack)
+  | strike(Length)
+  | restore(List<Length>)
+  | limit(Limit)
+  | pin(Letter, List<Length>)
+  | unpin(Letter, List<Length>)
+  | use_box(BlockSet)
+
+// `outcome` is the bench as it would have been, with a stack or a pin lost.
+pub data Refusal { choice: Choice, outcome: Bench }
+
+// Makes a choice, unless that would cost a stack or a pin that she didn't ask to give up.
+pub fn choose(edit bench: Bench, choice: Choice) -> Refusal? {
+  // A refused choice changes nothing.
+  claim if result is not none { identical(bench, old bench) }
+
+  // No choice takes away a length, a standing stack or a pin, except for those that it names.
+  claim every before in old bench.stacks {
+    choice.gives_up(before.letter) or any after in bench.stacks {
+      after.letter == before.letter
+        and (after.length == before.length or choice.resizes(before.letter))
+        and (after.blocks.size > 0 or before.blocks.size == 0)
+        and every pin in before.pins { after.pins.has(pin) or choice.unpins(before.letter, pin) }
+    }
+  }
+
+  // A strike and a limit take effect, and a block stays struck until it's put back.
+  claim if result is none and choice is :strike(block) { bench.struck.has(block) }
+  claim if result is none and choice is :limit(limit) { bench.limit == limit }
+  claim if choice is not :restore(_) and choice is not :use_box(_) {
+    every block in old bench.struck { bench.struck.has(block) }
+  }
+
+  outcome = carried_out(bench, choice)
+  if not bench.stacks.all(before => survives(before, choice, outcome)) {
+    return Refusal { choice, outcome }
+  }
+
+  bench = outcome
+  none
+}
+
+fn survives(before: Stack, choice: Choice, outcome: Bench) -> Bool {
+  if choice.gives_up(before.letter) { return true }
+  after = outcome.stack(before.letter) else return false
+  if after.length != before.length and not choice.resizes(before.letter) { return false }
+  if before.is_built() and not after.is_built() { return false }
+  before.pins.all(pin => after.pins.has(pin) or choice.unpins(before.letter, pin))
+}
+
+fn Choice.gives_up(self, letter: Letter) -> Bool {
+  match self {
+    :clear => true
+    :remove(named) => named == letter
+    :accept(offer) => offer.letter == letter
+    else => false
+  }
+}
+
+fn Choice.resizes(self, letter: Letter) -> Bool { self is :resize(named, _) and named == letter }
+
+fn Choice.unpins(self, letter: Letter, block: Length) -> Bool {
+  self is :unpin(named, blocks) and named == letter and blocks.has(block)
+}
+
+// The bench after a choice, whatever that costs.
+pub fn carried_out(bench: Bench, choice: Choice) -> Bench {
+  draft = amended(bench.draft(), choice)
+  Bench.from_draft(Draft { ..draft, stacks: arranged(draft) }) else panic("the search broke a rule")
+}
+
+// Writes down what's asked for, and leaves the stacks for `arranged` to mend.
+fn amended(take draft: Draft, choice: Choice) -> Draft {
+  match choice {
+    :add(lengths) => add(edit draft.stacks, lengths)
+    :remove(letter) => draft.stacks.retain(stack => stack.letter != letter)
+    :clear => draft.stacks.clear()
+    :resize(letter, length) => resize(edit draft.stacks, letter, length)
+    :accept(offer) => draft.put(offer)
+    :strike(block) => if not draft.struck.has(block) { draft.struck.push(block) }
+    :restore(blocks) => draft.struck.retain(block => not blocks.has(block))
+    :limit(limit) => draft.limit = limit
+    :pin(letter, blocks) => move_pins(edit draft.stacks, letter, blocks)
+    :unpin(letter, blocks) => unpin(edit draft.stacks, letter, blocks)
+    :use_box(box) => change_box(edit draft, box)
+  }
+
+  stacks = draft.stacks.map(it => Stack { ..it, pins: it.pins.filter(pin => draft.is_usable(pin)) })
+  Draft { ..draft, stacks }
+}
+
+fn add(edit stacks: List<Stack>, lengths: [Length]) {
+  for length in lengths {
+    var unused = 0
+    while stacks.any(stack => stack.letter == unused) { unused += 1 }
+    stacks.push(Stack { letter: Letter.of(unused) else panic("the sheet is full"), length })
+  }
+}
+
+fn resize(edit stacks: List<Stack>, letter: Letter, length: Length) {
+  for edit stack in stacks {
+    if stack.letter == letter { stack.length = length }
+  }
+}
+
+fn move_pins(edit stacks: List<Stack>, letter: Letter, blocks: [Length]) {
+  for edit stack in stacks {
+    stack.pins.retain(pin => not blocks.has(pin))
+    if stack.letter == letter { stack.pins.extend(blocks) }
+  }
+}
+
+fn unpin(edit stacks: List<Stack>, letter: Letter, blocks: [Length]) {
+  for edit stack in stacks {
+    if stack.letter == letter { stack.pins.retain(pin => not blocks.has(pin)) }
+  }
+}
+
+fn change_box(edit draft: Draft, box: BlockSet) {
+  // Few lengths convert exactly between the units, so none is carried over.
+  if box.unit != draft.box.unit { draft = Draft { box, limit: draft.limit } }
+  draft.struck.retain(block => box.has(block))
+  draft.box = box
+}

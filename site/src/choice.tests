@@ -1,0 +1,83 @@
+import random
+import ./block_set { Standard }
+import ./helpers { bench_of, box_of, fewest_by_trial, mm, mms }
+
+fn blocks_of(bench: Bench) -> List<List<Length>> { bench.stacks.map(stack => stack.blocks) }
+
+test "the stacks move off a struck block, and back when it's restored" {
+  var bench = bench_of(box_of("1 to 5 by 1"), 2, "5 4")
+  expect choose(edit bench, :strike(mm("5"))) is none
+  expect blocks_of(bench) == [mms("2 3"), mms("4")]
+  expect choose(edit bench, :restore(mms("5"))) is none
+  expect blocks_of(bench) == [mms("5"), mms("4")]
+}
+
+test "a pin takes a block from another stack, which is rebuilt" {
+  var bench = bench_of(box_of("1 to 9 by 1"), 2, "9 8")
+  expect choose(edit bench, :pin(0, mms("8"))) is none
+  expect bench.stacks[0].blocks == mms("1 8") and bench.stacks[1].blocks.size == 2
+  expect choose(edit bench, :unpin(0, mms("8"))) is none
+  expect blocks_of(bench) == [mms("9"), mms("8")]
+}
+
+test "a choice that would cost a stack or a pin is refused" {
+  var bench = bench_of(box_of("1 2 4 8 12"), 2, "3 12")
+  expect choose(edit bench, :pin(1, mms("12"))) is none
+  before = copy bench
+  choice: Choice = each(
+    Choice.strike(mm("1")),
+    Choice.strike(mm("12")),
+    Choice.limit(1),
+    Choice.pin(0, mms("4")),
+    Choice.pin(0, mms("12")),
+    Choice.resize(0, mm("7")),
+    Choice.use_box(box_of("1 2 4 8")),
+    Choice.use_box(Standard.inch_81.contents()),
+  )
+  expect choose(edit bench, choice) is not none
+  expect bench == before
+}
+
+test "a waiting length is built once its block is free, and letters are used again" {
+  var bench = bench_of(box_of("1 4 9"), 2, "5 1")
+  expect choose(edit bench, :remove(0)) is none
+  expect choose(edit bench, :add(mms("9 4"))) is none
+  expect bench.stacks.map(stack => stack.title()) == ["B (1)", "A (9)", "C (4)"]
+  expect blocks_of(bench) == [mms("1"), mms("9"), mms("4")]
+}
+
+test "a strike, a pin or a limit is refused only if no arrangement allows it" {
+  var rng = random.new(2), refused = 0
+  box = box_of("0.5 1 1.1 1.2 1.3 1.4 1.5 2 2.5 3")
+  for _ in 0..60 {
+    var blocks = box.blocks()
+    rng.shuffle(edit blocks)
+    lengths = blocks[..6].chunks(2).map(pair => Length(pair.sum()))
+    var bench = carried_out(Bench(box, 3), :add(lengths))
+    rng.shuffle(edit blocks)
+    for block in blocks[..5] {
+      var stacks = copy bench.stacks, limit = bench.limit
+      var usable = blocks.filter(it => not bench.struck.has(it))
+      choice: Choice = match rng.below(3) {
+        0 => {
+          usable.retain(it => it != block)
+          :strike(block)
+        }
+        1 => {
+          stacks[1].pins.push(block)
+          :pin(1, [block])
+        }
+        else => {
+          limit = Limit(1 + rng.below(4))
+          :limit(limit)
+        }
+      }
+
+      is_possible = fewest_by_trial(stacks, usable, limit) is not none
+      expect (choose(edit bench, choice) is none) == is_possible
+      if not is_possible { refused += 1 }
+    }
+  }
+
+  expect 60 < refused < 240
+}
