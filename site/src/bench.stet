@@ -71,6 +71,10 @@ pub fn Bench.holder(self, block: Length) -> Stack? {
   @stacks.first_where(stack => stack.holds(block))
 }
 
+pub fn Bench.held_by_others(self, letter: Letter) -> List<Length> {
+  @stacks.filter(stack => stack.letter != letter).flat_map(stack => stack.blocks + stack.pins)
+}
+
 // Replaces the stack that has the same letter.
 pub fn Draft.put(edit self, take stack: Stack) {
   if @stacks.find_where(it => it.letter == stack.letter) is some(at) { @stacks[at] = stack }
