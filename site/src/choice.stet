@@ -10,13 +10,18 @@ pub type Choice =
   | remove(Letter)
   | clear
   | resize(Letter, Length)
-  | accept(offer: Stack)
+  | accept(Offer)
   | strike(Length)
   | restore(List<Length>)
   | limit(Limit)
   | pin(Letter, List<Length>)
   | unpin(Letter, List<Length>)
   | use_box(BlockSet)
+
+// A stack for a waiting length, and what has to give for it to be built.
+pub data Offer { stack: Stack, terms: Terms }
+
+pub type Terms = other_length | unpin | restore(List<Length>) | raise_limit(Limit)
 
 // `outcome` is the bench as it would have been, with a stack or a pin lost.
 pub data Refusal { choice: Choice, outcome: Bench }
@@ -39,8 +44,8 @@ pub fn choose(edit bench: Bench, choice: Choice) -> Refusal? {
   // A strike and a limit take effect, and a block stays struck until it's put back.
   claim if result is none and choice is :strike(block) { bench.struck.has(block) }
   claim if result is none and choice is :limit(limit) { bench.limit == limit }
-  claim if choice is not :restore(_) and choice is not :use_box(_) {
-    every block in old bench.struck { bench.struck.has(block) }
+  claim if choice is not :use_box(_) {
+    every block in old bench.struck { bench.struck.has(block) or choice.restores(block) }
   }
 
   outcome = carried_out(bench, choice)
@@ -64,7 +69,7 @@ fn Choice.gives_up(self, letter: Letter) -> Bool {
   match self {
     :clear => true
     :remove(named) => named == letter
-    :accept(offer) => offer.letter == letter
+    :accept(offer) => offer.stack.letter == letter
     else => false
   }
 }
@@ -73,6 +78,14 @@ fn Choice.resizes(self, letter: Letter) -> Bool { self is :resize(named, _) and 
 
 fn Choice.unpins(self, letter: Letter, block: Length) -> Bool {
   self is :unpin(named, blocks) and named == letter and blocks.has(block)
+}
+
+fn Choice.restores(self, block: Length) -> Bool {
+  match self {
+    :restore(blocks) => blocks.has(block)
+    :accept(offer) => offer.terms is :restore(blocks) and blocks.has(block)
+    else => false
+  }
 }
 
 // The bench after a choice, whatever that costs.
@@ -88,7 +101,7 @@ fn amended(take draft: Draft, choice: Choice) -> Draft {
     :remove(letter) => draft.stacks.retain(stack => stack.letter != letter)
     :clear => draft.stacks.clear()
     :resize(letter, length) => resize(edit draft.stacks, letter, length)
-    :accept(offer) => draft.put(offer)
+    :accept(offer) => accept(edit draft, offer)
     :strike(block) => if not draft.struck.has(block) { draft.struck.push(block) }
     :restore(blocks) => draft.struck.retain(block => not blocks.has(block))
     :limit(limit) => draft.limit = limit
@@ -112,6 +125,15 @@ fn add(edit stacks: List<Stack>, lengths: [Length]) {
 fn resize(edit stacks: List<Stack>, letter: Letter, length: Length) {
   for edit stack in stacks {
     if stack.letter == letter { stack.length = length }
+  }
+}
+
+fn accept(edit draft: Draft, offer: Offer) {
+  draft.put(offer.stack)
+  match offer.terms {
+    :restore(blocks) => draft.struck.retain(block => not blocks.has(block))
+    :raise_limit(limit) => draft.limit = limit
+    :other_length | :unpin => {}
   }
 }
 

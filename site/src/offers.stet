@@ -1,0 +1,94 @@
+// Ways out for a waiting length. Each uses only blocks that no other stack holds, so it's sure to
+// work.
+import ./bench { Bench, Limit, max_limit }
+import ./budget { Budget, OutOfTime }
+import ./choice { Offer }
+import ./length { Length, longest }
+import ./stack { Stack }
+import ./supply { Supply }
+
+const steps_for_an_offer = 1_000_000
+
+pub fn offers_for(bench: Bench, stack: Stack) -> List<Offer> {
+  nearby(bench, stack).map(it => Offer { stack: it, terms: :other_length }) + remedies(bench, stack)
+}
+
+// Changes that would let the length be made exactly as it is.
+fn remedies(bench: Bench, stack: Stack) -> List<Offer> {
+  unheld = unheld_blocks(bench, stack)
+  free = unheld.without(bench.struck)
+  var found = List<Offer>()
+  if completed(stack, unheld, bench.limit) is some(restored) {
+    struck = restored.blocks.filter(block => bench.struck.has(block))
+    if not struck.is_empty() {
+      found.push(Offer { stack: restored, terms: :restore(struck) })
+    }
+  }
+
+  if completed(stack, free, max_limit) is some(taller) and taller.blocks.size > bench.limit {
+    found.push(Offer { stack: taller, terms: :raise_limit(Limit(taller.blocks.size)) })
+  }
+
+  if not stack.pins.is_empty() and completed(unpinned(stack), free, bench.limit) is some(freed) {
+    found.push(Offer { stack: freed, terms: :unpin })
+  }
+
+  found
+}
+
+// The nearest shorter and longer lengths that aren't on the sheet yet, with the closer one first.
+// They keep the stack's pins, unless no length can.
+fn nearby(bench: Bench, stack: Stack) -> List<Stack> {
+  offers = Side.all.filter_map(side => nearest(bench, stack, side))
+  if offers.is_empty() and not stack.pins.is_empty() { return nearby(bench, unpinned(stack)) }
+  offers.sorted_by(offer => (offer.length - stack.length).abs())
+}
+
+type Side = shorter | longer
+
+fn nearest(bench: Bench, stack: Stack, side: Side) -> Stack? {
+  // If tall stacks take too long to search, a length that's a little further off will do.
+  for limit in reverse 1..=bench.limit {
+    var budget = Budget(steps_for_an_offer)
+    return nearest_within(bench, stack, side, limit, edit budget) catch OutOfTime(_) { continue }
+  }
+
+  none
+}
+
+fn nearest_within(
+  bench: Bench,
+  stack: Stack,
+  side: Side,
+  limit: Int,
+  edit budget: Budget,
+) -> Stack? {
+  free = unheld_blocks(bench, stack).without(bench.struck + stack.pins)
+  (pinned, room) = (stack.pins.sum(), limit - stack.pins.size)
+  var length = stack.length
+  loop {
+    rest = length - pinned
+    blocks = try match side {
+      :shorter => free.make_longest(1 - pinned, rest - 1, room, edit budget)
+      :longer => free.make_shortest(rest + 1, longest - pinned, room, edit budget)
+    }
+
+    length = Length(pinned + blocks.sum())
+    if not bench.stacks.any(other => other.length == length) {
+      return Stack { ..stack, length, blocks: (stack.pins + blocks).sorted() }
+    }
+  }
+}
+
+fn completed(stack: Stack, supply: Supply, limit: Int) -> Stack? {
+  var budget = Budget(steps_for_an_offer)
+  (rest, room) = (stack.length - stack.pins.sum(), limit - stack.pins.size)
+  found = supply.without(stack.pins).make(rest, room, edit budget) catch OutOfTime(_) { none }
+  Stack { ..stack, blocks: (stack.pins + try found).sorted() }
+}
+
+fn unheld_blocks(bench: Bench, stack: Stack) -> Supply {
+  Supply(bench.box.blocks()).without(bench.held_by_others(stack.letter))
+}
+
+fn unpinned(stack: Stack) -> Stack { Stack { ..stack, pins: [] } }

@@ -1,0 +1,76 @@
+import random
+import ./block_set { Standard }
+import ./choice { carried_out, choose }
+import ./helpers { bench_of, box_of, mm, mms, subsets }
+
+fn nearby_lengths(bench: Bench, at: Int) -> List<Length> {
+  nearby(bench, bench.stacks[at]).map(offer => offer.length)
+}
+
+test "the nearest length on each side is offered, with the closer first" {
+  box = Standard.metric_47.contents()
+  expect nearby_lengths(bench_of(box, 4, "21.005 11.005"), 1) == mms("11 11.01")
+  expect nearby_lengths(bench_of(box, 4, "11.004"), 0) == mms("11.005 11")
+  expect nearby_lengths(bench_of(box, 4, "0.2"), 0) == mms("1")
+  expect nearby_lengths(bench_of(box, 4, "9000"), 0) == mms("250")
+}
+
+test "a length that's already on the sheet isn't offered" {
+  bench = bench_of(Standard.metric_47.contents(), 4, "11 21.005 11.005")
+  expect nearby_lengths(bench, 2) == mms("11.01 10.99")
+}
+
+test "there's nothing to offer from an empty box" {
+  expect nearby_lengths(bench_of(box_of("1 4"), 2, "5 4"), 1).is_empty()
+}
+
+test "an offer keeps the pins if it can" {
+  bench = bench_of(box_of("1 2 4 20"), 3, "7")
+  pinned = carried_out(bench, :pin(0, mms("20")))
+  expect nearby(pinned, pinned.stacks[0]).map(it => (it.length, it.pins)) == [(mm("20"), mms("20"))]
+  expect remedies(pinned, pinned.stacks[0]) == [Offer { stack: bench.stacks[0], terms: :unpin }]
+
+  crowded = carried_out(carried_out(bench, :pin(0, mms("1 2 4"))), :limit(2))
+  expect nearby_lengths(crowded, 0) == mms("6 20")
+  expect remedies(crowded, crowded.stacks[0]).map(it => it.terms) == [:raise_limit(3)]
+}
+
+test "a block that's put back for one length isn't taken by an earlier one" {
+  empty = carried_out(Bench(box_of("1 4"), 2), :strike(mm("1")))
+  bench = carried_out(empty, :add(mms("5 1")))
+  [offer] = remedies(bench, bench.stacks[1]) else panic("no single remedy")
+  expect offer.terms == :restore(mms("1"))
+  expect carried_out(bench, :accept(offer)).stacks.map(it => it.blocks) == [[], mms("1")]
+}
+
+test "every offer works, and no free blocks come closer" {
+  var rng = random.new(3), offered = 0
+  box = box_of("0.5 1 1.1 1.2 1.3 1.4 1.5 2 2.5 3 5")
+  for _ in 0..150 {
+    var bench = Bench(box, Limit(1 + rng.below(3)))
+    for _ in 0..2 {
+      bench = carried_out(bench, :strike(box.blocks()[rng.below(11)]))
+    }
+
+    bench = carried_out(bench, :add(List.filled_by(4, _ => Length((1 + rng.below(70)) * 100_000))))
+    free = box.blocks().filter(block => bench.holder(block) is none and not bench.struck.has(block))
+    totals = subsets(free, bench.limit).map(it => it.sum())
+    new_totals =
+      totals.filter(total => total > 0 and not bench.stacks.any(it => it.length == total))
+
+    for at, stack in bench.stacks {
+      if stack.is_built() { continue }
+      offers = nearby(bench, stack)
+      gap = new_totals.map(total => (total - stack.length).abs()).min()
+      expect offers.first().map(offer => (offer.length - stack.length).abs()) == gap
+
+      for offer in offers_for(bench, stack) {
+        var after = copy bench
+        expect choose(edit after, :accept(offer)) is none and after.stacks[at].is_built()
+        offered += 1
+      }
+    }
+  }
+
+  expect offered > 300
+}
