@@ -1,0 +1,45 @@
+/* Every size here is a whole number of squares, so that the digits stay on the paper's grid. */
+.column { display: flex; flex-wrap: wrap; align-items: start; gap: var(--square) }
+
+.sum {
+  min-width: calc(4 * var(--square));
+
+  header { display: flex; align-items: center; height: var(--square); padding-left: 2px }
+  ol { margin: 0; padding: 0; list-style: none }
+}
+
+.line {
+  position: relative;
+  display: flex;
+  justify-content: end;
+  width: 100%;
+  height: var(--square);
+  padding: 0 var(--square);
+}
+
+li:last-child:not(:first-child) .line::before {
+  content: "+";
+  position: absolute;
+  left: 0;
+  width: var(--square);
+  font: 1rem/var(--square) var(--font-figures);
+  text-align: center;
+}
+
+.total {
+  position: relative;
+  display: flex;
+  justify-content: end;
+  margin-right: var(--square);
+  padding-left: var(--square);
+  font-weight: 700;
+
+  &::after {
+    content: "";
+    position: absolute;
+    inset: -1px 0 -4px;
+    border-top: 1.5px solid;
+    border-bottom: 4px double;
+    pointer-events: none;
+  }
+}

@@ -1,0 +1,19 @@
+.paper {
+  border-radius: 4px;
+  background: var(--paper);
+  color: var(--ink);
+  box-shadow: 0 1px 2px #0003, 0 6px 16px -8px #0004;
+}
+
+.squares {
+  display: flex;
+  flex-wrap: wrap;
+  align-items: start;
+  gap: var(--square);
+  min-height: calc(8 * var(--square));
+  padding: var(--square);
+  background:
+    linear-gradient(var(--ruling) 1px, transparent 0),
+    linear-gradient(90deg, var(--ruling) 1px, transparent 0);
+  background-size: var(--square) var(--square);
+}
