@@ -1,3 +1,4 @@
+import widgets/tooltips
 import ./views/sheet { Sheet }
 
 view Page() {
@@ -9,5 +10,6 @@ view Page() {
       </hgroup>
     </header>
     <Sheet/>
+    <tooltips.Tooltips/>
   </main>
 }

@@ -1,5 +1,5 @@
-import test_tabs { open_tab }
-import ./page_helpers { sums }
+import test_tabs { css, open_tab, role }
+import ./page_helpers { add, open_with, sums }
 
 with test_tabs
 
@@ -12,4 +12,41 @@ test "the first visit shows worked examples" {
     "E: 1.005 + 1.120 + 9.000 + 30.000 = 41.125",
     "F: 1.007 + 1.008 + 1.360 + 60.000 = 63.375",
   ]
+}
+
+test "lengths are added together, and a stack keeps its letter when another goes" {
+  tab = open_with("7.7, 50 1.005mm")
+  expect sums(tab) == ["A: 1.2 + 6.5 = 7.7", "B: 50 = 50", "C: 1.005 = 1.005"]
+  expect tab.value("Lengths in millimetres") == ""
+  tab.click("Remove stack B")
+  expect sums(tab) == ["A: 1.2 + 6.5 = 7.7", "C: 1.005 = 1.005"]
+}
+
+test "a list with a mistake adds nothing, and stays to be corrected" {
+  tab = open_with("7.7 1O.3")
+  expect tab.texts(role(:alert)) == ["“1O.3” isn’t a length. Write a plain number, such as 12.9."]
+  expect sums(tab).is_empty() and tab.value("Lengths in millimetres") == "7.7 1O.3"
+  add(tab, " ")
+  expect tab.texts(role(:alert)) == ["Type a length, or several with spaces between them."]
+  add(tab, "7.7 10.3")
+  expect sums(tab).size == 2 and tab.count(role(:alert)) == 0
+}
+
+test "the sheet takes a length for each letter, and no more" {
+  tab = open_with("0.1 ".repeat(25))
+  add(tab, "1 2")
+  expect tab.is_visible("The sheet holds 26 lengths, so there’s room for only 1 more.")
+  add(tab, "1")
+  expect sums(tab).last() == "Z: 1 = 1"
+  add(tab, "2")
+  expect tab.is_visible("The sheet is full, with 26 lengths. Remove one first.")
+}
+
+test "a blank sheet offers the micrometer check" {
+  tab = open_tab("/")
+  tab.click("Clear the sheet")
+  expect tab.is_focused("Lengths in millimetres")
+  tab.click("Use the ten lengths of a micrometer check")
+  totals = tab.texts(css(".total .figure")).map(total => total.without_trailing_zeros())
+  expect totals.join(" ") == "2.5 5.1 7.7 10.3 12.9 15 17.6 20.2 22.8 25"
 }

@@ -1,5 +1,5 @@
 // Ways for the page tests to read the page and to work it.
-import test_tabs { BrowserTab, css }
+import test_tabs { BrowserTab, css, open_tab }
 
 // Each column as it's drawn, such as "A: 1.2 + 6.5 = 7.7".
 pub fn sums(tab: BrowserTab) -> List<Text> {
@@ -10,4 +10,17 @@ pub fn sums(tab: BrowserTab) -> List<Text> {
     total = tab.texts(css("{column} .total .figure")).join("")
     "{letter}: {blocks} = {total}"
   })
+}
+
+pub fn add(tab: BrowserTab, lengths: Str) {
+  tab.type(css("#lengths"), lengths)
+  tab.click("Add")
+}
+
+// Opens the page with these lengths in place of the examples.
+pub fn open_with(lengths: Str) -> BrowserTab {
+  tab = open_tab("/")
+  tab.click("Clear the sheet")
+  add(tab, lengths)
+  tab
 }

@@ -1,7 +1,7 @@
 // The page's state: the bench, and what has been done to it.
 import ./bench { Bench }
 import ./block_set { Standard }
-import ./choice { carried_out }
+import ./choice { Choice, carried_out, choose }
 
 // The last of these can't have the 1.005 block as well, so it shows the box being shared.
 const example = carried_out(
@@ -10,3 +10,5 @@ const example = carried_out(
 )
 
 pub var bench = example
+
+pub fn make(choice: Choice) { _ = choose(edit @bench, choice) }

@@ -43,3 +43,17 @@ li:last-child:not(:first-child) .line::before {
     pointer-events: none;
   }
 }
+
+.tool {
+  display: grid;
+  place-items: center;
+  width: var(--square);
+  height: var(--square);
+  min-height: 0;
+  border-radius: 4px;
+  color: var(--pencil);
+  font-size: 0.8125rem;
+
+  &:first-of-type { margin-left: auto }
+  &:hover { color: var(--ink); background: var(--ruling) }
+}

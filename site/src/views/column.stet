@@ -1,5 +1,7 @@
 // One stack, set out as a sum.
+import icons { Icon }
 import ../length { places_for }
+import ../session
 import ../stack { Stack }
 import ./figure { Figure }
 import ./tag { Tag }
@@ -9,7 +11,17 @@ pub view Column(stack: Stack) {
 
   <article class="column" id="stack-{stack.letter}" aria-label="Stack {stack.name()}">
     <div class="sum">
-      <header><Tag letter={stack.letter}/></header>
+      <header>
+        <Tag letter={stack.letter}/>
+        <button
+          class="plain tool"
+          aria-label="Remove stack {stack.name()}"
+          data-tip="Remove this length"
+          on.click={session.make(:remove(stack.letter))}
+        >
+          <Icon name={icons.x}/>
+        </button>
+      </header>
       <ol>
         for block in stack.blocks {
           <li><span class="line"><Figure length={block} places={@places}/></span></li>

@@ -17,3 +17,23 @@
     linear-gradient(90deg, var(--ruling) 1px, transparent 0);
   background-size: var(--square) var(--square);
 }
+
+.paper > header {
+  display: flex;
+  flex-wrap: wrap;
+  align-items: start;
+  gap: 0.75rem 1.5rem;
+  padding: 1rem var(--square);
+  border-bottom: 1px solid light-dark(#e9a9a3, #6b3b38);
+}
+
+.blank {
+  display: grid;
+  justify-items: center;
+  gap: 0.75rem;
+  margin: auto;
+  text-align: center;
+
+  p { margin: 0; font: italic 1.25rem var(--font-heading) }
+  button { white-space: normal }
+}

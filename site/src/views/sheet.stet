@@ -1,11 +1,46 @@
 // The squared paper that the sums are written on.
 import ../session
 import ./column { Column }
+import ./entry { LengthEntry }
+import ../length { Length, Unit }
 
 pub view Sheet() {
+  live stacks = session.bench.stacks
+
   <section class="paper" aria-label="Stacks">
-    <div class="squares">
-      for stack in session.bench.stacks { <Column stack={stack}/> }
+    <header>
+      <LengthEntry/>
+      <button class="ghost" disabled={@stacks.is_empty()} on.click={clear_sheet()}>
+        "Clear the sheet"
+      </button>
+    </header>
+    <div class="squares" tabindex="-1">
+      for stack in @stacks { <Column stack={stack}/> }
+      if @stacks.is_empty() { <BlankSheet/> }
     </div>
   </section>
+}
+
+fn clear_sheet() {
+  session.make(:clear)
+  Window.focus("lengths")
+}
+
+view BlankSheet() {
+  <div class="blank">
+    <p>"Type every length you’ll test, and each gets blocks of its own."</p>
+    <button on.click={session.make(:add(micrometer_series(session.bench.box.unit)))}>
+      "Use the ten lengths of a micrometer check"
+    </button>
+  </div>
+}
+
+// The usual lengths, which stop the spindle at different points of its turn.
+fn micrometer_series(unit: Unit) -> List<Length> {
+  thousandths = match unit {
+    :millimetre => [2500, 5100, 7700, 10_300, 12_900, 15_000, 17_600, 20_200, 22_800, 25_000]
+    :inch => [105, 210, 315, 420, 500, 605, 710, 815, 920, 1000]
+  }
+
+  thousandths.map(count => Length(count * 1000))
 }
