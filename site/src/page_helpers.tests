@@ -8,7 +8,8 @@ pub fn sums(tab: BrowserTab) -> List<Text> {
     letter = tab.texts(css("{column} header .tag")).join("")
     blocks = tab.texts(css("{column} li .figure")).join(" + ")
     total = tab.texts(css("{column} .total .figure")).join("")
-    "{letter}: {blocks} = {total}"
+    state = if tab.count(css("{column}.waiting")) > 0 { " waits" } else { "" }
+    "{letter}{state}: {blocks} = {total}"
   })
 }
 
@@ -24,3 +25,7 @@ pub fn open_with(lengths: Str) -> BrowserTab {
   add(tab, lengths)
   tab
 }
+
+pub fn reasons(tab: BrowserTab) -> List<Text> { tab.texts(css(".reasons")) }
+
+pub fn offers(tab: BrowserTab) -> List<Text> { tab.texts(css(".offers button")) }

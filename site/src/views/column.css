@@ -57,3 +57,28 @@ li:last-child:not(:first-child) .line::before {
   &:first-of-type { margin-left: auto }
   &:hover { color: var(--ink); background: var(--ruling) }
 }
+
+.mark {
+  position: absolute;
+  right: 0;
+  display: grid;
+  place-items: center;
+  width: var(--square);
+  height: var(--square);
+  font-size: 0.8125rem;
+}
+
+.waiting {
+  .line { color: var(--pencil) }
+  .wanting, .total { color: var(--red-ink) }
+  .struck :global(.figure) { text-decoration: line-through }
+  .unknown { justify-content: center; font: 1.125rem/var(--square) var(--font-figures) }
+}
+
+.note {
+  width: calc(11 * var(--square));
+  font-size: 0.875rem;
+  line-height: var(--square);
+
+  strong { display: block; color: var(--red-ink); font: italic 700 1.0625rem/var(--square) var(--font-heading) }
+}

@@ -1,33 +1,84 @@
 // One stack, set out as a sum.
 import icons { Icon }
-import ../length { places_for }
+import ../length { Length, places_for }
+import ../obstacles { diagnose, obstacle_at }
+import ../offers { offers_for }
 import ../session
 import ../stack { Stack }
+import ./advice { Advice }
 import ./figure { Figure }
 import ./tag { Tag }
 
 pub view Column(stack: Stack) {
-  live places = places_for(stack.blocks + [stack.length])
-
-  <article class="column" id="stack-{stack.letter}" aria-label="Stack {stack.name()}">
-    <div class="sum">
-      <header>
-        <Tag letter={stack.letter}/>
-        <button
-          class="plain tool"
-          aria-label="Remove stack {stack.name()}"
-          data-tip="Remove this length"
-          on.click={session.make(:remove(stack.letter))}
-        >
-          <Icon name={icons.x}/>
-        </button>
-      </header>
-      <ol>
-        for block in stack.blocks {
-          <li><span class="line"><Figure length={block} places={@places}/></span></li>
-        }
-      </ol>
-      <div class="total"><Figure length={stack.length} places={@places}/></div>
-    </div>
+  <article class="column" class.waiting={not stack.is_built()} aria-label="Stack {stack.name()}">
+    if stack.is_built() {
+      <Sum stack={stack} blocks={stack.blocks}/>
+    } else {
+      <Waiting stack={stack}/>
+    }
   </article>
+}
+
+// A length that can't be made is sketched in pencil, with what's in its way marked in red.
+view Waiting(stack: Stack) {
+  live diagnosis = diagnose(session.bench, stack)
+  live offers = offers_for(session.bench, stack)
+
+  <Sum stack={stack} blocks={@diagnosis.sketch}/>
+  <div class="note">
+    <strong>
+      if stack.is_undecided { "No stack found" } else { "Can’t be made" }
+    </strong>
+    <Advice
+      bench={session.bench}
+      stack={stack}
+      obstacles={@diagnosis.obstacles}
+      offers={@offers}
+      on.accept={session.make(:accept(value))}
+    />
+  </div>
+}
+
+view Sum(stack: Stack, blocks: List<Length>) {
+  live places = places_for(blocks + [stack.length])
+
+  <div class="sum">
+    <Heading stack={stack}/>
+    <ol>
+      for block in blocks {
+        <li><Line stack={stack} block={block} places={@places}/></li>
+      }
+      if blocks.is_empty() { <li class="line unknown">"?"</li> }
+    </ol>
+    <div class="total"><Figure length={stack.length} places={@places}/></div>
+  </div>
+}
+
+view Heading(stack: Stack) {
+  <header>
+    <Tag letter={stack.letter}/>
+    <button
+      class="plain tool"
+      aria-label="Remove stack {stack.name()}"
+      data-tip="Remove this length"
+      on.click={session.make(:remove(stack.letter))}
+    >
+      <Icon name={icons.x}/>
+    </button>
+  </header>
+}
+
+view Line(stack: Stack, block: Length, places: Int) {
+  live obstacle = obstacle_at(session.bench, stack, block)
+
+  <span
+    class="line"
+    class.wanting={@obstacle is not none}
+    class.struck={@obstacle is some(:struck(_))}
+  >
+    <Figure length={block} places={places}/>
+    <span class="mark">
+      if @obstacle is some(:held(_, holder)) { <Tag letter={holder.letter}/> }
+    </span>
+  </span>
 }

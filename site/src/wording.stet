@@ -1,0 +1,48 @@
+// The sentences in which the page explains itself.
+import ./bench { Bench, max_limit }
+import ./choice { Offer }
+import ./length { Length, show }
+import ./obstacles { Obstacle }
+import ./stack { Stack }
+
+// Joins words as in "A, B and C".
+pub fn listed(words: [Text]) -> Text {
+  if words.size < 2 { return words.join("") }
+  "{words[..words.size - 1].join(", ")} and {words[words.size - 1]}"
+}
+
+pub fn explain(obstacle: Obstacle, bench: Bench, stack: Stack) -> Text {
+  match obstacle {
+    :held(block, holder) => {
+      how = if holder.pins.has(block) { "has pinned" } else { "holds" }
+      "It needs {show(block)}, which stack {holder.title()} {how}."
+    }
+    :struck(block) => "It needs {show(block)}, which is struck out."
+    :over_limit(count) => "It takes {count} blocks, and the limit is {bench.limit}."
+    :own_pins => "No stack of this length can include {listed(stack.pins.sorted().map(show))}."
+    :beyond_the_box => explain_beyond_the_box(bench.box.blocks(), stack.length)
+    :undecided => "The search stopped before it had tried every way to rearrange the others."
+  }
+}
+
+fn explain_beyond_the_box(blocks: [Length], length: Length) -> Text {
+  if blocks.all(block => block > length) { return "It’s shorter than any block in the box." }
+  if blocks.sum() < length { return "It’s longer than all the blocks together." }
+  "No stack from this box adds up to it, even with {max_limit} blocks."
+}
+
+pub fn offer_label(offer: Offer, waiting: Stack) -> Text {
+  match offer.terms {
+    :other_length => {
+      verb = if offer.stack.pins == waiting.pins { "Use" } else { "Unpin and use" }
+      "{verb} {show(offer.stack.length)} ({difference(waiting.length, offer.stack.length)})"
+    }
+    :unpin => "Unpin its blocks"
+    :restore(blocks) => "Put back {listed(blocks.map(show))}"
+    :raise_limit(limit) => "Allow {limit} blocks"
+  }
+}
+
+fn difference(from: Length, to: Length) -> Text {
+  if to > from { "+{show(Length(to - from))}" } else { "−{show(Length(from - to))}" }
+}
