@@ -1,4 +1,6 @@
 import widgets/tooltips
+import ./session
+import ./views/refusal { RefusalDialog }
 import ./views/sheet { Sheet }
 
 view Page() {
@@ -10,6 +12,7 @@ view Page() {
       </hgroup>
     </header>
     <Sheet/>
+    if session.refusal is some(refusal) { <RefusalDialog refusal={refusal}/> }
     <tooltips.Tooltips/>
   </main>
 }

@@ -1,7 +1,7 @@
 // The page's state: the bench, and what has been done to it.
 import ./bench { Bench }
 import ./block_set { Standard }
-import ./choice { Choice, carried_out, choose }
+import ./choice { Choice, Offer, Refusal, carried_out, choose }
 
 // The last two lengths both need the 1.005 block, so a first visit shows one of them waiting.
 const example = carried_out(
@@ -11,4 +11,15 @@ const example = carried_out(
 
 pub var bench = example
 
-pub fn make(choice: Choice) { _ = choose(edit @bench, choice) }
+// The choice that has just been refused, while she decides what to do about it.
+pub var refusal: Refusal? = none
+
+pub fn make(choice: Choice) { @refusal = choose(edit @bench, choice) }
+
+// Goes ahead with the refused choice, now that she has seen what it costs.
+pub fn insist(offer: Offer? = none) {
+  outcome = (@refusal.take() else return).outcome
+  @bench = if offer is some(taken) { carried_out(outcome, :accept(taken)) } else { outcome }
+}
+
+pub fn dismiss_refusal() { @refusal = none }

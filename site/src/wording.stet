@@ -1,9 +1,9 @@
 // The sentences in which the page explains itself.
 import ./bench { Bench, max_limit }
-import ./choice { Offer }
+import ./choice { Choice, Offer }
 import ./length { Length, show }
 import ./obstacles { Obstacle }
-import ./stack { Stack }
+import ./stack { Stack, letter_name }
 
 // Joins words as in "A, B and C".
 pub fn listed(words: [Text]) -> Text {
@@ -45,4 +45,16 @@ pub fn offer_label(offer: Offer, waiting: Stack) -> Text {
 
 fn difference(from: Length, to: Length) -> Text {
   if to > from { "+{show(Length(to - from))}" } else { "−{show(Length(from - to))}" }
+}
+
+pub fn refusal_title(choice: Choice) -> Text {
+  match choice {
+    :strike(block) => "{show(block)} wasn’t struck out"
+    :pin(letter, blocks) =>
+      "{listed(blocks.map(show))} wasn’t pinned in stack {letter_name(letter)}"
+    :limit(limit) => "The limit wasn’t lowered to {limit}"
+    :resize(letter, length) => "Stack {letter_name(letter)} wasn’t changed to {show(length)}"
+    :use_box(_) => "The box wasn’t changed"
+    else => "That wasn’t done"
+  }
 }

@@ -37,3 +37,12 @@
   p { margin: 0; font: italic 1.25rem var(--font-heading) }
   button { white-space: normal }
 }
+
+.limit {
+  display: flex;
+  align-items: center;
+  gap: 0.5rem;
+  white-space: nowrap;
+
+  select { width: auto }
+}

@@ -1,4 +1,5 @@
 // The squared paper that the sums are written on.
+import ../bench { max_limit }
 import ../session
 import ./column { Column }
 import ./entry { LengthEntry }
@@ -10,6 +11,7 @@ pub view Sheet() {
   <section class="paper" aria-label="Stacks">
     <header>
       <LengthEntry/>
+      <LimitPicker/>
       <button class="ghost" disabled={@stacks.is_empty()} on.click={clear_sheet()}>
         "Clear the sheet"
       </button>
@@ -19,6 +21,15 @@ pub view Sheet() {
       if @stacks.is_empty() { <BlankSheet/> }
     </div>
   </section>
+}
+
+view LimitPicker() {
+  <label class="limit">
+    "Blocks per stack"
+    <select value={session.bench.limit} on.change={session.make(:limit(value))}>
+      for limit in 1..=max_limit { <option value="{limit}">"Up to {limit}"</option> }
+    </select>
+  </label>
 }
 
 fn clear_sheet() {

@@ -1,0 +1,41 @@
+import test_tabs { css }
+import ../page_helpers { offers, open_with, reasons, sums }
+
+with test_tabs
+
+const limit = "Blocks per stack"
+
+test "a lower limit rearranges the stacks" {
+  tab = open_with("7.7 20.2")
+  expect sums(tab) == ["A: 1.2 + 6.5 = 7.7", "B: 1.3 + 1.4 + 8.0 + 9.5 = 20.2"]
+  tab.type(limit, "Up to 3")
+  expect sums(tab) == ["A: 1.3 + 1.4 + 5.0 = 7.7", "B: 1.2 + 9.0 + 10.0 = 20.2"]
+}
+
+test "a limit that would cost a stack is refused, and nothing changes" {
+  tab = open_with("7.7 50")
+  before = sums(tab)
+  tab.type(limit, "Up to 1")
+  expect tab.is_visible("The limit wasn’t lowered to 1")
+  expect tab.texts(css("dialog strong")) == ["Stack A (7.7) can’t be made."]
+  expect reasons(tab) == ["It takes 2 blocks, and the limit is 1."]
+  expect offers(tab) == ["Use 7.5 (−0.2)", "Use 8 (+0.3)"]
+  if each(true, false) { tab.click("Leave it as it was") } else { tab.press("escape") }
+  expect sums(tab) == before and tab.value(limit) == "5" and tab.count(css("dialog")) == 0
+}
+
+test "a refused choice can be made along with an offer" {
+  tab = open_with("7.7 50")
+  tab.type(limit, "Up to 1")
+  tab.click("Use 8 (+0.3)")
+  expect sums(tab) == ["A: 8 = 8", "B: 50 = 50"] and tab.value(limit) == "1"
+}
+
+test "going ahead anyway leaves the length waiting until there's room" {
+  tab = open_with("7.7 50")
+  tab.type(limit, "Up to 1")
+  tab.click("Go ahead anyway")
+  expect sums(tab) == ["A waits: 1.2 + 6.5 = 7.7", "B: 50 = 50"]
+  tab.type(limit, "Up to 2")
+  expect sums(tab) == ["A: 1.2 + 6.5 = 7.7", "B: 50 = 50"]
+}
