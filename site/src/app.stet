@@ -1,5 +1,6 @@
 import widgets/tooltips
 import ./session
+import ./views/box { OpenBox }
 import ./views/refusal { RefusalDialog }
 import ./views/sheet { Sheet }
 
@@ -12,6 +13,7 @@ view Page() {
       </hgroup>
     </header>
     <Sheet/>
+    <OpenBox/>
     if session.refusal is some(refusal) { <RefusalDialog refusal={refusal}/> }
     <tooltips.Tooltips/>
   </main>

@@ -29,3 +29,10 @@ pub fn open_with(lengths: Str) -> BrowserTab {
 pub fn reasons(tab: BrowserTab) -> List<Text> { tab.texts(css(".reasons")) }
 
 pub fn offers(tab: BrowserTab) -> List<Text> { tab.texts(css(".offers button")) }
+
+pub fn press_block(tab: BrowserTab, block: Str) { tab.click(css(".slot .size", text: block)) }
+
+pub fn strike(tab: BrowserTab, block: Str) {
+  press_block(tab, block)
+  tab.click("Strike out {block}")
+}

@@ -1,5 +1,6 @@
 // The sentences in which the page explains itself.
 import ./bench { Bench, max_limit }
+import ./block_set { BlockSet }
 import ./choice { Choice, Offer }
 import ./length { Length, show }
 import ./obstacles { Obstacle }
@@ -57,4 +58,16 @@ pub fn refusal_title(choice: Choice) -> Text {
     :use_box(_) => "The box wasn’t changed"
     else => "That wasn’t done"
   }
+}
+
+pub fn box_title(box: BlockSet) -> Text {
+  "{if box.unit == :inch { "Inch" } else { "Metric" }}, {box.blocks().size.with_noun("block", "blocks")}"
+}
+
+pub fn box_summary(bench: Bench) -> Text {
+  blocks = bench.box.blocks()
+  held = blocks.count(block => bench.holder(block) is not none)
+  struck = blocks.count(block => bench.struck.has(block))
+  counts = "{held} in stacks · {blocks.size - held - struck} free"
+  if struck == 0 { counts } else { "{counts} · {struck} struck out" }
 }

@@ -7,5 +7,10 @@ button {
   height: calc(1.5 * var(--square));
   min-height: 0;
   margin-block: calc(var(--square) / 4);
+  border: 1px solid var(--primary-text);
+  background: var(--paper);
+  color: var(--primary-text);
   font-variant-numeric: tabular-nums;
+
+  &:hover { background: var(--ruling) }
 }

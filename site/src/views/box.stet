@@ -1,0 +1,71 @@
+// The open box. A block that's in a stack leaves an empty slot, marked with the stack's letter.
+import icons { Icon }
+import widgets/menus
+import ../length { Length, show }
+import ../session
+import ../wording { box_summary, box_title }
+import ./tag { Tag, hue_of }
+
+pub view OpenBox() {
+  live struck = session.bench.struck
+
+  <section class="box" aria-labelledby="box-title">
+    <header>
+      <h2 id="box-title">{box_title(session.bench.box)}</h2>
+      <p class="summary">{box_summary(session.bench)}</p>
+      if not @struck.is_empty() {
+        <button class="small" on.click={session.make(:restore(@struck))}>
+          "Put back all struck blocks"
+        </button>
+      }
+    </header>
+    <div class="lining">
+      for i, row in session.bench.box.rows key i {
+        <ul>
+          for block in row { <li><Slot block={block}/></li> }
+        </ul>
+      }
+    </div>
+    <p class="hint">
+      "Press a block to strike it out if it’s away or scratched, or to pin it in a stack."
+    </p>
+  </section>
+}
+
+view Slot(block: Length) {
+  live holder = session.bench.holder(block)
+  live is_struck = session.bench.struck.has(block)
+  live is_pinned = @holder is some(stack) and stack.pins.has(block)
+  live whereabouts = match @holder {
+    some(stack) => ", {if @is_pinned { "pinned in" } else { "in" }} stack {stack.name()}"
+    none => if @is_struck { ", struck out" } else { "" }
+  }
+
+  <menus.Menu class="plain slot" aria-label="Block {show(block)}{@whereabouts}">
+    view label() {
+      <span
+        class="block"
+        class.taken={@holder is not none}
+        class.struck={@is_struck}
+        style.--hue={@holder.map(stack => hue_of(stack.letter))}
+      >
+        <span class="size">{show(block)}</span>
+        if @holder is some(stack) {
+          <span class="holder">
+            <Tag letter={stack.letter}/>
+            if @is_pinned { <Icon name={icons.pin}/> }
+          </span>
+        }
+      </span>
+    }
+    if @is_struck {
+      <menus.MenuItem on.click={session.make(:restore([block]))}>
+        <Icon name={icons.undo_2}/>"Put {show(block)} back"
+      </menus.MenuItem>
+    } else {
+      <menus.MenuItem on.click={session.make(:strike(block))}>
+        <Icon name={icons.slash}/>"Strike out {show(block)}"
+      </menus.MenuItem>
+    }
+  </menus.Menu>
+}
