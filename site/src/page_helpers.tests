@@ -36,3 +36,5 @@ pub fn strike(tab: BrowserTab, block: Str) {
   press_block(tab, block)
   tab.click("Strike out {block}")
 }
+
+pub fn pins(tab: BrowserTab) -> List<Text> { tab.texts(css(".line[aria-pressed=true] .figure")) }

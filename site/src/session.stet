@@ -2,6 +2,8 @@
 import ./bench { Bench }
 import ./block_set { Standard }
 import ./choice { Choice, Offer, Refusal, carried_out, choose }
+import ./length { Length }
+import ./stack { Letter }
 
 // The last two lengths both need the 1.005 block, so a first visit shows one of them waiting.
 const example = carried_out(
@@ -15,6 +17,10 @@ pub var bench = example
 pub var refusal: Refusal? = none
 
 pub fn make(choice: Choice) { @refusal = choose(edit @bench, choice) }
+
+pub fn set_pinned(letter: Letter, blocks: [Length], is_pinned: Bool) {
+  make(if is_pinned { :pin(letter, blocks) } else { :unpin(letter, blocks) })
+}
 
 // Goes ahead with the refused choice, now that she has seen what it costs.
 pub fn insist(offer: Offer? = none) {

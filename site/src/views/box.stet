@@ -66,6 +66,21 @@ view Slot(block: Length) {
       <menus.MenuItem on.click={session.make(:strike(block))}>
         <Icon name={icons.slash}/>"Strike out {show(block)}"
       </menus.MenuItem>
+      <PinItems block={block}/>
     }
   </menus.Menu>
+}
+
+view PinItems(block: Length) {
+  for stack in session.bench.stacks {
+    is_pinned = stack.pins.has(block)
+    if block > stack.length and not is_pinned { continue }
+    <menus.MenuItem on.click={session.set_pinned(stack.letter, [block], not is_pinned)}>
+      if is_pinned {
+        <Icon name={icons.pin_off}/>"Unpin from stack {stack.title()}"
+      } else {
+        <Icon name={icons.pin}/>"Pin in stack {stack.title()}"
+      }
+    </menus.MenuItem>
+  }
 }

@@ -14,7 +14,9 @@
   justify-content: end;
   width: 100%;
   height: var(--square);
+  min-height: 0;
   padding: 0 var(--square);
+  border-radius: 0;
 }
 
 li:last-child:not(:first-child) .line::before {
@@ -66,6 +68,21 @@ li:last-child:not(:first-child) .line::before {
   width: var(--square);
   height: var(--square);
   font-size: 0.8125rem;
+}
+
+.pin { display: grid; color: var(--pencil); opacity: 0 }
+
+button.line:is(:hover, :focus-visible):enabled {
+  background: color-mix(in srgb, var(--ruling) 60%, transparent);
+
+  .pin { opacity: 1 }
+}
+
+.line[aria-pressed="true"] .pin, .tool[aria-pressed="true"] {
+  color: var(--primary-text);
+  opacity: 1;
+
+  :global(svg) { fill: currentColor }
 }
 
 .waiting {

@@ -1,6 +1,6 @@
 // One stack, set out as a sum.
 import icons { Icon }
-import ../length { Length, places_for }
+import ../length { Length, places_for, show }
 import ../obstacles { diagnose, obstacle_at }
 import ../offers { offers_for }
 import ../session
@@ -55,8 +55,21 @@ view Sum(stack: Stack, blocks: List<Length>) {
 }
 
 view Heading(stack: Stack) {
+  live is_all_pinned = stack.blocks.all(block => stack.pins.has(block))
+
   <header>
     <Tag letter={stack.letter}/>
+    if stack.is_built() {
+      <button
+        class="plain tool"
+        aria-label="Pin all of stack {stack.name()}"
+        aria-pressed={@is_all_pinned}
+        data-tip={if @is_all_pinned { "Unpin the whole stack" } else { "Pin the whole stack" }}
+        on.click={session.set_pinned(stack.letter, stack.blocks, not @is_all_pinned)}
+      >
+        <Icon name={icons.pin}/>
+      </button>
+    }
     <button
       class="plain tool"
       aria-label="Remove stack {stack.name()}"
@@ -70,15 +83,25 @@ view Heading(stack: Stack) {
 
 view Line(stack: Stack, block: Length, places: Int) {
   live obstacle = obstacle_at(session.bench, stack, block)
+  live is_struck = @obstacle is some(:struck(_))
+  live is_pinned = stack.pins.has(block)
 
-  <span
-    class="line"
+  <button
+    class="plain line"
     class.wanting={@obstacle is not none}
-    class.struck={@obstacle is some(:struck(_))}
+    class.struck={@is_struck}
+    aria-label="Pin {show(block)} in stack {stack.name()}"
+    aria-pressed={@is_pinned}
+    disabled={@is_struck}
+    on.click={session.set_pinned(stack.letter, [block], not @is_pinned)}
   >
     <Figure length={block} places={places}/>
     <span class="mark">
-      if @obstacle is some(:held(_, holder)) { <Tag letter={holder.letter}/> }
+      if @obstacle is some(:held(_, holder)) {
+        <Tag letter={holder.letter}/>
+      } else {
+        <span class="pin"><Icon name={icons.pin}/></span>
+      }
     </span>
-  </span>
+  </button>
 }
