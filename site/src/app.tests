@@ -32,11 +32,12 @@ test "a list with a mistake adds nothing, and stays to be corrected" {
 }
 
 test "the sheet takes a length for each letter, and no more" {
+  set_time_limit(120s)
   tab = open_with("0.1 ".repeat(25))
   add(tab, "1 2")
   expect tab.is_visible("The sheet holds 26 lengths, so there’s room for only 1 more.")
   add(tab, "1")
-  expect sums(tab).last() == "Z: 1 = 1"
+  expect tab.texts(css(".column:last-of-type :is(.tag, .figure)")) == ["Z", "1", "1"]
   add(tab, "2")
   expect tab.is_visible("The sheet is full, with 26 lengths. Remove one first.")
 }

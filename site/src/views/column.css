@@ -28,24 +28,6 @@ li:last-child:not(:first-child) .line::before {
   text-align: center;
 }
 
-.total {
-  position: relative;
-  display: flex;
-  justify-content: end;
-  margin-right: var(--square);
-  padding-left: var(--square);
-  font-weight: 700;
-
-  &::after {
-    content: "";
-    position: absolute;
-    inset: -1px 0 -4px;
-    border-top: 1.5px solid;
-    border-bottom: 4px double;
-    pointer-events: none;
-  }
-}
-
 .tool {
   display: grid;
   place-items: center;
@@ -87,7 +69,7 @@ button.line:is(:hover, :focus-visible):enabled {
 
 .waiting {
   .line { color: var(--pencil) }
-  .wanting, .total { color: var(--red-ink) }
+  .wanting, :global(.total) { color: var(--red-ink) }
   .struck :global(.figure) { text-decoration: line-through }
   .unknown { justify-content: center; font: 1.125rem/var(--square) var(--font-figures) }
 }

@@ -1,5 +1,6 @@
 // One stack, set out as a sum.
 import icons { Icon }
+import ./total { Total }
 import ../length { Length, places_for, show }
 import ../obstacles { diagnose, obstacle_at }
 import ../offers { offers_for }
@@ -50,7 +51,7 @@ view Sum(stack: Stack, blocks: List<Length>) {
       }
       if blocks.is_empty() { <li class="line unknown">"?"</li> }
     </ol>
-    <div class="total"><Figure length={stack.length} places={@places}/></div>
+    <Total stack={stack} places={@places}/>
   </div>
 }
 
