@@ -1,20 +1,49 @@
+import icons { Icon }
+import widgets/shortcuts
 import widgets/tooltips
 import ./session
 import ./views/box { OpenBox }
 import ./views/refusal { RefusalDialog }
 import ./views/sheet { Sheet }
 
+type Command = undo | redo
+
+const commands = [
+  shortcuts.Command { id: Command.undo, label: "Undo", keys: "mod+z" },
+  shortcuts.Command { id: Command.redo, label: "Redo", keys: "mod+shift+z" },
+]
+
 view Page() {
-  <main class="page">
-    <header class="masthead">
-      <hgroup>
-        <h1>"Gauge Block Stacks"</h1>
-        <p>"Build every length at once from one box, and wait for them only once."</p>
-      </hgroup>
-    </header>
+  var listener = shortcuts.Listener()
+
+  <main
+    class="page"
+    on.keydown={match @listener.press(event, commands) else return {
+      :undo => session.go_back()
+      :redo => session.go_forward()
+    }}
+  >
+    <Masthead/>
     <Sheet/>
     <OpenBox/>
     if session.refusal is some(refusal) { <RefusalDialog refusal={refusal}/> }
     <tooltips.Tooltips/>
   </main>
+}
+
+view Masthead() {
+  <header class="masthead">
+    <hgroup>
+      <h1>"Gauge Block Stacks"</h1>
+      <p>"Build every length from one box, and wait for them only once."</p>
+    </hgroup>
+    <div class="row">
+      <button class="ghost" disabled={not session.can_undo} on.click={session.go_back()}>
+        <Icon name={icons.undo_2}/>"Undo"
+      </button>
+      <button class="ghost" disabled={not session.can_redo} on.click={session.go_forward()}>
+        <Icon name={icons.redo_2}/>"Redo"
+      </button>
+    </div>
+  </header>
 }

@@ -1,5 +1,5 @@
 import test_tabs { css, open_tab, role }
-import ./page_helpers { add, open_with, sums }
+import ./page_helpers { add, open_with, pins, strike, sums }
 
 with test_tabs
 
@@ -49,4 +49,51 @@ test "a blank sheet offers the micrometer check" {
   tab.click("Use the ten lengths of a micrometer check")
   totals = tab.texts(css(".total .figure")).map(total => total.without_trailing_zeros())
   expect totals.join(" ") == "2.5 5.1 7.7 10.3 12.9 15 17.6 20.2 22.8 25"
+}
+
+test "Undo and Redo step over choices, and a refused one isn't a step" {
+  tab = open_with("50 2.125")
+  strike(tab, "50")
+  strike(tab, "1.005")
+  tab.click("Leave it as it was")
+  tab.click("Undo")
+  expect sums(tab)[0] == "A: 50 = 50"
+  tab.press("ctrl+shift+z")
+  expect sums(tab)[0] == "A: 20 + 30 = 50" and tab.is_disabled("Redo")
+  tab.press("ctrl+z")
+  expect sums(tab)[0] == "A: 50 = 50"
+}
+
+test "the stacks, strikes, pins and limit outlast a reload" {
+  tab = open_with("50")
+  strike(tab, "50")
+  tab.click("Pin 20 in stack A")
+  tab.type("Blocks per stack", "Up to 3")
+  tab.reload()
+  expect sums(tab) == ["A: 20 + 30 = 50"] and pins(tab) == ["20"]
+  expect tab.is_visible("Block 50, struck out") and tab.value("Blocks per stack") == "3"
+}
+
+test "a saved bench that breaks a rule is never shown" {
+  tab = open_with("50")
+  saved = tab.stored(:local, "bench") else panic("nothing was saved")
+  tab.store(:local, "bench", saved.replace(`"length":50000000`, `"length":50000001`))
+  tab.reload()
+  expect sums(tab)[0] == "A: 1.2 + 6.5 = 7.7"
+}
+
+test "the page still works when nothing can be saved" {
+  tab = open_with("50")
+  tab.set_storage_full(true)
+  add(tab, "60")
+  expect sums(tab) == ["A: 50 = 50", "B: 60 = 60"]
+}
+
+test "another tab's work can't be erased by Undo, or by a refusal that was left open" {
+  tab = open_with("2.125")
+  strike(tab, "1.005")
+  expect tab.is_visible("Go ahead anyway")
+  add(open_tab("/"), "60")
+  expect not tab.is_visible("Go ahead anyway") and tab.is_disabled("Undo")
+  expect sums(tab)[1] == "B: 60 = 60"
 }

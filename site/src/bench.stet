@@ -1,4 +1,5 @@
 // Everything that's on the technician's bench, and the rules that it always keeps.
+import json { Json }
 import ./block_set { BlockSet }
 import ./length { Length }
 import ./stack { Letter, Stack }
@@ -43,6 +44,9 @@ pub type Bench {
     every j in 0..i { @stacks[i].letter != @stacks[j].letter }
   }
 
+// A saved bench is only read back if it keeps those rules.
+pub Bench is Json
+
 // A bench that's being worked out, and may break the rules.
 pub data Draft { box: BlockSet, struck: List<Length> = [], limit: Limit, stacks: List<Stack> = [] }
 
@@ -50,7 +54,7 @@ pub fn Bench.new(box: BlockSet, limit: Limit) -> Bench {
   Bench { box, struck: [], limit, stacks: [] }
 }
 
-// This is the only way to put stacks on a bench, so no slip in the search can break a rule.
+// The search's stacks can only reach a bench through here, so no slip in it can break a rule.
 pub fn Bench.from_draft(draft: Draft) -> Bench? {
   claim if result is some(bench) { identical(bench.draft(), draft) }
 

@@ -1,10 +1,11 @@
 // The contents of a box of gauge blocks. A box has one block of each size, so a size names a block.
+import json { Json }
 import ./length { Length, Unit, show }
 
 pub const max_blocks = 200
 
 // The blocks are kept in rows, as they are in the box.
-pub data BlockSet { unit: Unit, rows: List<List<Length>> }
+pub data BlockSet is Json { unit: Unit, rows: List<List<Length>> }
 
 pub fn BlockSet.has(self, block: Length) -> Bool { @rows.any(row => row.has(block)) }
 

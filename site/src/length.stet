@@ -1,4 +1,5 @@
 // Lengths, as they're typed and shown. They're whole numbers throughout, so nothing is rounded.
+import json { Json }
 
 pub const max_places = 6
 pub const one_unit = 1_000_000
@@ -13,6 +14,8 @@ pub table Unit | symbol: Str | plural: Str {
   millimetre   | "mm"        | "millimetres"
   inch         | "in"        | "inches"
 }
+
+pub Unit is Json
 
 // Each case holds the word that couldn't be read.
 pub type Misreading =

@@ -1,4 +1,6 @@
 // The page's state: the bench, and what has been done to it.
+import storage
+import extra/undo { History }
 import ./bench { Bench }
 import ./block_set { Standard }
 import ./choice { Choice, Offer, Refusal, carried_out, choose }
@@ -11,12 +13,21 @@ const example = carried_out(
   :add([7_700_000, 25_000_000, 41_125_000, 2_125_000, 2_375_000]),
 )
 
-pub var bench = example
+live saved = storage.slot("bench", example, on.outside_change: forget_the_past())
+pub live bench = @saved.value
+
+var history = History<Bench>.new(max_steps: 200)
+pub live can_undo = @history.can_undo()
+pub live can_redo = @history.can_redo()
 
 // The choice that has just been refused, while she decides what to do about it.
 pub var refusal: Refusal? = none
 
-pub fn make(choice: Choice) { @refusal = choose(edit @bench, choice) }
+pub fn make(choice: Choice) {
+  var next = copy @bench
+  @refusal = choose(edit next, choice)
+  step_to(next)
+}
 
 pub fn set_pinned(letter: Letter, blocks: [Length], is_pinned: Bool) {
   make(if is_pinned { :pin(letter, blocks) } else { :unpin(letter, blocks) })
@@ -25,7 +36,31 @@ pub fn set_pinned(letter: Letter, blocks: [Length], is_pinned: Bool) {
 // Goes ahead with the refused choice, now that she has seen what it costs.
 pub fn insist(offer: Offer? = none) {
   outcome = (@refusal.take() else return).outcome
-  @bench = if offer is some(taken) { carried_out(outcome, :accept(taken)) } else { outcome }
+  step_to(if offer is some(taken) { carried_out(outcome, :accept(taken)) } else { outcome })
 }
 
 pub fn dismiss_refusal() { @refusal = none }
+
+pub fn go_back() {
+  var next = copy @bench
+  if @history.undo(edit next) { save(next) }
+}
+
+pub fn go_forward() {
+  var next = copy @bench
+  if @history.redo(edit next) { save(next) }
+}
+
+fn step_to(next: Bench) {
+  if next == @bench { return }
+  @history.record(@bench)
+  save(next)
+}
+
+fn save(next: Bench) { @saved.set(next) }
+
+// Another tab has changed the bench, and going on from an older one would erase its work.
+fn forget_the_past() {
+  @history.clear()
+  @refusal = none
+}

@@ -1,4 +1,5 @@
 // One test length, and the blocks that make it.
+import json { Json }
 import ./length { Length, show }
 
 const alphabet = "ABCDEFGHIJKLMNOPQRSTUVWXYZ"
@@ -7,7 +8,7 @@ pub const max_stacks = 26
 // A stack keeps its letter for as long as it's on the sheet, so the real one can be labelled.
 pub type Letter = Int where 0 <= it < max_stacks
 
-pub data Stack {
+pub data Stack is Json {
   key letter: Letter,
   length: Length,
   // This is empty while the length can't be made, and is waiting.
