@@ -1,5 +1,6 @@
 import icons { Icon }
 import widgets/shortcuts
+import widgets/toasts
 import widgets/tooltips
 import ./session
 import ./views/box { OpenBox }
@@ -27,6 +28,7 @@ view Page() {
     <Sheet/>
     <OpenBox/>
     if session.refusal is some(refusal) { <RefusalDialog refusal={refusal}/> }
+    <toasts.ToastList/>
     <tooltips.Tooltips/>
   </main>
 }

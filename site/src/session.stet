@@ -1,6 +1,8 @@
 // The page's state: the bench, and what has been done to it.
 import storage
 import extra/undo { History }
+import widgets/toasts
+import ./news { news }
 import ./bench { Bench }
 import ./block_set { Standard }
 import ./choice { Choice, Offer, Refusal, carried_out, choose }
@@ -15,6 +17,10 @@ const example = carried_out(
 
 live saved = storage.slot("bench", example, on.outside_change: forget_the_past())
 pub live bench = @saved.value
+pub live is_example = @bench.stacks.map(it => it.length) == example.stacks.map(it => it.length)
+
+// The bench before the latest change, from which the page marks the blocks that moved.
+pub var previous: Bench? = none
 
 var history = History<Bench>.new(max_steps: 200)
 pub live can_undo = @history.can_undo()
@@ -57,10 +63,16 @@ fn step_to(next: Bench) {
   save(next)
 }
 
-fn save(next: Bench) { @saved.set(next) }
+fn save(next: Bench) {
+  sentences = news(@bench, next)
+  if not sentences.is_empty() { toasts.show(sentences.join(" ")) }
+  @previous = @bench
+  @saved.set(next)
+}
 
 // Another tab has changed the bench, and going on from an older one would erase its work.
 fn forget_the_past() {
   @history.clear()
+  @previous = none
   @refusal = none
 }

@@ -71,3 +71,10 @@ pub fn box_summary(bench: Bench) -> Text {
   counts = "{held} in stacks · {blocks.size - held - struck} free"
   if struck == 0 { counts } else { "{counts} · {struck} struck out" }
 }
+
+pub fn tally(stacks: [Stack]) -> Text {
+  built = stacks.count(stack => stack.is_built())
+  ready = "{built.with_noun("stack", "stacks")} to build"
+  if built == stacks.size { return "{ready}." }
+  "{ready}, and {(stacks.size - built).with_noun("length", "lengths")} waiting."
+}

@@ -52,6 +52,11 @@ li:last-child:not(:first-child) .line::before {
   font-size: 0.8125rem;
 }
 
+.line.moved {
+  background: linear-gradient(var(--highlighter) 0 0) center no-repeat;
+  background-size: calc(100% - 2 * var(--square)) 80%;
+}
+
 .pin { display: grid; color: var(--pencil); opacity: 0 }
 
 button.line:is(:hover, :focus-visible):enabled {

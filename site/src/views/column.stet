@@ -2,6 +2,7 @@
 import icons { Icon }
 import ./total { Total }
 import ../length { Length, places_for, show }
+import ../news { new_blocks }
 import ../obstacles { diagnose, obstacle_at }
 import ../offers { offers_for }
 import ../session
@@ -86,10 +87,12 @@ view Line(stack: Stack, block: Length, places: Int) {
   live obstacle = obstacle_at(session.bench, stack, block)
   live is_struck = @obstacle is some(:struck(_))
   live is_pinned = stack.pins.has(block)
+  live is_new = session.previous is some(before) and new_blocks(before, stack).has(block)
 
   <button
     class="plain line"
     class.wanting={@obstacle is not none}
+    class.moved={@is_new}
     class.struck={@is_struck}
     aria-label="Pin {show(block)} in stack {stack.name()}"
     aria-pressed={@is_pinned}

@@ -46,3 +46,15 @@
 
   select { width: auto }
 }
+
+footer {
+  display: flex;
+  flex-wrap: wrap;
+  justify-content: space-between;
+  gap: 0 1rem;
+  padding: 0.375rem var(--square);
+  border-top: 1px solid var(--ruling);
+
+  p { margin: 0 }
+  .hint { color: var(--pencil) }
+}

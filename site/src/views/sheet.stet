@@ -1,6 +1,7 @@
 // The squared paper that the sums are written on.
 import ../bench { max_limit }
 import ../session
+import ../wording { tally }
 import ./column { Column }
 import ./entry { LengthEntry }
 import ../length { Length, Unit }
@@ -20,6 +21,18 @@ pub view Sheet() {
       for stack in @stacks { <Column stack={stack}/> }
       if @stacks.is_empty() { <BlankSheet/> }
     </div>
+    if not @stacks.is_empty() {
+      <footer>
+        <p class="tally">
+          if session.is_example {
+            "These are examples. Clear the sheet to start your own."
+          } else {
+            {tally(@stacks)}
+          }
+        </p>
+        <p class="hint">"Press a figure to pin that block, or a total to change it."</p>
+      </footer>
+    }
   </section>
 }
 
