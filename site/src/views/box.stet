@@ -4,9 +4,11 @@ import widgets/menus
 import ../length { Length, show }
 import ../session
 import ../wording { box_summary, box_title }
+import ./box_editor { BoxEditor }
 import ./tag { Tag, hue_of }
 
 pub view OpenBox() {
+  var is_editing = false
   live struck = session.bench.struck
 
   <section class="box" aria-labelledby="box-title">
@@ -18,6 +20,7 @@ pub view OpenBox() {
           "Put back all struck blocks"
         </button>
       }
+      <button class="small" on.click={@is_editing = true}>"Change the box"</button>
     </header>
     <div class="lining">
       for i, row in session.bench.box.rows key i {
@@ -30,6 +33,7 @@ pub view OpenBox() {
       "Press a block to strike it out if it’s away or scratched, or to pin it in a stack."
     </p>
   </section>
+  if @is_editing { <BoxEditor on.close={@is_editing = false}/> }
 }
 
 view Slot(block: Length) {

@@ -1,0 +1,80 @@
+// A dialog in which she makes the page's box match her own.
+import widgets/dialog
+import ../block_set { Mistake, Standard }
+import ../length { Misreading, Unit }
+import ../session
+
+pub view BoxEditor(on.close) {
+  var opened_with = session.bench.box
+  var unit = session.bench.box.unit
+  var listing = session.bench.box.listing()
+  var problem: Text? = none
+
+  // The editor stays open behind a refusal, so that backing out doesn't lose her typing.
+  task close_once_changed {
+    run while session.bench.box != @opened_with
+
+    on.close()
+  }
+
+  fn start_from(standard: Standard) {
+    @unit = standard.unit
+    @listing = standard.contents().listing()
+    @problem = none
+  }
+
+  fn use_box() {
+    box = block_set.parse(@listing, @unit) catch error {
+      @problem = match error {
+        Mistake(mistake) => mistake.message()
+        Misreading(misreading) => misreading.message()
+      }
+
+      return
+    }
+
+    if box == @opened_with { on.close() } else { session.make(:use_box(box)) }
+  }
+
+  <dialog.Dialog class="editor" aria-labelledby="editor-title" on.close={on.close()}>
+    <h2 id="editor-title">"What’s in your box?"</h2>
+    <form on.submit={use_box()}>
+      <div class="row" role="group" aria-label="Standard sets">
+        for standard in Standard.all {
+          <button
+            type="button"
+            class="small"
+            aria-pressed={@unit == standard.unit and @listing == standard.contents().listing()}
+            on.click={start_from(standard)}
+          >
+            {standard.title}
+          </button>
+        }
+      </div>
+      <label>
+        "Sizes"
+        <textarea
+          aria-label="Sizes"
+          rows="6"
+          spellcheck="false"
+          value={edit @listing}
+          on.input={@problem = none}
+        ></textarea>
+        <small>
+          "Each line is a row of the box: a list of sizes, or a series such as 1 to 9 by 0.5."
+        </small>
+      </label>
+      <label>
+        "Unit"
+        <select value={edit @unit}>
+          for choice in Unit.all { <option value={choice.name}>{choice.plural}</option> }
+        </select>
+      </label>
+      if @problem is some(problem) { <p role="alert">{problem}</p> }
+      <footer>
+        <button type="button" on.click={on.close()}>"Cancel"</button>
+        <button class="primary">"Use this box"</button>
+      </footer>
+    </form>
+  </dialog.Dialog>
+}

@@ -1,0 +1,49 @@
+import test_tabs { BrowserTab, css, role }
+import ../page_helpers { add, open_with, strike, sums }
+
+with test_tabs
+
+fn use_sizes(tab: BrowserTab, listing: Str) {
+  tab.click("Change the box")
+  tab.type("Sizes", listing)
+  tab.click("Use this box")
+}
+
+test "her own box replaces the standard one, and a struck size stays struck" {
+  tab = open_with("50")
+  strike(tab, "50")
+  use_sizes(tab, "24 26 50")
+  expect tab.texts(css(".box h2, .block .size")) == ["Metric, 3 blocks", "24", "26", "50"]
+  expect sums(tab) == ["A: 24 + 26 = 50"]
+  add(tab, "24")
+  expect tab.is_visible("The blocks that are left make no other length.")
+}
+
+test "a listing with a mistake changes nothing" {
+  tab = open_with("50")
+  use_sizes(tab, "1 to 3 by 1\n2")
+  expect tab.texts(css("dialog [role=alert]"))
+    == ["2 is listed twice. A box has one block of each size."]
+  tab.click("Cancel")
+  expect tab.count(css(".block")) == 87
+}
+
+test "a box that's refused stays in the editor" {
+  tab = open_with("50")
+  use_sizes(tab, "1 2")
+  tab.click("Leave it as it was")
+  expect tab.value("Sizes") == "1 2"
+}
+
+test "an inch box asks before it clears lengths that are in millimetres" {
+  tab = open_with("2")
+  strike(tab, "1")
+  tab.click("Change the box")
+  tab.click("Inch, 81 blocks")
+  tab.click("Use this box")
+  expect tab.is_visible("The sheet is cleared, since its lengths are in millimetres.")
+  tab.click("Go ahead anyway")
+  expect tab.is_visible("Lengths in inches") and tab.is_visible("0 in stacks · 81 free")
+  add(tab, "2.6437 in")
+  expect sums(tab) == ["A: 0.1007 + 0.1430 + 0.4000 + 2.0000 = 2.6437"]
+}
