@@ -3,13 +3,14 @@
 // arrangement, and leaves alone the stacks that nothing competes with.
 import ./budget { Budget, OutOfTime }
 import ./length { Length }
+import ./shortage { is_plainly_short }
 import ./stack { Stack }
 import ./supply { Supply, grain_of }
 
 // Builds the waiting stacks beside the others, which must not share blocks as they come in. Returns
 // none if no arrangement has room for them all.
 pub fn fit(stacks: [Stack], supply: Supply, limit: Int, edit budget: Budget) -> List<Stack>? {
-  if not has_enough_fine_blocks(stacks, supply) { return none }
+  if is_plainly_short(stacks.map(stack => stack.length), supply.sizes(), limit) { return none }
 
   var search = Search { supply, limit, goal: :any_arrangement }
   search.run(stacks, edit budget)
@@ -24,14 +25,6 @@ pub fn economize(stacks: [Stack], supply: Supply, limit: Int, edit budget: Budge
 }
 
 fn block_count(stacks: [Stack]) -> Int { stacks.sum(stack => stack.blocks.size) }
-
-// Ten lengths that end in thousandths can't share nine such blocks. Counting shows that at once,
-// where the search would try every way of handing them out.
-fn has_enough_fine_blocks(stacks: [Stack], supply: Supply) -> Bool {
-  needed = stacks.map(stack => grain_of(stack.length))
-  offered = supply.sizes().map(grain_of)
-  needed.all(grain => needed.count(it => it <= grain) <= offered.count(it => it <= grain))
-}
 
 // A stack during the search. Its blocks include all that it's been given, and none that it's been
 // denied or that another has been given.

@@ -23,6 +23,12 @@ test "too many lengths in thousandths are ruled out with no search" {
   expect fit(stacks, Supply(Standard.metric_87.contents().blocks()), 5, edit budget) is none
 }
 
+test "too many lengths with one ending, or too long together, are ruled out with no search" {
+  stacks = waiting(mms(each("5.125 10.245 15.365 21.505 25.005 7.775", "300 300 300")))
+  var budget = Budget(0)
+  expect fit(stacks, Supply(Standard.metric_87.contents().blocks()), 5, edit budget) is none
+}
+
 test "the search agrees with trying every arrangement" {
   var rng = random.new(1), possible = 0
   for _ in 0..300 {
