@@ -106,7 +106,11 @@ fn Supply.make_between(self, low: Int, high: Int, most: Int, edit budget: Budget
   size = @shortest_first.size
   budget.spend(size * setup_steps_per_block)
 
-  var search = Search { blocks: @finest_first, leeway: high - low }
+  // A range has no last decimal place to clear, and is narrowed faster by its long blocks.
+  is_range = low < high
+  longest_first = if is_range { @longest_first() } else { [] }
+  blocks = if is_range { longest_first[..] } else { @finest_first[..] }
+  var search = Search { blocks, is_longest_first: is_range, leeway: high - low }
   for count in 0..=min(most, size) {
     search.reach.push((@shortest_first[..count].sum(), @shortest_first[size - count..].sum()))
     if search.find(0, count, low, edit budget) { return search.found }
@@ -115,11 +119,18 @@ fn Supply.make_between(self, low: Int, high: Int, most: Int, edit budget: Budget
   none
 }
 
+// In this order, the only grain that's sure to divide the later blocks is the finest of all.
+fn Supply.longest_first(self) -> List<Block> {
+  grain = @finest_first.first()?.grain else 1
+  @shortest_first.reversed().map(size => Block { size, grain })
+}
+
 // About what it costs to narrow a supply and start on it, beside the cost of trying one block.
 const setup_steps_per_block = 3
 
 type Search {
   blocks: [Block],
+  is_longest_first: Bool,
   // How much more than the wanted total the blocks may add up to.
   leeway: Int,
   // The least and the most that each count of blocks can add up to.
@@ -142,6 +153,7 @@ fn Search.find(edit self, start: Int, count: Int, low: Int, edit budget: Budget)
   // Coarse blocks are tried first, which leaves the scarce fine ones for other stacks.
   for at in reverse start..end {
     (size, grain) = (@blocks[at].size, @blocks[at].grain)
+    if @is_longest_first and size * count < low { continue }
     if size > high or high % grain > @leeway { continue }
     if @find(at + 1, count - 1, low - size, edit budget) {
       @found.push(size)
