@@ -91,7 +91,19 @@ fn Choice.restores(self, block: Length) -> Bool {
 // The bench after a choice, whatever that costs.
 pub fn carried_out(bench: Bench, choice: Choice) -> Bench {
   draft = amended(bench.draft(), choice)
+  if only_restricts(bench, choice) and Bench.from_draft(draft) is some(unmoved) { return unmoved }
   Bench.from_draft(Draft { ..draft, stacks: arranged(draft) }) else panic("the search broke a rule")
+}
+
+// Such a choice frees no block. So if the stacks already meet it, they're left just as they are, as
+// she may be halfway through building them.
+fn only_restricts(bench: Bench, choice: Choice) -> Bool {
+  match choice {
+    :strike(block) => bench.holder(block) is none
+    :pin(letter, blocks) => not bench.held_by_others(letter).any(block => blocks.has(block))
+    :limit(limit) => limit <= bench.limit
+    else => false
+  }
 }
 
 // Writes down what's asked for, and leaves the stacks for `arranged` to mend.

@@ -81,3 +81,13 @@ test "a strike, a pin or a limit is refused only if no arrangement allows it" {
 
   expect 60 < refused < 240
 }
+
+test "on a crowded bench, nothing moves for a choice that the stacks already meet" {
+  lengths = "27.5 30.1 32.7 35.3 37.9 40 42.6 45.2 47.8 50"
+  var bench = bench_of(each(Standard.metric_47, Standard.metric_87).contents(), 10, lengths)
+  before = blocks_of(bench)
+  for stack in copy bench.stacks {
+    expect choose(edit bench, :pin(stack.letter, stack.blocks)) is none
+    expect blocks_of(bench) == before
+  }
+}
