@@ -45,3 +45,9 @@ html, body { background: var(--desk) }
   h1 { font-size: 1.75rem; color: var(--ink) }
   p { margin: 0 }
 }
+
+@media print {
+  html, body { background: white }
+  .page { padding: 0 }
+  .masthead :is(p, .row) { display: none }
+}

@@ -46,6 +46,7 @@ view Masthead() {
       <button class="ghost" disabled={not session.can_redo} on.click={session.go_forward()}>
         <Icon name={icons.redo_2}/>"Redo"
       </button>
+      <button class="ghost" on.click={Window.print()}><Icon name={icons.printer}/>"Print"</button>
     </div>
   </header>
 }

@@ -86,3 +86,13 @@ ul {
   color: #d9c9ba;
   box-shadow: inset 0 0 0 1px #f2594b99;
 }
+
+@media print {
+  .box, .lining, h2, .block { background: none; color: black; box-shadow: none }
+  .box { break-inside: avoid }
+  .lining, h2 { padding: 0 }
+  .block { border: 1px solid #bbb }
+  .taken { border: 2px solid black }
+  .struck { border-style: dashed; text-decoration: line-through }
+  header button, .hint { display: none }
+}

@@ -86,3 +86,8 @@ button.line:is(:hover, :focus-visible):enabled {
 
   strong { display: block; color: var(--red-ink); font: italic 700 1.0625rem/var(--square) var(--font-heading) }
 }
+
+@media print {
+  .column { break-inside: avoid }
+  .tool, .note :global(.offers) { display: none }
+}

@@ -58,3 +58,8 @@ footer {
   p { margin: 0 }
   .hint { color: var(--pencil) }
 }
+
+@media print {
+  .paper { box-shadow: none }
+  .paper > header, .hint { display: none }
+}
