@@ -9,7 +9,7 @@ test "the first visit shows worked examples" {
     "B: 5 + 20 = 25",
     "C: 1.007 + 1.008 + 1.110 + 8.000 + 30.000 = 41.125",
     "D: 1.005 + 1.120 = 2.125",
-    "E waits: 1.005 + 1.370 = 2.375",
+    "E waits: ? = 2.375",
   ]
 }
 

@@ -8,43 +8,45 @@ import ./supply { Supply }
 const steps_to_explain = 2_000_000
 
 pub type Obstacle =
-  | held(block: Length, holder: Stack)
-  | struck(block: Length)
+  | held(blocks: List<Length>, holder: Stack)
+  | struck(blocks: List<Length>)
   | over_limit(count: Int)
   | own_pins
   | beyond_the_box
   | undecided
 
-// `sketch` is a stack that would make the length but for the obstacles, or is empty if none would.
-pub data Diagnosis { sketch: List<Length> = [], obstacles: List<Obstacle> }
-
-pub fn diagnose(bench: Bench, stack: Stack) -> Diagnosis {
+pub fn diagnose(bench: Bench, stack: Stack) -> List<Obstacle> {
   var budget = Budget(steps_to_explain)
-  diagnose_within(bench, stack, edit budget) catch OutOfTime(_) {
-    Diagnosis { obstacles: [:undecided] }
-  }
+  diagnose_within(bench, stack, edit budget) catch OutOfTime(_) { [:undecided] }
 }
 
-fn diagnose_within(bench: Bench, stack: Stack, edit budget: Budget) -> Diagnosis {
-  sketch = find_sketch(bench, stack, edit budget) else {
-    unpinned = Supply(bench.box.blocks()).make(stack.length, max_limit, edit budget)
-    return Diagnosis { obstacles: [if unpinned is none { :beyond_the_box } else { :own_pins }] }
+fn diagnose_within(bench: Bench, stack: Stack, edit budget: Budget) -> List<Obstacle> {
+  if find_sketch(bench, stack, edit budget) is some(sketch) {
+    return obstacles_to(sketch, bench, stack)
   }
 
-  var obstacles = sketch.filter_map(block => obstacle_at(bench, stack, block))
+  unpinned = Supply(bench.box.blocks()).make(stack.length, max_limit, edit budget)
+  [if unpinned is none { :beyond_the_box } else { :own_pins }]
+}
+
+fn obstacles_to(sketch: [Length], bench: Bench, stack: Stack) -> List<Obstacle> {
+  var obstacles = List<Obstacle>()
   if sketch.size > bench.limit { obstacles.push(:over_limit(sketch.size)) }
+
+  struck = sketch.filter(block => bench.struck.has(block))
+  if not struck.is_empty() { obstacles.push(:struck(struck)) }
+
+  for other in bench.stacks {
+    held = sketch.filter(block => other.holds(block))
+    if other.letter != stack.letter and not held.is_empty() { obstacles.push(:held(held, other)) }
+  }
+
   if stack.is_undecided { obstacles.push(:undecided) }
-  Diagnosis { sketch, obstacles }
+  obstacles
 }
 
-// What keeps a stack from having this block, if anything does.
-pub fn obstacle_at(bench: Bench, stack: Stack, block: Length) -> Obstacle? {
-  if bench.struck.has(block) { return :struck(block) }
-  holder = try bench.holder(block)
-  if holder.letter == stack.letter { none } else { :held(block, holder) }
-}
-
-// A sketch goes over the limit only if it has to, and likewise for using struck blocks.
+// A sketch is a stack that would make the length if nothing were in the way. It goes over the limit
+// only if it has to, and likewise for using struck blocks.
 fn find_sketch(bench: Bench, stack: Stack, edit budget: Budget) -> List<Length>? {
   whole_box = Supply(bench.box.blocks()).without(stack.pins)
   rest = stack.length - stack.pins.sum()

@@ -2,33 +2,30 @@ import ./block_set { Standard }
 import ./choice { carried_out }
 import ./helpers { bench_of, box_of, mm, mms }
 
-fn diagnose_last(bench: Bench) -> Diagnosis { diagnose(bench, bench.stacks[bench.stacks.size - 1]) }
+fn diagnose_last(bench: Bench) -> List<Obstacle> {
+  diagnose(bench, bench.stacks[bench.stacks.size - 1])
+}
 
 test "only the block that's really needed is named, with the stack that holds it" {
   // 11.005 could use the 10 that's in A, but can do without it.
   bench = bench_of(Standard.metric_47.contents(), 4, "10 21.005 11.005")
-  diagnosis = diagnose_last(bench)
-  expect diagnosis.obstacles == [:held(mm("1.005"), bench.stacks[1])]
-  expect diagnosis.sketch.sum() == mm("11.005")
+  expect diagnose_last(bench) == [:held(mms("1.005"), bench.stacks[1])]
 }
 
 test "a struck block is named, beside a held one" {
   bench = carried_out(bench_of(box_of("1 4 9"), 2, "4 5"), :strike(mm("1")))
-  expect diagnose_last(bench).obstacles == [:struck(mm("1")), :held(mm("4"), bench.stacks[0])]
+  expect diagnose_last(bench) == [:struck(mms("1")), :held(mms("4"), bench.stacks[0])]
 }
 
 test "no stack is blamed when none is in the way" {
   box = box_of("1 2 4 20")
-  expect diagnose_last(bench_of(box, 2, "20 7"))
-    == Diagnosis { sketch: mms("1 2 4"), obstacles: [:over_limit(3)] }
-  expect diagnose_last(bench_of(box, 2, each("20 0.5", "20 2.5", "20 28"))).obstacles
-    == [:beyond_the_box]
-  expect diagnose_last(carried_out(bench_of(box, 2, "3"), :pin(0, mms("4")))).obstacles
-    == [:own_pins]
+  expect diagnose_last(bench_of(box, 2, "20 7")) == [:over_limit(3)]
+  expect diagnose_last(bench_of(box, 2, each("20 0.5", "20 2.5", "20 28"))) == [:beyond_the_box]
+  expect diagnose_last(carried_out(bench_of(box, 2, "3"), :pin(0, mms("4")))) == [:own_pins]
 }
 
 test "a search that ran out of time is owned up to" {
   bench = bench_of(box_of("1 4 9"), 2, "4 5")
   stack = Stack { ..bench.stacks[1], is_undecided: true }
-  expect diagnose(bench, stack).obstacles == [:held(mm("4"), bench.stacks[0]), :undecided]
+  expect diagnose(bench, stack) == [:held(mms("4"), bench.stacks[0]), :undecided]
 }

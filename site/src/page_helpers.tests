@@ -6,7 +6,7 @@ pub fn sums(tab: BrowserTab) -> List<Text> {
   List.filled_by(tab.count(css(".column")), at => {
     column = ".column:nth-of-type({at + 1})"
     letter = tab.texts(css("{column} header .tag")).join("")
-    blocks = tab.texts(css("{column} li .figure")).join(" + ")
+    blocks = tab.texts(css("{column} li")).join(" + ")
     total = tab.texts(css("{column} .total .figure")).join("")
     state = if tab.count(css("{column}.waiting")) > 0 { " waits" } else { "" }
     "{letter}{state}: {blocks} = {total}"

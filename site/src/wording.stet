@@ -14,12 +14,18 @@ pub fn listed(words: [Text]) -> Text {
 
 pub fn explain(obstacle: Obstacle, bench: Bench, stack: Stack) -> Text {
   match obstacle {
-    :held(block, holder) => {
-      how = if holder.pins.has(block) { "has pinned" } else { "holds" }
-      "It needs {show(block)}, which stack {holder.title()} {how}."
+    :held(blocks, holder) => {
+      how = if blocks.all(block => holder.pins.has(block)) { "has pinned" } else { "holds" }
+      "It needs {listed(blocks.map(show))}, which stack {holder.title()} {how}."
     }
-    :struck(block) => "It needs {show(block)}, which is struck out."
-    :over_limit(count) => "It takes {count} blocks, and the limit is {bench.limit}."
+    :struck(blocks) => {
+      verb = if blocks.size == 1 { "is" } else { "are" }
+      "It needs {listed(blocks.map(show))}, which {verb} struck out."
+    }
+    :over_limit(count) => {
+      subject = if stack.pins.is_empty() { "It" } else { "With its pins it" }
+      "{subject} takes {count} blocks, and the limit is {bench.limit}."
+    }
     :own_pins => "No stack of this length can include {listed(stack.pins.sorted().map(show))}."
     :beyond_the_box => explain_beyond_the_box(bench.box.blocks(), stack.length)
     :undecided => "The search stopped before it had tried every way to rearrange the others."

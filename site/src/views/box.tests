@@ -32,7 +32,7 @@ test "striking a block that a stack can't do without is refused, unless she insi
   strike(tab, "1.005")
   tab.click("Go ahead anyway")
   expect reasons(tab) == ["It needs 1.005, which is struck out."]
-  expect sums(tab) == ["A waits: 1.005 + 1.120 = 2.125"]
+  expect sums(tab) == ["A waits: ? = 2.125"]
   tab.click(each("Put back 1.005", "Put back all struck blocks"))
   expect sums(tab) == ["A: 1.005 + 1.120 = 2.125"] and tab.count(css(".box .struck")) == 0
 }

@@ -42,22 +42,22 @@ li:last-child:not(:first-child) .line::before {
   &:hover { color: var(--ink); background: var(--ruling) }
 }
 
-.mark {
+.pin {
   position: absolute;
   right: 0;
   display: grid;
   place-items: center;
   width: var(--square);
   height: var(--square);
+  color: var(--pencil);
   font-size: 0.8125rem;
+  opacity: 0;
 }
 
 .line.moved {
   background: linear-gradient(var(--highlighter) 0 0) center no-repeat;
   background-size: calc(100% - 2 * var(--square)) 80%;
 }
-
-.pin { display: grid; color: var(--pencil); opacity: 0 }
 
 button.line:is(:hover, :focus-visible):enabled {
   background: color-mix(in srgb, var(--ruling) 60%, transparent);
@@ -73,14 +73,12 @@ button.line:is(:hover, :focus-visible):enabled {
 }
 
 .waiting {
-  .line { color: var(--pencil) }
-  .wanting, :global(.total) { color: var(--red-ink) }
-  .struck :global(.figure) { text-decoration: line-through }
+  .unknown, :global(.total) { color: var(--red-ink) }
   .unknown { justify-content: center; font: 1.125rem/var(--square) var(--font-figures) }
 }
 
 .note {
-  width: calc(11 * var(--square));
+  width: calc(12 * var(--square));
   font-size: 0.875rem;
   line-height: var(--square);
 

@@ -1,15 +1,15 @@
 // One stack, set out as a sum.
 import icons { Icon }
-import ./total { Total }
 import ../length { Length, places_for, show }
 import ../news { new_blocks }
-import ../obstacles { diagnose, obstacle_at }
+import ../obstacles { diagnose }
 import ../offers { offers_for }
 import ../session
 import ../stack { Stack }
 import ./advice { Advice }
 import ./figure { Figure }
 import ./tag { Tag }
+import ./total { Total }
 
 pub view Column(stack: Stack) {
   <article class="column" class.waiting={not stack.is_built()} aria-label="Stack {stack.name()}">
@@ -21,12 +21,12 @@ pub view Column(stack: Stack) {
   </article>
 }
 
-// A length that can't be made is sketched in pencil, with what's in its way marked in red.
+// A length that can't be made is a sum with a number missing. It has only its pinned blocks.
 view Waiting(stack: Stack) {
-  live diagnosis = diagnose(session.bench, stack)
+  live obstacles = diagnose(session.bench, stack)
   live offers = offers_for(session.bench, stack)
 
-  <Sum stack={stack} blocks={@diagnosis.sketch}/>
+  <Sum stack={stack} blocks={stack.pins.sorted()}/>
   <div class="note">
     <strong>
       if stack.is_undecided { "No stack found" } else { "Can’t be made" }
@@ -34,7 +34,7 @@ view Waiting(stack: Stack) {
     <Advice
       bench={session.bench}
       stack={stack}
-      obstacles={@diagnosis.obstacles}
+      obstacles={@obstacles}
       offers={@offers}
       on.accept={session.make(:accept(value))}
     />
@@ -50,7 +50,7 @@ view Sum(stack: Stack, blocks: List<Length>) {
       for block in blocks {
         <li><Line stack={stack} block={block} places={@places}/></li>
       }
-      if blocks.is_empty() { <li class="line unknown">"?"</li> }
+      if not stack.is_built() { <li class="line unknown">"?"</li> }
     </ol>
     <Total stack={stack} places={@places}/>
   </div>
@@ -84,28 +84,17 @@ view Heading(stack: Stack) {
 }
 
 view Line(stack: Stack, block: Length, places: Int) {
-  live obstacle = obstacle_at(session.bench, stack, block)
-  live is_struck = @obstacle is some(:struck(_))
   live is_pinned = stack.pins.has(block)
   live is_new = session.previous is some(before) and new_blocks(before, stack).has(block)
 
   <button
     class="plain line"
-    class.wanting={@obstacle is not none}
     class.moved={@is_new}
-    class.struck={@is_struck}
     aria-label="Pin {show(block)} in stack {stack.name()}"
     aria-pressed={@is_pinned}
-    disabled={@is_struck}
     on.click={session.set_pinned(stack.letter, [block], not @is_pinned)}
   >
     <Figure length={block} places={places}/>
-    <span class="mark">
-      if @obstacle is some(:held(_, holder)) {
-        <Tag letter={holder.letter}/>
-      } else {
-        <span class="pin"><Icon name={icons.pin}/></span>
-      }
-    </span>
+    <span class="pin"><Icon name={icons.pin}/></span>
   </button>
 }

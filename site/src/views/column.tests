@@ -7,7 +7,7 @@ test "a pinned block stays where it is, until it's unpinned" {
   tab = open_with("21.005")
   tab.click("Pin 1.005 in stack A")
   add(tab, "2.125")
-  expect sums(tab) == ["A: 1.005 + 20.000 = 21.005", "B waits: 1.005 + 1.120 = 2.125"]
+  expect sums(tab) == ["A: 1.005 + 20.000 = 21.005", "B waits: ? = 2.125"]
   expect reasons(tab) == ["It needs 1.005, which stack A (21.005) has pinned."]
   expect pins(tab) == ["1.005"] and tab.is_visible("Block 1.005, pinned in stack A")
   tab.click("Pin 1.005 in stack A")
@@ -53,7 +53,8 @@ test "a pin that no stack could include is refused" {
 
 test "a waiting length can take its block from the stack that holds it" {
   tab = open_with("2.125 2.375")
-  tab.click("Pin 1.005 in stack B")
+  press_block(tab, "1.005")
+  tab.click("Pin in stack B (2.375)")
   expect tab.texts(css("dialog .reasons")) == ["It needs 1.005, which stack B (2.375) has pinned."]
   tab.click("Use 2.126 (+0.001)")
   expect sums(tab) == ["A: 1.006 + 1.120 = 2.126", "B: 1.005 + 1.370 = 2.375"]

@@ -49,7 +49,7 @@ pub view RefusalDialog(refusal: Refusal) {
 }
 
 view LostStack(refusal: Refusal, stack: Stack) {
-  live obstacles = diagnose(refusal.outcome, stack).obstacles
+  live obstacles = diagnose(refusal.outcome, stack)
   live offers = offers_after(refusal, stack)
 
   <strong>

@@ -35,7 +35,7 @@ test "going ahead anyway leaves the length waiting until there's room" {
   tab = open_with("7.7 50")
   tab.type(limit, "Up to 1")
   tab.click("Go ahead anyway")
-  expect sums(tab) == ["A waits: 1.2 + 6.5 = 7.7", "B: 50 = 50"]
+  expect sums(tab) == ["A waits: ? = 7.7", "B: 50 = 50"]
   tab.type(limit, "Up to 2")
   expect sums(tab) == ["A: 1.2 + 6.5 = 7.7", "B: 50 = 50"]
 }
