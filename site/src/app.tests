@@ -97,3 +97,9 @@ test "another tab's work can't be erased by Undo, or by a refusal that was left 
   expect not tab.is_visible("Go ahead anyway") and tab.is_disabled("Undo")
   expect sums(tab)[1] == "B: 60 = 60"
 }
+
+test "the page fits a phone, even with the widest length" {
+  tab = open_with("41.125 9999.999999")
+  tab.resize(375, 800)
+  expect not tab.overflows_horizontally(css("html"))
+}

@@ -6,6 +6,7 @@ p { margin: 0 }
 button {
   height: calc(1.5 * var(--square));
   min-height: 0;
+  line-height: 1;
   margin-block: calc(var(--square) / 4);
   border: 1px solid var(--primary-text);
   background: var(--paper);

@@ -17,7 +17,7 @@ header {
   gap: 0.5rem 0.875rem;
   min-height: 2rem;
 
-  button { border-color: #fbeedd66; background: #0003; color: inherit }
+  button { border: 1px solid #fbeedd55; background: #0003; color: inherit }
   button:hover { background: #0005 }
 }
 
@@ -35,7 +35,6 @@ h2 {
 
 p { margin: 0; font-size: 0.875rem }
 .summary { margin-right: auto }
-.hint { text-align: center }
 
 .lining {
   display: grid;

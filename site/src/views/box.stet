@@ -15,6 +15,7 @@ pub view OpenBox() {
     <header>
       <h2 id="box-title">{box_title(session.bench.box)}</h2>
       <p class="summary">{box_summary(session.bench)}</p>
+      <p class="hint">"Press a block to strike it out, or to pin it in a stack."</p>
       if not @struck.is_empty() {
         <button class="small" on.click={session.make(:restore(@struck))}>
           "Put back all struck blocks"
@@ -29,9 +30,6 @@ pub view OpenBox() {
         </ul>
       }
     </div>
-    <p class="hint">
-      "Press a block to strike it out if it’s away or scratched, or to pin it in a stack."
-    </p>
   </section>
   if @is_editing { <BoxEditor on.close={@is_editing = false}/> }
 }

@@ -1,5 +1,5 @@
 /* Every size here is a whole number of squares, so that the digits stay on the paper's grid. */
-.column { display: flex; flex-wrap: wrap; align-items: start; gap: var(--square) }
+.column { display: flex; flex-wrap: wrap; align-items: start; gap: var(--square); max-width: 100% }
 
 .sum {
   min-width: calc(4 * var(--square));
@@ -79,6 +79,7 @@ button.line:is(:hover, :focus-visible):enabled {
 
 .note {
   width: calc(12 * var(--square));
+  max-width: 100%;
   font-size: 0.875rem;
   line-height: var(--square);
 

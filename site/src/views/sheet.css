@@ -59,6 +59,10 @@ footer {
   .hint { color: var(--pencil) }
 }
 
+@media (max-width: 30rem) {
+  .paper > header { justify-content: space-between; column-gap: 0; padding-inline: 0.75rem }
+}
+
 @media print {
   .paper { box-shadow: none }
   .paper > header, .hint { display: none }

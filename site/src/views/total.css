@@ -21,5 +21,6 @@
 }
 
 form { display: grid; grid-template-columns: 1fr auto; align-items: end; gap: 0.5rem }
+form button { align-self: end }
 input { font-family: var(--font-figures) }
 p { grid-column: 1 / -1; margin: 0; color: var(--red-ink); overflow-wrap: anywhere }
