@@ -1,0 +1,56 @@
+import random
+import ./bench { Limit }
+import ./block_set { Standard }
+import ./budget { Budget }
+import ./choice { carried_out, choose }
+import ./obstacles { diagnose }
+import ./supply { Supply }
+
+fn any_choice(bench: Bench, edit rng: random.Rng) -> Choice {
+  var blocks = bench.box.blocks()
+  rng.shuffle(edit blocks)
+  length = Length(blocks[..1 + rng.below(4)].sum())
+  if bench.stacks.size < 8 { return :add([length]) }
+
+  stack = bench.stacks[rng.below(bench.stacks.size)]
+  match rng.below(9) {
+    0 => :remove(stack.letter)
+    1 => :resize(stack.letter, length)
+    2 => :strike(stack.blocks.first() else blocks[0])
+    3 => :restore(bench.struck)
+    4 => :limit(Limit(2 + rng.below(6)))
+    5 => :pin(stack.letter, [blocks[0]])
+    6 => :pin(stack.letter, stack.blocks)
+    7 => :unpin(stack.letter, stack.pins)
+    else => :use_box(Standard.all[rng.below(Standard.all.size)].contents())
+  }
+}
+
+// A length only waits if the free blocks can't make it, and it then has a reason and a way out.
+fn check_waiting(bench: Bench, stack: Stack) {
+  unavailable = bench.held_by_others(stack.letter) + bench.struck + stack.pins
+  (rest, room) = (stack.length - stack.pins.sum(), bench.limit - stack.pins.size)
+  var budget = Budget(100_000_000)
+  expect Supply(bench.box.blocks()).without(unavailable).make(rest, room, edit budget) is none
+  expect diagnose(bench, stack).any(obstacle => obstacle is not :undecided)
+
+  offer = offers_for(bench, stack).first() else panic("no offer")
+  expect offer.terms is :other_length
+  expect carried_out(bench, :accept(offer)).stack(stack.letter) is some(made) and made.is_built()
+}
+
+test "in long sessions with real boxes, every refusal and every waiting length is explained" {
+  set_time_limit(3m)
+  var rng = random.new(each(1..=4))
+  var bench = Bench(Standard.metric_87.contents(), 5)
+  for _ in 0..60 {
+    if choose(edit bench, any_choice(bench, edit rng)) is some(refusal) {
+      expect not losses(bench, refusal).is_empty()
+      if rng.below(2) == 0 { bench = refusal.outcome }
+    }
+
+    for stack in bench.stacks {
+      if not stack.is_built() { check_waiting(bench, stack) }
+    }
+  }
+}
