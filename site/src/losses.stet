@@ -29,7 +29,7 @@ fn takes_back(offer: Offer, choice: Choice) -> Bool {
   match offer.terms {
     :restore(blocks) => choice is :strike(block) and blocks.has(block)
     :raise_limit(_) => choice is :limit(_)
-    :other_length | :unpin =>
-      choice is :pin(letter, _) and letter == offer.stack.letter and offer.stack.pins.is_empty()
+    :unpin => choice is :pin(letter, _) and letter == offer.stack.letter
+    :other_length => false
   }
 }

@@ -59,3 +59,12 @@ test "a waiting length can take its block from the stack that holds it" {
   tab.click("Use 2.126 (+0.001)")
   expect sums(tab) == ["A: 1.006 + 1.120 = 2.126", "B: 1.005 + 1.370 = 2.375"]
 }
+
+test "a pin too many is refused, and nearby lengths are still offered" {
+  tab = open_with("7.7")
+  tab.type("Blocks per stack", "Up to 2")
+  tab.click("Pin all of stack A")
+  press_block(tab, "5")
+  tab.click("Pin in stack A (7.7)")
+  expect offers(tab) == ["Unpin and use 7.69 (−0.01)", "Unpin and use 7.71 (+0.01)"]
+}
