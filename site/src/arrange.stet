@@ -16,7 +16,6 @@ pub fn arranged(take draft: Draft, steps: Int = steps_to_fit) -> List<Stack> {
   waiting = draft.stacks.filter(stack => not stack.is_built()).map(stack => stack.letter)
   for edit stack in draft.stacks {
     if broken.has(stack.letter) { stack.blocks.clear() }
-    stack.is_undecided = false
   }
 
   // A stack that was standing comes before a length that was only waiting.
@@ -30,7 +29,16 @@ pub fn arranged(take draft: Draft, steps: Int = steps_to_fit) -> List<Stack> {
 
   shorten_each(edit draft)
   if economize(edit draft, built(draft), steps_to_economize) { shorten_each(edit draft) }
+  retry_undecided(edit draft, min(steps, steps_for_one))
   draft.stacks
+}
+
+// Shortening the stacks may have freed the very blocks that a search gave up on finding.
+fn retry_undecided(edit draft: Draft, steps: Int) {
+  for stack in draft.stacks.filter(it => it.is_undecided) {
+    var budget = Budget(steps)
+    build(edit draft, stack.letter, edit budget)
+  }
 }
 
 fn built(draft: Draft) -> List<Stack> { draft.stacks.filter(stack => stack.is_built()) }
@@ -43,7 +51,8 @@ fn is_broken(draft: Draft, stack: Stack) -> Bool {
 
 // Builds one waiting length, if that can be done with every other stack still standing.
 fn build(edit draft: Draft, letter: Letter, edit budget: Budget) {
-  stack = copy (draft.stacks.first_where(it => it.letter == letter) else panic("no such stack"))
+  waiting = draft.stacks.first_where(it => it.letter == letter) else panic("no such stack")
+  stack = Stack { ..waiting, is_undecided: false }
   group = built(draft) + [stack]
   fitted = sharing.fit(
     group,
@@ -54,7 +63,7 @@ fn build(edit draft: Draft, letter: Letter, edit budget: Budget) {
     return draft.put(Stack { ..stack, is_undecided: true })
   }
 
-  for member in fitted else [] { draft.put(member) }
+  for member in fitted else [stack] { draft.put(member) }
 }
 
 // This is quick, so it can tidy a bench that's too crowded for a search of all its stacks.

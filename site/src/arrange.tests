@@ -50,5 +50,6 @@ test "a stack is rebuilt to save a block, but not for an equal one" {
 test "a length is undecided, and not impossible, if the search runs out of time" {
   draft = draft_of(box_of("1 2 3"), 2, "5")
   expect arranged(draft, steps: 1).map(it => (it.is_built(), it.is_undecided)) == [(false, true)]
-  expect arranged(draft).map(it => (it.is_built(), it.is_undecided)) == [(true, false)]
+  undecided = Draft { ..draft, stacks: arranged(draft, steps: 1) }
+  expect arranged(undecided).map(it => (it.is_built(), it.is_undecided)) == [(true, false)]
 }
