@@ -25,6 +25,11 @@ view Page() {
     }}
   >
     <Masthead/>
+    if session.is_unreadable {
+      <p class="alert warning">
+        "Your saved sheet couldn’t be read. Check the box, and strike out its blocks again."
+      </p>
+    }
     <Sheet/>
     <OpenBox/>
     if session.refusal is some(refusal) { <RefusalDialog refusal={refusal}/> }

@@ -80,6 +80,7 @@ test "a saved bench that breaks a rule is never shown" {
   tab.store(:local, "bench", saved.replace(`"length":50000000`, `"length":50000001`))
   tab.reload()
   expect sums(tab)[0] == "A: 1.2 + 6.5 = 7.7"
+  expect tab.has_text(css(".alert"), "Your saved sheet couldn’t be read.")
 }
 
 test "the page still works when nothing can be saved" {

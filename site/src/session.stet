@@ -17,6 +17,7 @@ const example = carried_out(
 
 live saved = storage.slot("bench", example, on.outside_change: forget_the_past())
 pub live bench = @saved.value
+pub live is_unreadable = @saved.is_unreadable
 pub live is_example = @bench.stacks.map(it => it.length) == example.stacks.map(it => it.length)
 
 // The bench before the latest change, from which the page marks the blocks that moved.
