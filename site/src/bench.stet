@@ -26,12 +26,14 @@ pub type Bench {
       every j in 0..i { stack.blocks[i] != stack.blocks[j] }
     }
   }
+  // allow(slow-guard): There are at most 26 stacks.
   claim every i in 0..@stacks.size {
     every j in 0..i {
       every block in @stacks[i].blocks { not @stacks[j].blocks.has(block) }
     }
   }
   // Every block that appears is from the box, and isn't struck out.
+  // allow(slow-guard): A box has at most 200 blocks.
   claim every stack in @stacks {
     every block in stack.blocks { @box.has(block) and not @struck.has(block) }
   }
@@ -40,6 +42,7 @@ pub type Bench {
     every pin in stack.pins { stack.blocks.is_empty() or stack.blocks.has(pin) }
   }
   // A letter names one stack.
+  // allow(slow-guard): There are at most 26 stacks.
   claim every i in 0..@stacks.size {
     every j in 0..i { @stacks[i].letter != @stacks[j].letter }
   }

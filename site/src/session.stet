@@ -10,15 +10,16 @@ import ./length { Length }
 import ./stack { Letter }
 
 // The last two lengths both need the 1.005 block, so a first visit shows one of them waiting.
-const example = carried_out(
-  Bench(Standard.metric_87.contents(), 5),
-  :add([7_700_000, 25_000_000, 41_125_000, 2_125_000, 2_375_000]),
-)
+const example_lengths: List<Length> = [7_700_000, 25_000_000, 41_125_000, 2_125_000, 2_375_000]
 
-live saved = storage.slot("bench", example, on.outside_change: forget_the_past())
+fn example() -> Bench {
+  carried_out(Bench(Standard.metric_87.contents(), 5), :add(example_lengths))
+}
+
+live saved = storage.slot("bench", example(), on.outside_change: forget_the_past())
 pub live bench = @saved.value
 pub live is_unreadable = @saved.is_unreadable
-pub live is_example = @bench.stacks.map(it => it.length) == example.stacks.map(it => it.length)
+pub live is_example = @bench.stacks.map(it => it.length) == example_lengths
 
 // The bench before the latest change, from which the page marks the blocks that moved.
 pub var previous: Bench? = none
