@@ -1,3 +1,4 @@
+import random
 import ./block_set { Standard }
 import ./budget { OutOfTime }
 import ./helpers { Pick, mm, mms, small_block, small_blocks, subsets }
@@ -38,4 +39,18 @@ test "the search agrees with trying every stack" (box: List<Pick>, parts: [Pick;
   above = supply.make_shortest(total, mm("100"), most, edit budget)
   expect below.map(it => it.sum()) == totals.filter(it => 0 < it <= total).max()
   expect above.map(it => it.sum()) == totals.filter(it => it >= total).min()
+}
+
+test "every total is made with the fewest blocks, where many stacks have the same part sums" {
+  var rng = random.new(4), sizes = List.filled_by(30, i => Length(i + 1))
+  for _ in 0..100 {
+    rng.shuffle(edit sizes)
+    supply = Supply(sizes[..10])
+    tallest_first = subsets(sizes[..10], 6).sorted_by(stack => -stack.size)
+    var fewest = Map<Int, Int>(), budget = Budget(100_000_000)
+    for stack in tallest_first { fewest[stack.sum()] = stack.size }
+    for total, count in fewest {
+      expect supply.make(total, 6, edit budget).map(it => it.size) == count
+    }
+  }
 }

@@ -68,3 +68,13 @@ test "a pin too many is refused, and nearby lengths are still offered" {
   tab.click("Pin in stack A (7.7)")
   expect offers(tab) == ["Unpin and use 7.69 (−0.01)", "Unpin and use 7.71 (+0.01)"]
 }
+
+test "a waiting length shows its pinned block, which can be unpinned there" {
+  tab = open_with("7.7")
+  press_block(tab, "7.5")
+  tab.click("Pin in stack A (7.7)")
+  tab.click("Go ahead anyway")
+  expect sums(tab) == ["A waits: 7.5 + ? = 7.7"]
+  tab.click("Pin 7.5 in stack A")
+  expect sums(tab) == ["A: 1.2 + 6.5 = 7.7"]
+}
