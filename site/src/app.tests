@@ -1,4 +1,4 @@
-import test_tabs { css, open_tab, role }
+import test_tabs { BrowserTab, css, open_tab, role }
 import ./page_helpers { add, open_with, pins, strike, sums }
 
 with test_tabs
@@ -74,13 +74,31 @@ test "the stacks, strikes, pins and limit outlast a reload" {
   expect tab.is_visible("Block 50, struck out") and tab.value("Blocks per stack") == "3"
 }
 
-test "a saved bench that breaks a rule is never shown" {
-  tab = open_with("50")
+// Changes the saved text, as a hand or another version of the page might.
+fn tamper(tab: BrowserTab, part: Str, replacement: Str) {
   saved = tab.stored(:local, "bench") else panic("nothing was saved")
-  tab.store(:local, "bench", saved.replace(`"length":50000000`, `"length":50000001`))
+  expect saved.count(part) == 1
+  tab.store(:local, "bench", saved.replace(part, replacement))
   tab.reload()
+}
+
+fn expect_unreadable(tab: BrowserTab) {
   expect sums(tab)[0] == "A: 1.2 + 6.5 = 7.7"
   expect tab.has_text(css(".alert"), "Your saved sheet couldn’t be read.")
+}
+
+test "a saved bench that breaks a rule is never shown" {
+  tab = open_with("50")
+  tamper(tab, `"length":50000000`, `"length":50000001`)
+  expect_unreadable(tab)
+}
+
+test "a saved waiting length can't pin a struck block, or another stack's" {
+  tab = open_with("50 0.1")
+  strike(tab, "20")
+  waiting = `"blocks":[],"pins":[`
+  tamper(tab, waiting, waiting + each("20000000", "50000000", "20000000,50000000"))
+  expect_unreadable(tab)
 }
 
 test "the page still works when nothing can be saved" {

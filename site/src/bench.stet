@@ -41,6 +41,22 @@ pub type Bench {
   claim every stack in @stacks {
     every pin in stack.pins { stack.blocks.is_empty() or stack.blocks.has(pin) }
   }
+  // A waiting length's pins are drawn in its sum, so they keep the same rules as a stack's blocks.
+  claim every stack in @stacks {
+    every i in 0..stack.pins.size {
+      every j in 0..i { stack.pins[i] != stack.pins[j] }
+    }
+  }
+  // allow(slow-guard): There are at most 26 stacks.
+  claim every i in 0..@stacks.size {
+    every j in 0..@stacks.size {
+      every pin in @stacks[i].pins { i == j or not @stacks[j].holds(pin) }
+    }
+  }
+  // allow(slow-guard): A box has at most 200 blocks.
+  claim every stack in @stacks {
+    every pin in stack.pins { @box.has(pin) and not @struck.has(pin) }
+  }
   // A letter names one stack.
   // allow(slow-guard): There are at most 26 stacks.
   claim every i in 0..@stacks.size {
@@ -49,6 +65,19 @@ pub type Bench {
 
 // A saved bench is only read back if it keeps those rules.
 pub Bench is Json
+
+// The rules as she sees them. Each figure above a total, even a waiting one, is a block that she
+// can take from the box, and is written nowhere else on the sheet.
+pub proof fn each_figure_is_its_own_block(bench: Bench, column: Int, line: Int) {
+  require 0 <= column < bench.stacks.size and 0 <= line < bench.stacks[column].figures().size
+
+  spec block = bench.stacks[column].figures()[line]
+  claim bench.box.blocks().has(block) and not bench.struck.has(block)
+  claim every i in 0..bench.stacks.size {
+    figures = bench.stacks[i].figures()
+    every j in 0..figures.size { figures[j] != block or (i == column and j == line) }
+  }
+}
 
 // A bench that's being worked out, and may break the rules.
 pub data Draft { box: BlockSet, struck: List<Length> = [], limit: Limit, stacks: List<Stack> = [] }
@@ -64,6 +93,12 @@ pub fn Bench.from_draft(draft: Draft) -> Bench? {
   if not draft.stacks.all(stack => draft.allows(stack)) { return none }
   if not are_all_apart(draft.stacks) { return none }
   Bench { box: draft.box, struck: draft.struck, limit: draft.limit, stacks: draft.stacks }
+}
+
+// A saved bench is tested against the claims alone, so that check mustn't know a rule that they
+// lack.
+pub proof fn every_bench_passes_the_check(bench: Bench) {
+  claim Bench.from_draft(bench.draft()) is not none
 }
 
 pub fn Bench.draft(self) -> Draft {
@@ -102,6 +137,8 @@ pub fn Draft.allows(self, stack: Stack) -> Bool {
 }
 
 fn has_repeats(blocks: [Length]) -> Bool {
+  claim result == not blocks.all_distinct(block => block)
+
   for i in 0..blocks.size {
     for j in 0..i {
       if blocks[i] == blocks[j] { return true }
@@ -112,6 +149,10 @@ fn has_repeats(blocks: [Length]) -> Bool {
 }
 
 fn are_all_apart(stacks: [Stack]) -> Bool {
+  claim result == every i in 0..stacks.size {
+    every j in 0..i { are_apart(stacks[i], stacks[j]) }
+  }
+
   for i in 0..stacks.size {
     for j in 0..i {
       if not are_apart(stacks[i], stacks[j]) { return false }

@@ -26,5 +26,10 @@ pub fn Stack.title(self) -> Text { "{@name()} ({show(@length)})" }
 
 pub fn Stack.is_built(self) -> Bool { not @blocks.is_empty() }
 
+// The blocks that are written in its sum. A waiting length has only its pinned ones.
+pub fn Stack.figures(self) -> List<Length> {
+  if @is_built() { @blocks } else { @pins.sorted() }
+}
+
 // A waiting length keeps its pinned blocks from the others too.
 pub fn Stack.holds(self, block: Length) -> Bool { @blocks.has(block) or @pins.has(block) }

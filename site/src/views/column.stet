@@ -13,20 +13,16 @@ import ./total { Total }
 
 pub view Column(stack: Stack) {
   <article class="column" class.waiting={not stack.is_built()} aria-label="Stack {stack.name()}">
-    if stack.is_built() {
-      <Sum stack={stack} blocks={stack.blocks}/>
-    } else {
-      <Waiting stack={stack}/>
-    }
+    if stack.is_built() { <Sum stack={stack}/> } else { <Waiting stack={stack}/> }
   </article>
 }
 
-// A length that can't be made is a sum with a number missing. It has only its pinned blocks.
+// A length that can't be made is a sum with a number missing.
 view Waiting(stack: Stack) {
   live obstacles = diagnose(session.bench, stack)
   live offers = offers_for(session.bench, stack)
 
-  <Sum stack={stack} blocks={stack.pins.sorted()}/>
+  <Sum stack={stack}/>
   <div class="note">
     <strong>
       if stack.is_undecided { "No stack found" } else { "Can’t be made" }
@@ -41,13 +37,14 @@ view Waiting(stack: Stack) {
   </div>
 }
 
-view Sum(stack: Stack, blocks: List<Length>) {
-  live places = places_for(blocks + [stack.length])
+view Sum(stack: Stack) {
+  live blocks = stack.figures()
+  live places = places_for(@blocks + [stack.length])
 
   <div class="sum">
     <Heading stack={stack}/>
     <ol>
-      for block in blocks {
+      for block in @blocks {
         <li><Line stack={stack} block={block} places={@places}/></li>
       }
       if not stack.is_built() { <li class="line unknown">"?"</li> }
