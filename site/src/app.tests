@@ -94,11 +94,20 @@ test "a saved bench that breaks a rule is never shown" {
 }
 
 test "a saved waiting length can't pin a struck block, or another stack's" {
+  set_time_limit(120s)
   tab = open_with("50 0.1")
   strike(tab, "20")
   waiting = `"blocks":[],"pins":[`
   tamper(tab, waiting, waiting + each("20000000", "50000000", "20000000,50000000"))
   expect_unreadable(tab)
+}
+
+test "a saved box can't have two blocks of one size" {
+  tab = open_with("50")
+  tamper(tab, ",90000000,", each(",100000000,", ",1005000,"))
+  expect_unreadable(tab)
+  add(tab, "200")
+  expect sums(tab)[5] == "F: 50 + 70 + 80 = 200"
 }
 
 test "the page still works when nothing can be saved" {

@@ -1,6 +1,6 @@
 // Everything that's on the technician's bench, and the rules that it always keeps.
 import json { Json }
-import ./block_set { BlockSet }
+import ./block_set { BlockSet, has_repeats }
 import ./length { Length }
 import ./stack { Letter, Stack }
 
@@ -134,18 +134,6 @@ pub fn Draft.allows(self, stack: Stack) -> Bool {
     and stack.blocks.all(block => @is_usable(block))
     and stack.pins.all(pin => stack.blocks.has(pin))
     and not has_repeats(stack.blocks)
-}
-
-fn has_repeats(blocks: [Length]) -> Bool {
-  claim result == not blocks.all_distinct(block => block)
-
-  for i in 0..blocks.size {
-    for j in 0..i {
-      if blocks[i] == blocks[j] { return true }
-    }
-  }
-
-  false
 }
 
 fn are_all_apart(stacks: [Stack]) -> Bool {

@@ -5,11 +5,35 @@ import ./length { Length, Unit, show }
 pub const max_blocks = 200
 
 // The blocks are kept in rows, as they are in the box.
-pub data BlockSet is Json { unit: Unit, rows: List<List<Length>> }
+pub type BlockSet { pub readonly unit: Unit, pub readonly rows: List<List<Length>> }
+  claim 1 <= @rows.sum(row => row.size) <= max_blocks
+  // No size comes twice, in one row or in two. The search would never settle who had such a block.
+  claim every row in @rows { not has_repeats(row) }
+  // allow(slow-guard): A box has at most 200 blocks.
+  claim every i in 0..@rows.size {
+    every j in 0..i {
+      every block in @rows[i] { not @rows[j].has(block) }
+    }
+  }
+
+// A saved box is only read back if it keeps those rules.
+pub BlockSet is Json
 
 pub fn BlockSet.has(self, block: Length) -> Bool { @rows.any(row => row.has(block)) }
 
 pub fn BlockSet.blocks(self) -> List<Length> { @rows.flat_map(row => row) }
+
+pub fn has_repeats(blocks: [Length]) -> Bool {
+  claim result == not blocks.all_distinct(block => block)
+
+  for i in 0..blocks.size {
+    for j in 0..i {
+      if blocks[i] == blocks[j] { return true }
+    }
+  }
+
+  false
+}
 
 pub type Mistake =
   | no_blocks
@@ -32,8 +56,22 @@ pub fn Mistake.message(self) -> Text {
 pub fn parse(text: Str, unit: Unit) -> BlockSet {
   var rows = List<List<Length>>(), seen = Set<Length>()
   for line in text.lines() {
+    invariant every earlier in rows {
+      every block in earlier { seen.has(block) }
+    }
+
+    invariant every i in 0..rows.size {
+      every j in 0..i {
+        every block in rows[i] { not rows[j].has(block) }
+      }
+    }
+
     row = parse_row(line.trim(), unit)
-    for block in row {
+    spec seen_above = seen
+    for at, block in row {
+      invariant every size in seen_above { seen.has(size) }
+      invariant every k in 0..at { seen.has(row[k]) and not seen_above.has(row[k]) }
+
       if seen.has(block) { fail Mistake.repeated(block) }
       seen.add(block)
     }

@@ -21,3 +21,15 @@ test "a listing with a mistake is refused" {
   expect parse(each("1 to 9999 by 0.000001", "1 to 200 by 1\n0.5"), :inch) fails Mistake.too_many
   expect parse("1 to 3 by 0", :inch) fails length.Misreading.not_positive(_)
 }
+
+fn is_read_back(rows: List<List<Int>>) -> Bool {
+  json.try_decode<BlockSet>(`{"unit":"inch","rows":` + json.encode(rows) + "}") is not none
+}
+
+test "a saved box keeps the rules of a typed one" {
+  expect is_read_back([[1, 2], [3]])
+  expect not is_read_back([[1, 2, 1]]) and not is_read_back([[1, 2], [2]])
+  expect not is_read_back([]) and not is_read_back([[]])
+  expect is_read_back([List.filled_by(200, i => i + 1)])
+  expect not is_read_back([List.filled_by(201, i => i + 1)])
+}
