@@ -16,6 +16,9 @@ pub fn arranged(take draft: Draft, steps: Int = steps_to_fit) -> List<Stack> {
   waiting = draft.stacks.filter(stack => not stack.is_built()).map(stack => stack.letter)
   for edit stack in draft.stacks {
     if broken.has(stack.letter) { stack.blocks.clear() }
+
+    // An offer may have built it since, and a second try would then set it against itself.
+    stack.is_undecided = false
   }
 
   // A stack that was standing comes before a length that was only waiting.

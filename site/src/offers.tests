@@ -1,4 +1,5 @@
 import random
+import ./bench { Draft }
 import ./block_set { Standard }
 import ./choice { carried_out, choose }
 import ./helpers { bench_of, box_of, mm, mms, subsets }
@@ -73,4 +74,14 @@ test "every offer works, and no free blocks come closer" {
   }
 
   expect offered > 300
+}
+
+test "an offer for a length that the search gave up on is built as it was offered" {
+  pins = mms(each("1", ""))
+  stack = Stack { letter: 0, length: mm("6.5"), pins, is_undecided: true }
+  draft = Draft { box: box_of("1 to 9 by 1"), limit: 3, stacks: [stack] }
+  bench = Bench.from_draft(draft) else panic("not a bench")
+  offer = offers_for(bench, stack)[0]
+  expect carried_out(bench, :accept(offer)).stacks
+    == [Stack { letter: 0, length: mm("6"), blocks: offer.stack.blocks, pins }]
 }
