@@ -3,6 +3,7 @@ import ./arrange { arranged }
 import ./bench { Bench, Draft, Limit }
 import ./block_set { BlockSet }
 import ./length { Length }
+import ./meaning { is_as_asked }
 import ./stack { Letter, Stack }
 
 pub type Choice =
@@ -31,6 +32,14 @@ pub fn choose(edit bench: Bench, choice: Choice) -> Refusal? {
   // A refused choice changes nothing.
   claim if result is not none { identical(bench, old bench) }
 
+  // An accepted choice does what was asked, and nothing else.
+  claim if result is none { is_as_asked(old bench, choice, bench.draft()) }
+
+  // An accepted offer leaves its stack built.
+  claim if result is none and choice is :accept(offer) {
+    every stack in bench.stacks { stack.letter != offer.stack.letter or stack.blocks.size > 0 }
+  }
+
   // No choice takes away a length, a standing stack or a pin, except for those that it names.
   claim every before in old bench.stacks {
     choice.gives_up(before.letter) or any after in bench.stacks {
@@ -58,8 +67,8 @@ pub fn choose(edit bench: Bench, choice: Choice) -> Refusal? {
 }
 
 fn survives(before: Stack, choice: Choice, outcome: Bench) -> Bool {
-  if choice.gives_up(before.letter) { return true }
-  after = outcome.stack(before.letter) else return false
+  after = outcome.stack(before.letter) else return choice.gives_up(before.letter)
+  if choice is :accept(offer) and offer.stack.letter == before.letter { return after.is_built() }
   if after.length != before.length and not choice.resizes(before.letter) { return false }
   if before.is_built() and not after.is_built() { return false }
   before.pins.all(pin => after.pins.has(pin) or choice.unpins(before.letter, pin))
@@ -90,9 +99,19 @@ fn Choice.restores(self, block: Length) -> Bool {
 
 // The bench after a choice, whatever that costs.
 pub fn carried_out(bench: Bench, choice: Choice) -> Bench {
-  draft = amended(bench.draft(), choice)
+  claim is_as_asked(bench, choice, result.draft())
+
+  draft = amended(bench, choice)
   if only_restricts(bench, choice) and Bench.from_draft(draft) is some(unmoved) { return unmoved }
-  Bench.from_draft(Draft { ..draft, stacks: arranged(draft) }) else panic("the search broke a rule")
+  stacks = with_blocks_from(arranged(draft), draft.stacks)
+  Bench.from_draft(Draft { ..draft, stacks }) else panic("the search broke a rule")
+}
+
+// Only the blocks are taken from the search, so it can't alter a letter, a length or a pin.
+fn with_blocks_from(found: [Stack], stacks: [Stack]) -> List<Stack> {
+  List.filled_by(stacks.size, at => {
+    Stack { ..stacks[at], blocks: found[at].blocks, is_undecided: found[at].is_undecided }
+  })
 }
 
 // Such a choice frees no block. So if the stacks already meet it, they're left just as they are, as
@@ -107,7 +126,13 @@ fn only_restricts(bench: Bench, choice: Choice) -> Bool {
 }
 
 // Writes down what's asked for, and leaves the stacks for `arranged` to mend.
-fn amended(take draft: Draft, choice: Choice) -> Draft {
+fn amended(bench: Bench, choice: Choice) -> Draft {
+  claim meaning.has_asked_box_and_limit(bench, choice, result)
+  claim meaning.has_asked_strikes(bench, choice, result)
+  claim meaning.has_asked_lengths(bench, choice, result.stacks)
+  claim meaning.has_asked_pins(bench, choice, result)
+
+  var draft = bench.draft()
   match choice {
     :add(lengths) => add(edit draft.stacks, lengths)
     :remove(letter) => draft.stacks.retain(stack => stack.letter != letter)

@@ -1,4 +1,6 @@
 import random
+import sim
+import tasks
 import ./block_set { Standard }
 import ./helpers { bench_of, box_of, fewest_by_trial, mm, mms }
 
@@ -36,6 +38,19 @@ test "a choice that would cost a stack or a pin is refused" {
   )
   expect choose(edit bench, choice) is not none
   expect bench == before
+}
+
+// The page never makes such offers, unless the search for them has a bug.
+test "an offer of a struck block is refused, and one of a held block is stopped" {
+  var bench = carried_out(bench_of(box_of("1 4 9"), 2, "5 2"), :strike(mm("9")))
+  (struck, held) = (offer_of_one_block(1, mm("9")), offer_of_one_block(1, mm("1")))
+  expect choose(edit bench, struck) is not none
+  sim.allow_panics(1)
+  expect tasks.isolated(() => carried_out(bench, held)) fails tasks.StopReport { .. }
+}
+
+fn offer_of_one_block(letter: Letter, block: Length) -> Choice {
+  :accept(Offer { stack: Stack { letter, length: block, blocks: [block] }, terms: :other_length })
 }
 
 test "a waiting length is built once its block is free, and letters are used again" {

@@ -1,0 +1,90 @@
+// What each choice means, for the claims in choice.stet. This settles all of the next bench but the
+// blocks, which are the search's to pick. It calls none of the code that makes a choice, so that a
+// slip there can't be here too.
+import ./bench { Bench, Draft }
+import ./choice { Choice }
+import ./length { Length }
+import ./stack { Letter, Stack }
+
+// The choice has been made, and nothing else has changed.
+pub spec fn is_as_asked(before: Bench, choice: Choice, after: Draft) -> Bool {
+  has_asked_box_and_limit(before, choice, after)
+    and has_asked_strikes(before, choice, after)
+    and has_asked_lengths(before, choice, after.stacks)
+    and has_asked_pins(before, choice, after)
+}
+
+pub spec fn changes_the_unit(before: Bench, choice: Choice) -> Bool {
+  choice is :use_box(box) and box.unit != before.box.unit
+}
+
+pub spec fn has_asked_box_and_limit(before: Bench, choice: Choice, after: Draft) -> Bool {
+  asked_limit = match choice {
+    :limit(limit) => limit
+    :accept(offer) => if offer.terms is :raise_limit(limit) { limit } else { before.limit }
+    else => before.limit
+  }
+
+  after.limit == asked_limit and after.box == if choice is :use_box(box) { box } else { before.box }
+}
+
+pub spec fn has_asked_strikes(before: Bench, choice: Choice, after: Draft) -> Bool {
+  every block: Length {
+    after.struck.has(block) == is_to_be_struck(before, choice, block)
+  }
+}
+
+spec fn is_to_be_struck(before: Bench, choice: Choice, block: Length) -> Bool {
+  was_struck = before.struck.has(block)
+  match choice {
+    :strike(named) => was_struck or block == named
+    :restore(named) => was_struck and not named.has(block)
+    :accept(offer) => was_struck and not (offer.terms is :restore(named) and named.has(block))
+    :use_box(box) => was_struck and box.has(block) and not changes_the_unit(before, choice)
+    else => was_struck
+  }
+}
+
+pub spec fn has_asked_lengths(before: Bench, choice: Choice, after: [Stack]) -> Bool {
+  kept = kept_stacks(before, choice)
+  added: [Length] = if choice is :add(lengths) { lengths } else { [] }
+  after.size == kept.size + added.size
+    and (every i in 0..kept.size {
+      after[i].letter == kept[i].letter and after[i].length == asked_length(kept[i], choice)
+    })
+    and every i in 0..added.size { after[kept.size + i].length == added[i] }
+}
+
+spec fn kept_stacks(before: Bench, choice: Choice) -> [Stack] {
+  if choice is :clear or changes_the_unit(before, choice) { return [] }
+  if choice is :remove(letter) { return before.stacks.filter(stack => stack.letter != letter) }
+  before.stacks
+}
+
+spec fn asked_length(stack: Stack, choice: Choice) -> Length {
+  match choice {
+    :resize(letter, length) if letter == stack.letter => length
+    :accept(offer) if offer.stack.letter == stack.letter => offer.stack.length
+    else => stack.length
+  }
+}
+
+// A block that's struck out, or that isn't in the box, is never pinned.
+pub spec fn has_asked_pins(before: Bench, choice: Choice, after: Draft) -> Bool {
+  every stack in after.stacks {
+    every block: Length {
+      is_at_hand = after.box.has(block) and not after.struck.has(block)
+      stack.pins.has(block) == (is_at_hand and is_to_be_pinned(before, choice, stack.letter, block))
+    }
+  }
+}
+
+pub spec fn is_to_be_pinned(before: Bench, choice: Choice, letter: Letter, block: Length) -> Bool {
+  was_pinned = any stack in before.stacks { stack.letter == letter and stack.pins.has(block) }
+  match choice {
+    :pin(named, blocks) if blocks.has(block) => named == letter
+    :unpin(named, blocks) if blocks.has(block) => was_pinned and named != letter
+    :accept(offer) if offer.stack.letter == letter => offer.stack.pins.has(block)
+    else => was_pinned
+  }
+}
