@@ -3,7 +3,8 @@ import ./arrange { arranged }
 import ./bench { Bench, Draft, Limit }
 import ./block_set { BlockSet }
 import ./length { Length }
-import ./meaning { is_as_asked }
+import ./losses { Loss, losses_from }
+import ./meaning { is_as_asked, is_real, loses_only }
 import ./stack { Letter, Stack }
 
 pub type Choice =
@@ -24,13 +25,25 @@ pub data Offer { stack: Stack, terms: Terms }
 
 pub type Terms = other_length | unpin | restore(List<Length>) | raise_limit(Limit)
 
-// `outcome` is the bench as it would have been, with a stack or a pin lost.
-pub data Refusal { choice: Choice, outcome: Bench }
+// `outcome` is what `bench` would have become, with a stack or a pin lost.
+pub type Refusal {
+  pub readonly bench: Bench,
+  pub readonly choice: Choice,
+  pub readonly outcome: Bench,
+  pub readonly losses: List<Loss>,
+}
+  claim is_as_asked(@bench, @choice, @outcome.draft())
+  // She's told of all that she would lose, and of nothing that she wouldn't.
+  claim loses_only(@losses, @bench, @choice, @outcome)
+  claim every loss in @losses { is_real(loss, @bench, @choice, @outcome) }
+  // Nothing is refused for no reason.
+  claim @losses.size > 0
 
 // Makes a choice, unless that would cost a stack or a pin that she didn't ask to give up.
 pub fn choose(edit bench: Bench, choice: Choice) -> Refusal? {
   // A refused choice changes nothing.
   claim if result is not none { identical(bench, old bench) }
+  claim if result is some(refusal) { refusal.bench == bench and refusal.choice == choice }
 
   // An accepted choice does what was asked, and nothing else.
   claim if result is none { is_as_asked(old bench, choice, bench.draft()) }
@@ -41,14 +54,7 @@ pub fn choose(edit bench: Bench, choice: Choice) -> Refusal? {
   }
 
   // No choice takes away a length, a standing stack or a pin, except for those that it names.
-  claim every before in old bench.stacks {
-    choice.gives_up(before.letter) or any after in bench.stacks {
-      after.letter == before.letter
-        and (after.length == before.length or choice.resizes(before.letter))
-        and (after.blocks.size > 0 or before.blocks.size == 0)
-        and every pin in before.pins { after.pins.has(pin) or choice.unpins(before.letter, pin) }
-    }
-  }
+  claim if result is none { loses_only([], old bench, choice, bench) }
 
   // A strike and a limit take effect, and a block stays struck until it's put back.
   claim if result is none and choice is :strike(block) { bench.struck.has(block) }
@@ -58,38 +64,16 @@ pub fn choose(edit bench: Bench, choice: Choice) -> Refusal? {
   }
 
   outcome = carried_out(bench, choice)
-  if not bench.stacks.all(before => survives(before, choice, outcome)) {
-    return Refusal { choice, outcome }
+  losses = losses_from(bench, choice, outcome)
+  if not losses.is_empty() {
+    return Refusal { bench: copy bench, choice, outcome, losses }
   }
 
   bench = outcome
   none
 }
 
-fn survives(before: Stack, choice: Choice, outcome: Bench) -> Bool {
-  after = outcome.stack(before.letter) else return choice.gives_up(before.letter)
-  if choice is :accept(offer) and offer.stack.letter == before.letter { return after.is_built() }
-  if after.length != before.length and not choice.resizes(before.letter) { return false }
-  if before.is_built() and not after.is_built() { return false }
-  before.pins.all(pin => after.pins.has(pin) or choice.unpins(before.letter, pin))
-}
-
-fn Choice.gives_up(self, letter: Letter) -> Bool {
-  match self {
-    :clear => true
-    :remove(named) => named == letter
-    :accept(offer) => offer.stack.letter == letter
-    else => false
-  }
-}
-
-fn Choice.resizes(self, letter: Letter) -> Bool { self is :resize(named, _) and named == letter }
-
-fn Choice.unpins(self, letter: Letter, block: Length) -> Bool {
-  self is :unpin(named, blocks) and named == letter and blocks.has(block)
-}
-
-fn Choice.restores(self, block: Length) -> Bool {
+spec fn Choice.restores(self, block: Length) -> Bool {
   match self {
     :restore(blocks) => blocks.has(block)
     :accept(offer) => offer.terms is :restore(blocks) and blocks.has(block)

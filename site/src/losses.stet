@@ -2,19 +2,29 @@
 import ./bench { Bench }
 import ./choice { Choice, Offer, Refusal }
 import ./length { Length }
+import ./meaning { is_as_asked, is_real, loses_only }
 import ./offers { offers_for }
 import ./stack { Stack }
 
 pub type Loss = whole_sheet | pins(Stack, List<Length>) | stack(Stack)
 
-pub fn losses(bench: Bench, refusal: Refusal) -> List<Loss> {
+pub fn losses_from(bench: Bench, choice: Choice, outcome: Bench) -> List<Loss> {
+  proved require is_as_asked(bench, choice, outcome.draft())
+  claim loses_only(result, bench, choice, outcome)
+  claim every loss in result { is_real(loss, bench, choice, outcome) }
+
+  if outcome.box.unit != bench.box.unit and not bench.stacks.is_empty() { return [:whole_sheet] }
+
   var found = List<Loss>()
   for before in bench.stacks {
-    // Only a box in the other unit takes lengths away, and it takes them all.
-    after = refusal.outcome.stack(before.letter) else return [:whole_sheet]
+    after = outcome.stack(before.letter) else continue
+    is_offered = choice is :accept(offer) and offer.stack.letter == before.letter
     lost_pins = before.pins.filter(pin => not after.pins.has(pin))
-    if not lost_pins.is_empty() { found.push(:pins(before, lost_pins)) }
-    if before.is_built() and not after.is_built() { found.push(:stack(after)) }
+    if not (lost_pins.is_empty() or is_offered or choice is :unpin(_, _)) {
+      found.push(:pins(before, lost_pins))
+    }
+
+    if (before.is_built() or is_offered) and not after.is_built() { found.push(:stack(after)) }
   }
 
   found

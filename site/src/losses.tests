@@ -39,13 +39,35 @@ fn check_waiting(bench: Bench, stack: Stack) {
   expect carried_out(bench, :accept(offer)).stack(stack.letter) is some(made) and made.is_built()
 }
 
+// What she has that could be lost, in words.
+fn belongings(bench: Bench) -> List<Text> {
+  bench.stacks.flat_map(stack => {
+    pins = stack.pins.map(pin => "{stack.name()} pins {pin}")
+    if stack.is_built() { pins + ["{stack.name()} stands"] } else { pins }
+  })
+}
+
+fn check_losses(bench: Bench, refusal: Refusal) {
+  listed = refusal.losses.flat_map(loss => match loss {
+    :whole_sheet => belongings(bench)
+    :pins(stack, pins) => pins.map(pin => "{stack.name()} pins {pin}")
+    :stack(stack) => ["{stack.name()} stands"]
+  })
+
+  left = belongings(refusal.outcome)
+  expect listed == belongings(bench).filter(it => not left.has(it))
+  lengths_left = if refusal.losses == [:whole_sheet] { 0 } else { bench.stacks.size }
+  expect refusal.outcome.stacks.size == lengths_left
+}
+
 test "in long sessions with real boxes, every refusal and every waiting length is explained" {
   set_time_limit(3m)
   var rng = random.new(each(1..=4))
   var bench = Bench(Standard.metric_87.contents(), 5)
   for _ in 0..60 {
     if choose(edit bench, any_choice(bench, edit rng)) is some(refusal) {
-      expect not losses(bench, refusal).is_empty()
+      expect not refusal.losses.is_empty()
+      check_losses(bench, refusal)
       if rng.below(2) == 0 { bench = refusal.outcome }
     }
 

@@ -4,6 +4,7 @@
 import ./bench { Bench, Draft }
 import ./choice { Choice }
 import ./length { Length }
+import ./losses { Loss }
 import ./stack { Letter, Stack }
 
 // The choice has been made, and nothing else has changed.
@@ -87,4 +88,55 @@ pub spec fn is_to_be_pinned(before: Bench, choice: Choice, letter: Letter, block
     :accept(offer) if offer.stack.letter == letter => offer.stack.pins.has(block)
     else => was_pinned
   }
+}
+
+// Every length, standing stack and pin is still there, unless the choice gives it up or it's
+// listed.
+pub spec fn loses_only(listed: [Loss], before: Bench, choice: Choice, after: Bench) -> Bool {
+  listed.has(:whole_sheet) or every was in before.stacks {
+    removes(choice, was.letter) or any now in after.stacks { survives(was, choice, now, listed) }
+  }
+}
+
+pub spec fn survives(was: Stack, choice: Choice, now: Stack, listed: [Loss]) -> Bool {
+  now.letter == was.letter
+    and now.length == asked_length(was, choice)
+    and (now.blocks.size > 0 or not is_to_stand(was, choice) or listed.has(:stack(now)))
+    and every pin in was.pins {
+      now.pins.has(pin) or unpins(choice, was.letter, pin) or any loss in listed {
+        loss is :pins(stack, pins) and stack == was and pins.has(pin)
+      }
+    }
+}
+
+// It would be lost, and she didn't ask for that.
+pub spec fn is_real(loss: Loss, before: Bench, choice: Choice, after: Bench) -> Bool {
+  match loss {
+    :whole_sheet =>
+      changes_the_unit(before, choice) and before.stacks.size > 0 and after.stacks.size == 0
+    :pins(was, pins) => before.stacks.has(was) and pins.size > 0 and any now in after.stacks {
+      now.letter == was.letter and every pin in pins {
+        was.pins.has(pin) and not now.pins.has(pin) and not unpins(choice, was.letter, pin)
+      }
+    }
+    :stack(now) => after.stacks.has(now)
+      and now.blocks.size == 0
+      and any was in before.stacks { was.letter == now.letter and is_to_stand(was, choice) }
+  }
+}
+
+pub spec fn removes(choice: Choice, letter: Letter) -> Bool {
+  choice is :clear or choice == :remove(letter)
+}
+
+spec fn unpins(choice: Choice, letter: Letter, block: Length) -> Bool {
+  match choice {
+    :unpin(named, blocks) => named == letter and blocks.has(block)
+    :accept(offer) => offer.stack.letter == letter and not offer.stack.pins.has(block)
+    else => false
+  }
+}
+
+spec fn is_to_stand(was: Stack, choice: Choice) -> Bool {
+  was.blocks.size > 0 or (choice is :accept(offer) and offer.stack.letter == was.letter)
 }

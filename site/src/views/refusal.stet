@@ -2,7 +2,7 @@
 import widgets/dialog
 import ../choice { Refusal }
 import ../length { show }
-import ../losses { losses, offers_after }
+import ../losses { offers_after }
 import ../obstacles { diagnose }
 import ../session
 import ../stack { Stack }
@@ -10,8 +10,6 @@ import ../wording { listed, refusal_title }
 import ./advice { Advice }
 
 pub view RefusalDialog(refusal: Refusal) {
-  live costs = losses(session.bench, refusal)
-
   <dialog.Dialog
     class="refusal"
     aria-labelledby="refusal-title"
@@ -20,7 +18,7 @@ pub view RefusalDialog(refusal: Refusal) {
     <h2 id="refusal-title">{refusal_title(refusal.choice)}</h2>
     <p>"Your stacks and pins are as they were. If you go ahead:"</p>
     <ul>
-      for i, loss in @costs key i {
+      for i, loss in refusal.losses key i {
         <li>
           match loss {
             :whole_sheet => <strong>
@@ -34,7 +32,7 @@ pub view RefusalDialog(refusal: Refusal) {
         </li>
       }
     </ul>
-    if @costs.any(loss => loss is :stack(_)) {
+    if refusal.losses.any(loss => loss is :stack(_)) {
       <p class="muted">
         "Taking an offer goes ahead too. A length that can’t be made waits on the sheet."
       </p>

@@ -1,5 +1,5 @@
 import test_tabs { css }
-import ../page_helpers { offers, open_with, reasons, sums }
+import ../page_helpers { offers, open_with, pins, reasons, sums }
 
 with test_tabs
 
@@ -38,4 +38,23 @@ test "going ahead anyway leaves the length waiting until there's room" {
   expect sums(tab) == ["A waits: ? = 7.7", "B: 50 = 50"]
   tab.type(limit, "Up to 2")
   expect sums(tab) == ["A: 1.2 + 6.5 = 7.7", "B: 50 = 50"]
+}
+
+test "several losses are all listed, and going ahead costs just those" {
+  tab = open_with("7.7 50 60 2")
+  tab.click("Pin all of stack A")
+  tab.click("Pin 50 in stack B")
+  tab.click("Pin 2 in stack D")
+  tab.click("Change the box")
+  tab.type("Sizes", "2 20 30")
+  tab.click("Use this box")
+  expect tab.texts(css("dialog strong")) == [
+    "Stack A (7.7) loses its pin on 1.2 and 6.5.",
+    "Stack A (7.7) can’t be made.",
+    "Stack B (50) loses its pin on 50.",
+    "Stack C (60) can’t be made.",
+  ]
+  tab.click("Go ahead anyway")
+  expect sums(tab) == ["A waits: ? = 7.7", "B: 20 + 30 = 50", "C waits: ? = 60", "D: 2 = 2"]
+  expect pins(tab) == ["2"]
 }
