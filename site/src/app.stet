@@ -2,10 +2,22 @@ import icons { Icon }
 import widgets/shortcuts
 import widgets/toasts
 import widgets/tooltips
+import ./bench { Bench }
+import ./choice { choose, insist }
 import ./session
 import ./views/box { OpenBox }
 import ./views/refusal { RefusalDialog }
 import ./views/sheet { Sheet }
+
+// No handler can go round the claims of `choose` and `insist`.
+claim never uses Bench.from_draft except [choose, insist]
+
+claim before session.step_to(next) {
+  (any choose(chosen, _) returned _ { chosen == next })
+    or any insist(insisted, _, _) returned _ { insisted == next }
+}
+
+claim never uses session.save except [session.step_to, session.go_back, session.go_forward]
 
 type Command = undo | redo
 

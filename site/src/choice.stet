@@ -73,6 +73,28 @@ pub fn choose(edit bench: Bench, choice: Choice) -> Refusal? {
   none
 }
 
+// Goes ahead with a refused choice, and then takes the offer if there is one.
+pub fn insist(edit bench: Bench, refusal: Refusal, offer: Offer? = none) {
+  // What she was told is only true of the bench that it was worked out for.
+  require refusal.bench == bench
+
+  // It does what was asked, and costs just what was listed.
+  claim if offer is none {
+    is_as_asked(old bench, refusal.choice, bench.draft())
+      and loses_only(refusal.losses, old bench, refusal.choice, bench)
+  }
+
+  // An offer starts from that same outcome, and costs nothing more.
+  claim if offer is some(taken) {
+    is_as_asked(refusal.outcome, :accept(taken), bench.draft())
+      and loses_only([], refusal.outcome, :accept(taken), bench)
+  }
+
+  bench = refusal.outcome
+  taken = offer else return
+  if choose(edit bench, :accept(taken)) is not none { panic("an offer didn't work") }
+}
+
 spec fn Choice.restores(self, block: Length) -> Bool {
   match self {
     :restore(blocks) => blocks.has(block)
@@ -82,7 +104,7 @@ spec fn Choice.restores(self, block: Length) -> Bool {
 }
 
 // The bench after a choice, whatever that costs.
-pub fn carried_out(bench: Bench, choice: Choice) -> Bench {
+fn carried_out(bench: Bench, choice: Choice) -> Bench {
   claim is_as_asked(bench, choice, result.draft())
 
   draft = amended(bench, choice)

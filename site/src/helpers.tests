@@ -1,7 +1,7 @@
 // Short ways to write lengths and boxes in tests.
 import ./bench { Bench, Limit }
 import ./block_set { BlockSet }
-import ./choice { carried_out }
+import ./choice { Choice, choose, insist }
 import ./length { Length }
 import ./stack { Stack }
 
@@ -52,6 +52,12 @@ pub fn fewest_by_trial(stacks: [Stack], blocks: [Length], limit: Int) -> Int? {
   counts.min()
 }
 
+// Makes a choice, and goes ahead with it if it's refused.
+pub fn forced(take bench: Bench, choice: Choice) -> Bench {
+  if choose(edit bench, choice) is some(refusal) { insist(edit bench, refusal) }
+  bench
+}
+
 pub fn bench_of(box: BlockSet, limit: Limit, lengths: Str) -> Bench {
-  carried_out(Bench(box, limit), :add(mms(lengths)))
+  forced(Bench(box, limit), :add(mms(lengths)))
 }

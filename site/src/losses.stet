@@ -2,7 +2,7 @@
 import ./bench { Bench }
 import ./choice { Choice, Offer, Refusal }
 import ./length { Length }
-import ./meaning { is_as_asked, is_real, loses_only }
+import ./meaning { asked_limit, is_as_asked, is_real, is_to_be_struck, loses_only }
 import ./offers { offers_for }
 import ./stack { Stack }
 
@@ -16,8 +16,14 @@ pub fn losses_from(bench: Bench, choice: Choice, outcome: Bench) -> List<Loss> {
   if outcome.box.unit != bench.box.unit and not bench.stacks.is_empty() { return [:whole_sheet] }
 
   var found = List<Loss>()
-  for before in bench.stacks {
+  for at, before in bench.stacks {
+    invariant every was in bench.stacks[..at] {
+      meaning.removes(choice, was.letter)
+        or any now in outcome.stacks { meaning.survives(was, choice, now, found) }
+    }
+
     after = outcome.stack(before.letter) else continue
+    spec kept = after
     is_offered = choice is :accept(offer) and offer.stack.letter == before.letter
     lost_pins = before.pins.filter(pin => not after.pins.has(pin))
     if not (lost_pins.is_empty() or is_offered or choice is :unpin(_, _)) {
@@ -25,6 +31,9 @@ pub fn losses_from(bench: Bench, choice: Choice, outcome: Bench) -> List<Loss> {
     }
 
     if (before.is_built() or is_offered) and not after.is_built() { found.push(:stack(after)) }
+
+    // Whatever this stack loses has now been listed.
+    prove meaning.survives(before, choice, kept, found)
   }
 
   found
@@ -32,6 +41,14 @@ pub fn losses_from(bench: Bench, choice: Choice, outcome: Bench) -> List<Loss> {
 
 // The offers for a stack that would be lost, apart from any that would take the choice back.
 pub fn offers_after(refusal: Refusal, stack: Stack) -> List<Offer> {
+  claim if refusal.choice is :strike(block) {
+    every offer in result { is_to_be_struck(refusal.outcome, :accept(offer), block) }
+  }
+
+  claim if refusal.choice is :limit(limit) {
+    every offer in result { asked_limit(refusal.outcome, :accept(offer)) == limit }
+  }
+
   offers_for(refusal.outcome, stack).filter(offer => not takes_back(offer, refusal.choice))
 }
 

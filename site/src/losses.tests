@@ -2,7 +2,8 @@ import random
 import ./bench { Limit }
 import ./block_set { Standard }
 import ./budget { Budget }
-import ./choice { carried_out, choose }
+import ./choice { choose, insist }
+import ./helpers { forced }
 import ./obstacles { diagnose }
 import ./supply { Supply }
 
@@ -36,7 +37,7 @@ fn check_waiting(bench: Bench, stack: Stack) {
 
   offer = offers_for(bench, stack).first() else panic("no offer")
   expect offer.terms is :other_length
-  expect carried_out(bench, :accept(offer)).stack(stack.letter) is some(made) and made.is_built()
+  expect forced(bench, :accept(offer)).stack(stack.letter) is some(made) and made.is_built()
 }
 
 // What she has that could be lost, in words.
@@ -60,6 +61,20 @@ fn check_losses(bench: Bench, refusal: Refusal) {
   expect refusal.outcome.stacks.size == lengths_left
 }
 
+// Each offer in a refusal builds its stack, and costs no other stack anything more.
+fn check_offers(bench: Bench, refusal: Refusal) {
+  for loss in refusal.losses {
+    :stack(lost) = loss else continue
+    others = belongings(refusal.outcome).filter(it => not it.starts_with(lost.name()))
+    for offer in offers_after(refusal, lost) {
+      var after = copy bench
+      insist(edit after, refusal, offer)
+      expect after.stack(lost.letter)?.blocks.sum() == offer.stack.length
+      expect others.all(it => belongings(after).has(it))
+    }
+  }
+}
+
 test "in long sessions with real boxes, every refusal and every waiting length is explained" {
   set_time_limit(3m)
   var rng = random.new(each(1..=4))
@@ -68,7 +83,8 @@ test "in long sessions with real boxes, every refusal and every waiting length i
     if choose(edit bench, any_choice(bench, edit rng)) is some(refusal) {
       expect not refusal.losses.is_empty()
       check_losses(bench, refusal)
-      if rng.below(2) == 0 { bench = refusal.outcome }
+      check_offers(bench, refusal)
+      if rng.below(2) == 0 { insist(edit bench, refusal) }
     }
 
     for stack in bench.stacks {

@@ -15,18 +15,21 @@ pub spec fn is_as_asked(before: Bench, choice: Choice, after: Draft) -> Bool {
     and has_asked_pins(before, choice, after)
 }
 
-pub spec fn changes_the_unit(before: Bench, choice: Choice) -> Bool {
+spec fn changes_the_unit(before: Bench, choice: Choice) -> Bool {
   choice is :use_box(box) and box.unit != before.box.unit
 }
 
 pub spec fn has_asked_box_and_limit(before: Bench, choice: Choice, after: Draft) -> Bool {
-  asked_limit = match choice {
+  asked_box = if choice is :use_box(box) { box } else { before.box }
+  after.box == asked_box and after.limit == asked_limit(before, choice)
+}
+
+pub spec fn asked_limit(before: Bench, choice: Choice) -> Int {
+  match choice {
     :limit(limit) => limit
     :accept(offer) => if offer.terms is :raise_limit(limit) { limit } else { before.limit }
     else => before.limit
   }
-
-  after.limit == asked_limit and after.box == if choice is :use_box(box) { box } else { before.box }
 }
 
 pub spec fn has_asked_strikes(before: Bench, choice: Choice, after: Draft) -> Bool {
@@ -35,7 +38,7 @@ pub spec fn has_asked_strikes(before: Bench, choice: Choice, after: Draft) -> Bo
   }
 }
 
-spec fn is_to_be_struck(before: Bench, choice: Choice, block: Length) -> Bool {
+pub spec fn is_to_be_struck(before: Bench, choice: Choice, block: Length) -> Bool {
   was_struck = before.struck.has(block)
   match choice {
     :strike(named) => was_struck or block == named
@@ -80,7 +83,7 @@ pub spec fn has_asked_pins(before: Bench, choice: Choice, after: Draft) -> Bool 
   }
 }
 
-pub spec fn is_to_be_pinned(before: Bench, choice: Choice, letter: Letter, block: Length) -> Bool {
+spec fn is_to_be_pinned(before: Bench, choice: Choice, letter: Letter, block: Length) -> Bool {
   was_pinned = any stack in before.stacks { stack.letter == letter and stack.pins.has(block) }
   match choice {
     :pin(named, blocks) if blocks.has(block) => named == letter

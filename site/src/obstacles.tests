@@ -1,6 +1,5 @@
 import ./block_set { Standard }
-import ./choice { carried_out }
-import ./helpers { bench_of, box_of, mm, mms }
+import ./helpers { bench_of, box_of, forced, mm, mms }
 
 fn diagnose_last(bench: Bench) -> List<Obstacle> {
   diagnose(bench, bench.stacks[bench.stacks.size - 1])
@@ -13,7 +12,7 @@ test "only the block that's really needed is named, with the stack that holds it
 }
 
 test "a struck block is named, beside a held one" {
-  bench = carried_out(bench_of(box_of("1 4 9"), 2, "4 5"), :strike(mm("1")))
+  bench = forced(bench_of(box_of("1 4 9"), 2, "4 5"), :strike(mm("1")))
   expect diagnose_last(bench) == [:struck(mms("1")), :held(mms("4"), bench.stacks[0])]
 }
 
@@ -21,7 +20,7 @@ test "no stack is blamed when none is in the way" {
   box = box_of("1 2 4 20")
   expect diagnose_last(bench_of(box, 2, "20 7")) == [:over_limit(3)]
   expect diagnose_last(bench_of(box, 2, each("20 0.5", "20 2.5", "20 28"))) == [:beyond_the_box]
-  expect diagnose_last(carried_out(bench_of(box, 2, "3"), :pin(0, mms("4")))) == [:own_pins]
+  expect diagnose_last(forced(bench_of(box, 2, "3"), :pin(0, mms("4")))) == [:own_pins]
 }
 
 test "a search that ran out of time is owned up to" {

@@ -1,8 +1,8 @@
 import random
 import ./bench { Draft }
 import ./block_set { Standard }
-import ./choice { carried_out, choose }
-import ./helpers { bench_of, box_of, mm, mms, subsets }
+import ./choice { choose }
+import ./helpers { bench_of, box_of, forced, mm, mms, subsets }
 
 fn nearby_lengths(bench: Bench, at: Int) -> List<Length> {
   nearby(bench, bench.stacks[at]).map(offer => offer.length)
@@ -27,21 +27,21 @@ test "there's nothing to offer from an empty box" {
 
 test "an offer keeps the pins if it can" {
   bench = bench_of(box_of("1 2 4 20"), 3, "7")
-  pinned = carried_out(bench, :pin(0, mms("20")))
+  pinned = forced(bench, :pin(0, mms("20")))
   expect nearby(pinned, pinned.stacks[0]).map(it => (it.length, it.pins)) == [(mm("20"), mms("20"))]
   expect remedies(pinned, pinned.stacks[0]) == [Offer { stack: bench.stacks[0], terms: :unpin }]
 
-  crowded = carried_out(carried_out(bench, :pin(0, mms("1 2 4"))), :limit(2))
+  crowded = forced(forced(bench, :pin(0, mms("1 2 4"))), :limit(2))
   expect nearby_lengths(crowded, 0) == mms("6 20")
   expect remedies(crowded, crowded.stacks[0]).map(it => it.terms) == [:raise_limit(3)]
 }
 
 test "a block that's put back for one length isn't taken by an earlier one" {
-  empty = carried_out(Bench(box_of("1 4"), 2), :strike(mm("1")))
-  bench = carried_out(empty, :add(mms("5 1")))
+  empty = forced(Bench(box_of("1 4"), 2), :strike(mm("1")))
+  bench = forced(empty, :add(mms("5 1")))
   [offer] = remedies(bench, bench.stacks[1]) else panic("no single remedy")
   expect offer.terms == :restore(mms("1"))
-  expect carried_out(bench, :accept(offer)).stacks.map(it => it.blocks) == [[], mms("1")]
+  expect forced(bench, :accept(offer)).stacks.map(it => it.blocks) == [[], mms("1")]
 }
 
 test "every offer works, and no free blocks come closer" {
@@ -49,11 +49,9 @@ test "every offer works, and no free blocks come closer" {
   box = box_of("0.5 1 1.1 1.2 1.3 1.4 1.5 2 2.5 3 5")
   for _ in 0..150 {
     var bench = Bench(box, Limit(1 + rng.below(3)))
-    for _ in 0..2 {
-      bench = carried_out(bench, :strike(box.blocks()[rng.below(11)]))
-    }
+    for _ in 0..2 { bench = forced(bench, :strike(box.blocks()[rng.below(11)])) }
 
-    bench = carried_out(bench, :add(List.filled_by(4, _ => Length((1 + rng.below(70)) * 100_000))))
+    bench = forced(bench, :add(List.filled_by(4, _ => Length((1 + rng.below(70)) * 100_000))))
     free = box.blocks().filter(block => bench.holder(block) is none and not bench.struck.has(block))
     totals = subsets(free, bench.limit).map(it => it.sum())
     new_totals =
@@ -82,6 +80,6 @@ test "an offer for a length that the search gave up on is built as it was offere
   draft = Draft { box: box_of("1 to 9 by 1"), limit: 3, stacks: [stack] }
   bench = Bench.from_draft(draft) else panic("not a bench")
   offer = offers_for(bench, stack)[0]
-  expect carried_out(bench, :accept(offer)).stacks
+  expect forced(bench, :accept(offer)).stacks
     == [Stack { letter: 0, length: mm("6"), blocks: offer.stack.blocks, pins }]
 }

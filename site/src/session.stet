@@ -5,7 +5,7 @@ import widgets/toasts
 import ./news { news }
 import ./bench { Bench }
 import ./block_set { Standard }
-import ./choice { Choice, Offer, Refusal, carried_out, choose }
+import ./choice { Choice, Offer, Refusal, choose, insist }
 import ./length { Length }
 import ./stack { Letter }
 
@@ -13,7 +13,9 @@ import ./stack { Letter }
 const example_lengths: List<Length> = [7_700_000, 25_000_000, 41_125_000, 2_125_000, 2_375_000]
 
 fn example() -> Bench {
-  carried_out(Bench(Standard.metric_87.contents(), 5), :add(example_lengths))
+  var start = Bench(Standard.metric_87.contents(), 5)
+  _ = choose(edit start, :add(example_lengths))
+  start
 }
 
 live saved = storage.slot("bench", example(), on.outside_change: forget_the_past())
@@ -42,9 +44,11 @@ pub fn set_pinned(letter: Letter, blocks: [Length], is_pinned: Bool) {
 }
 
 // Goes ahead with the refused choice, now that she has seen what it costs.
-pub fn insist(offer: Offer? = none) {
-  outcome = (@refusal.take() else return).outcome
-  step_to(if offer is some(taken) { carried_out(outcome, :accept(taken)) } else { outcome })
+pub fn go_ahead(offer: Offer? = none) {
+  refused = @refusal.take() else return
+  var next = copy @bench
+  insist(edit next, refused, offer)
+  step_to(next)
 }
 
 pub fn dismiss_refusal() { @refusal = none }

@@ -38,7 +38,7 @@ pub view RefusalDialog(refusal: Refusal) {
       </p>
     }
     <footer>
-      <button on.click={session.insist()}>"Go ahead anyway"</button>
+      <button on.click={session.go_ahead()}>"Go ahead anyway"</button>
       <button class="primary" autofocus on.click={session.dismiss_refusal()}>
         "Leave it as it was"
       </button>
@@ -59,6 +59,6 @@ view LostStack(refusal: Refusal, stack: Stack) {
     stack={stack}
     obstacles={@obstacles}
     offers={@offers}
-    on.accept={session.insist(offer: value)}
+    on.accept={session.go_ahead(offer: value)}
   />
 }
