@@ -8,7 +8,34 @@ pub const longest = 10_000 * one_unit - 1
 // A count of millionths of the box's unit.
 pub type Length = Int where 1 <= it <= longest
 
-type Figure = Decimal(6)
+const zero = ascii_set("0")
+
+// The millionths that a figure stands for, by place value. It's none unless the figure is digits
+// with at most one point, and is a whole number of millionths.
+pub spec fn value_of(figure: [u8]) -> Int? {
+  (whole, after_point) = figure.cut('.')
+  fraction = after_point else []
+  if not are_digits(whole) or not are_digits(fraction) { return none }
+  if any place in 6..fraction.size { fraction[place] != '0' } { return none }
+  value_of_digits(whole, 10) * 1_000_000 + millionths_in(fraction)
+}
+
+spec fn are_digits(text: [u8]) -> Bool {
+  every c in text { '0' <= c <= '9' }
+}
+
+spec fn millionths_in(fraction: [u8]) -> Int {
+  digit_at(fraction, 0) * 100_000
+    + digit_at(fraction, 1) * 10_000
+    + digit_at(fraction, 2) * 1000
+    + digit_at(fraction, 3) * 100
+    + digit_at(fraction, 4) * 10
+    + digit_at(fraction, 5)
+}
+
+spec fn digit_at(fraction: [u8], place: Int) -> Int {
+  if 0 <= place < fraction.size { Int(fraction[place]) - '0' } else { 0 }
+}
 
 pub table Unit | symbol: Str | plural: Str {
   millimetre   | "mm"        | "millimetres"
@@ -38,6 +65,10 @@ pub fn Misreading.message(self) -> Text {
 }
 
 pub fn parse(word: Str) -> Length {
+  // What she types is read exactly, and is only refused if it isn't a length under 10000.
+  claim if succeeds { value_of(word) == result }
+  claim succeeds == (value_of(word) is some(value) and 0 < value < 10_000_000_000)
+
   digits = word.strip_prefix("-") else word
   (whole, after_point) = digits.cut('.')
   fraction = after_point else ""
@@ -50,10 +81,16 @@ pub fn parse(word: Str) -> Length {
     fail Misreading.not_positive(word)
   }
 
-  if Figure.read("0.{fraction}") is none { fail Misreading.too_fine(word) }
+  if fraction.trim_end_chars(zero).size > max_places { fail Misreading.too_fine(word) }
 
-  figure = Figure.read(digits) else fail Misreading.too_long(word)
-  Length.of(figure.units) else fail Misreading.too_long(word)
+  units = if whole.is_empty() { some(0) } else { whole.bytes.parse_digits(10) }
+  var count = units else fail Misreading.too_long(word)
+  if count > longest / one_unit { fail Misreading.too_long(word) }
+  for place in 0..max_places {
+    count = count * 10 + Int((fraction.get(place) else '0') - '0')
+  }
+
+  Length(count)
 }
 
 // Reads lengths that have spaces, commas or semicolons between them, and perhaps the unit's symbol.
@@ -78,7 +115,13 @@ fn may_have_decimal_comma(word: Str) -> Bool {
 }
 
 // Writes a length with no trailing zeros, as in "12.9" or "25".
-pub fn show(length: Length) -> Text { Figure.units(length).text().without_trailing_zeros() }
+pub fn show(length: Length) -> Text {
+  claim value_of(result) == length
+
+  (whole, places) = (length / one_unit, (length % one_unit).zero_pad(max_places))
+  fraction = places.trim_end_chars(zero)
+  if fraction.is_empty() { "{whole}" } else { "{whole}.{fraction}" }
+}
 
 // The fewest decimal places in which every one of these can be written exactly.
 pub fn places_for(lengths: [Length]) -> Int {
@@ -87,6 +130,8 @@ pub fn places_for(lengths: [Length]) -> Int {
 
 // What to write after `show(length)` to line it up with figures that have this many places.
 pub fn padding(length: Length, places: Int) -> Text {
+  claim value_of(show(length).bytes + result.bytes) == length
+
   own_places = places_for([length])
   if places <= own_places { return "" }
   zeros = "0".repeat(places - own_places)

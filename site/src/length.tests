@@ -3,6 +3,8 @@ test "a length is read exactly" {
   expect parse(".10005") == 100_050
   expect parse("25.") == 25_000_000
   expect parse("1.00500000000") == 1_005_000
+  expect parse("0.000001") == 1
+  expect parse("000000000000000000000007") == 7_000_000
   expect parse("9999.999999") == longest
 }
 
@@ -37,4 +39,13 @@ test "figures are padded to line up" {
 
 test "what's shown reads back as the same length" (length: Length) {
   expect parse(show(length) + padding(length, each(0..=max_places))) == length
+}
+
+// The library's decimals are a second opinion on `value_of`, which the claims take on trust.
+type Reference = Decimal(6)
+
+test "a length is read and shown as the library's decimals are" (length: Length) {
+  in_full = Reference.units(length).text()
+  expect parse(in_full) == length
+  expect show(length) == in_full.without_trailing_zeros()
 }
