@@ -1,6 +1,6 @@
 // The contents of a box of gauge blocks. A box has one block of each size, so a size names a block.
 import json { Json }
-import ./length { Length, Unit, show }
+import ./length { Length, Unit, show, value_of, values_in }
 
 pub const max_blocks = 200
 
@@ -54,6 +54,18 @@ pub fn Mistake.message(self) -> Text {
 
 // Reads a row from each line, which is a list of sizes or a series such as "10 to 100 by 10".
 pub fn parse(text: Str, unit: Unit) -> BlockSet {
+  // The box has a row for each line with sizes on it, and no others.
+  claim if succeeds {
+    result.unit == unit
+      and (every row in result.rows {
+        any line in text.lines() { describes(line.trim(), unit, row) }
+      })
+      and every line in text.lines() {
+        describes(line.trim(), unit, [])
+          or any row in result.rows { describes(line.trim(), unit, row) }
+      }
+  }
+
   var rows = List<List<Length>>(), seen = Set<Length>()
   for line in text.lines() {
     invariant every earlier in rows {
@@ -85,6 +97,8 @@ pub fn parse(text: Str, unit: Unit) -> BlockSet {
 }
 
 fn parse_row(line: Str, unit: Unit) -> List<Length> {
+  claim if succeeds { describes(line, unit, result) }
+
   words = line.words().list()
   if not words.has("to") { return length.parse_list(line, unit) }
 
@@ -94,6 +108,19 @@ fn parse_row(line: Str, unit: Unit) -> List<Length> {
   count = (last - first) / step + 1
   if count > max_blocks { fail Mistake.too_many }
   List.filled_by(count, i => Length(first + i * step))
+}
+
+// A series begins and ends on the figures that she typed, and goes up by her step.
+spec fn describes(line: [u8], unit: Unit, row: [Length]) -> Bool {
+  opaque
+
+  words = line.word_list()
+  if not words.has("to") { return row == values_in(line, unit) }
+  words.size == 5
+    and row.size > 0
+    and value_of(words[0]) == row[0]
+    and value_of(words[2]) == row[row.size - 1]
+    and every i in 1..row.size { value_of(words[4]) == row[i] - row[i - 1] }
 }
 
 // The text that `parse` reads.

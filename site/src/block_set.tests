@@ -33,3 +33,7 @@ test "a saved box keeps the rules of a typed one" {
   expect is_read_back([List.filled_by(200, i => i + 1)])
   expect not is_read_back([List.filled_by(201, i => i + 1)])
 }
+
+test "any box's listing reads back, so opening the editor alters no size" (box: BlockSet) {
+  expect parse(box.listing(), box.unit).rows == box.rows.filter(row => not row.is_empty())
+}

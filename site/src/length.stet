@@ -95,17 +95,49 @@ pub fn parse(word: Str) -> Length {
 
 // Reads lengths that have spaces, commas or semicolons between them, and perhaps the unit's symbol.
 pub fn parse_list(text: Str, unit: Unit) -> List<Length> {
+  // Every figure is read, in order, and none is made up.
+  claim if succeeds { result == values_in(text, unit) }
+
   spaced = text.replace(";", " ")
+  words = spaced.words().list()
   var lengths = List<Length>()
-  for word in spaced.words() {
+  for at, word in words {
+    invariant lengths == words[..at].flat_map(it => values_in_word(it, unit))
+
     if may_have_decimal_comma(word) { fail Misreading.unclear_comma(word) }
-    for part in word.split(',') {
-      number = part.strip_suffix(unit.symbol) else part
-      if not number.is_empty() { lengths.push(parse(number)) }
-    }
+    lengths.append(parse_word(word, unit))
   }
 
   lengths
+}
+
+fn parse_word(word: Str, unit: Unit) -> List<Length> {
+  claim if succeeds { result == values_in_word(word, unit) }
+
+  parts = word.split(',').list()
+  var lengths = List<Length>()
+  for at, part in parts {
+    invariant lengths == parts[..at].flat_map(it => values_in_part(it, unit))
+
+    number = part.strip_suffix(unit.symbol) else part
+    if not number.is_empty() { lengths.push(parse(number)) }
+  }
+
+  lengths
+}
+
+pub spec fn values_in(text: [u8], unit: Unit) -> [Int] {
+  text.replace(";", " ").word_list().flat_map(word => values_in_word(word, unit))
+}
+
+spec fn values_in_word(word: [u8], unit: Unit) -> [Int] {
+  word.parts(',').flat_map(part => values_in_part(part, unit))
+}
+
+// A figure that has no value counts as 0, which no length equals.
+spec fn values_in_part(part: [u8], unit: Unit) -> [Int] {
+  figure = part.strip_suffix(unit.symbol) else part
+  if figure.size == 0 { [] } else { [value_of(figure) else 0] }
 }
 
 // "2,5" is two and a half in much of the world, so it mustn't be taken for 2 and 5.

@@ -49,3 +49,8 @@ test "a length is read and shown as the library's decimals are" (length: Length)
   expect parse(in_full) == length
   expect show(length) == in_full.without_trailing_zeros()
 }
+
+test "any list of lengths is accepted" (lengths: List<Length>, unit: Unit) {
+  separator = each(" ", ", ", ";", "\n", "{unit.symbol}, ")
+  expect parse_list(lengths.map(show).join(separator), unit) == lengths
+}

@@ -47,3 +47,16 @@ test "an inch box asks before it clears lengths that are in millimetres" {
   add(tab, "2.6437 in")
   expect sums(tab) == ["A: 0.1007 + 0.1430 + 0.4000 + 2.0000 = 2.6437"]
 }
+
+test "the finest and the longest figures reach the sheet as they were typed" {
+  tab = open_with("50")
+  use_sizes(tab, "0.000001 to 0.000003 by 0.000001\n.10005 50 9999.999990")
+  add(tab, "9999.999993 0.100051")
+  expect tab.texts(css(".block .size"))
+    == ["0.000001", "0.000002", "0.000003", "0.10005", "50", "9999.99999"]
+  expect sums(tab) == [
+    "A: 50 = 50",
+    "B: 0.000003 + 9999.999990 = 9999.999993",
+    "C: 0.000001 + 0.100050 = 0.100051",
+  ]
+}
