@@ -47,6 +47,8 @@ html, body { background: var(--desk) }
 }
 
 @media print {
+  /* Paper is white even in dark mode, whose pale ink wouldn't show on it. */
+  :root { color-scheme: light }
   html, body { background: white }
   .page { padding: 0 }
   .masthead :is(p, .row) { display: none }

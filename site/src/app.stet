@@ -19,6 +19,19 @@ claim before session.step_to(next) {
 
 claim never uses session.save except [session.step_to, session.go_back, session.go_forward]
 
+// A test can't see the browser's own print dialog, so it stands in here.
+port Printer {
+  print()
+}
+
+type BrowserPrinter {}
+
+BrowserPrinter is Printer {
+  fn print(self) { Window.print() }
+}
+
+with Printer = BrowserPrinter {}
+
 type Command = undo | redo
 
 const commands = [
@@ -63,7 +76,7 @@ view Masthead() {
       <button class="ghost" disabled={not session.can_redo} on.click={session.go_forward()}>
         <Icon name={icons.redo_2}/>"Redo"
       </button>
-      <button class="ghost" on.click={Window.print()}><Icon name={icons.printer}/>"Print"</button>
+      <button class="ghost" on.click={Printer.print()}><Icon name={icons.printer}/>"Print"</button>
     </div>
   </header>
 }

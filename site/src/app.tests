@@ -1,5 +1,5 @@
 import test_tabs { BrowserTab, css, open_tab, role }
-import ./page_helpers { add, open_with, pins, strike, sums }
+import ./page_helpers { add, open_with, pins, reasons, strike, sums }
 
 with test_tabs
 
@@ -130,6 +130,65 @@ test "the page fits a phone, even with the widest length" {
   tab = open_with("41.125 9999.999999")
   tab.resize(375, 800)
   expect not tab.overflows_horizontally(css("html"))
+}
+
+test "a printout has the sums, pins, reasons and the box, and none of the controls" {
+  tab = open_with("7.7 50 2.125 2.375")
+  tab.click("Pin 1.2 in stack A")
+  strike(tab, "50")
+  controls = [
+    "Undo",
+    "Print",
+    "Lengths in millimetres",
+    "Blocks per stack",
+    "Clear the sheet",
+    "Remove stack A",
+    "Pin all of stack A",
+    "Use 2.376 (+0.001)",
+    "Change the box",
+    "Press a figure to pin that block, or a total to change it.",
+    "Press a block to strike it out, or to pin it in a stack.",
+    "Stack B was rearranged.",
+  ]
+  expect controls.all(control => tab.is_visible(control))
+
+  tab.set_printing(true)
+  expect controls.filter(control => tab.is_visible(control)) == []
+  expect sums(tab)
+    == ["A: 1.2 + 6.5 = 7.7", "B: 20 + 30 = 50", "C: 1.005 + 1.120 = 2.125", "D waits: ? = 2.375"]
+  expect pins(tab) == ["1.2"] and reasons(tab) == ["It needs 1.005, which stack C (2.125) holds."]
+  expect tab.is_visible("Metric, 87 blocks") and tab.texts(css(".block .size")).size == 87
+  expect tab.texts(css(".taken .size, .taken .tag")).join(" ")
+    == "1.005 C 1.12 C 1.2 A 6.5 A 20 B 30 B"
+  expect tab.texts(css(".box .struck")) == ["50"]
+}
+
+test "a printout fits the width of the paper, with no sum over another" {
+  tab = open_with("2.5 5.1 7.7 10.3 12.9 41.125 9999.999999")
+  a4_inside_margins = 718
+  tab.resize(a4_inside_margins, 1000)
+  tab.set_printing(true)
+  parts = tab.bounding_boxes(css(".column, .box"))
+  expect parts.size == 8
+  for at, part in parts {
+    expect 0.0 <= part.x and part.x + part.width <= F64(a4_inside_margins)
+    expect not parts[..at].any(earlier => earlier.overlaps(part))
+  }
+
+  expect not tab.overflows_horizontally(css("html"))
+}
+
+type FakePrinter {}
+
+FakePrinter is Printer {
+  fn print(self) {}
+}
+
+test "Print asks the browser to print" with Printer = FakePrinter {} {
+  tab = open_tab("/")
+  expect Printer.print.calls.size == 0
+  tab.click("Print")
+  expect Printer.print.calls.size == 1
 }
 
 test "random use never breaks the page" {
