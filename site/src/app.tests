@@ -64,6 +64,15 @@ test "Undo and Redo step over choices, and a refused one isn't a step" {
   expect sums(tab)[0] == "A: 50 = 50"
 }
 
+test "Undo can't change the bench behind a refusal" {
+  tab = open_with("2.125 50")
+  tab.click("Remove stack B")
+  strike(tab, "1.005")
+  tab.press("ctrl+z")
+  tab.click("Go ahead anyway")
+  expect sums(tab) == ["A waits: ? = 2.125"]
+}
+
 test "the stacks, strikes, pins and limit outlast a reload" {
   tab = open_with("50")
   strike(tab, "50")

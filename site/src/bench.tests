@@ -35,3 +35,10 @@ test "a stack needs its pins and a letter of its own" {
   expect not accepts("7", "3 4", pins: "5")
   expect not accepts("7", "3 4", letter: 0)
 }
+
+test "a sheet that the first release saved is still read" {
+  saved = `{"box":{"unit":"millimetre","rows":[[1,2],[4,8]]},"struck":[8],"limit":2,"stacks":[`
+    + `{"letter":0,"length":3,"blocks":[1,2],"pins":[2],"is_undecided":true},`
+    + `{"letter":1,"length":12,"blocks":[],"pins":[4],"is_undecided":false}]}`
+  expect json.encode(json.decode<Bench>(saved)) == saved
+}

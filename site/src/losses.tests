@@ -1,10 +1,12 @@
+import json
 import random
-import ./bench { Limit }
+import ./bench { Draft, Limit }
 import ./block_set { Standard }
 import ./budget { Budget }
 import ./choice { choose, insist }
-import ./helpers { forced }
+import ./helpers { box_of, forced }
 import ./obstacles { diagnose }
+import ./stack { Letter }
 import ./supply { Supply }
 
 fn any_choice(bench: Bench, edit rng: random.Rng) -> Choice {
@@ -91,4 +93,53 @@ test "in long sessions with real boxes, every refusal and every waiting length i
       if not stack.is_built() { check_waiting(bench, stack) }
     }
   }
+}
+
+// A bench that keeps the rules, but that the page may never have made: its stacks are in any order
+// and needlessly tall, and its lengths may wait for no reason.
+fn odd_bench(edit rng: random.Rng) -> Bench {
+  box = box_of("0.5 to 8 by 0.5")
+  var spare = box.blocks(), stacks = List<Stack>()
+  rng.shuffle(edit spare)
+  for at in 0..8 {
+    share = List.filled_by(rng.below(4), _ => spare.pop()).filter_map(it => it)
+    is_built = not share.is_empty() and rng.below(2) == 0
+    stacks.push(Stack {
+      letter: Letter(3 * at),
+      length: Length(if is_built { share.sum() } else { (1 + rng.below(60)) * 250_000 }),
+      blocks: if is_built { share } else { [] },
+      pins: share.filter(_ => rng.below(2) == 0),
+      is_undecided: rng.below(3) == 0,
+    })
+  }
+
+  rng.shuffle(edit stacks)
+  struck = spare.filter(_ => rng.below(3) == 0)
+  Bench.from_draft(Draft { box, struck, limit: 3, stacks }) else panic("not a bench")
+}
+
+test "any sheet that can be loaded can be worked on, and saved again" {
+  set_time_limit(3m)
+  var rng = random.new(5), refused = 0
+  for _ in 0..200 {
+    var bench = odd_bench(edit rng)
+    for stack in bench.stacks.filter(it => not it.is_built()) {
+      _ = diagnose(bench, stack)
+      for offer in offers_for(bench, stack) {
+        var after = copy bench
+        expect choose(edit after, :accept(offer)) is none
+      }
+    }
+
+    if choose(edit bench, any_choice(bench, edit rng)) is some(refusal) {
+      check_losses(bench, refusal)
+      check_offers(bench, refusal)
+      insist(edit bench, refusal)
+      refused += 1
+    }
+
+    expect json.decode<Bench>(json.encode(bench)) == bench
+  }
+
+  expect 20 < refused < 180
 }
