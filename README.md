@@ -28,37 +28,67 @@ The sheet is saved in the browser and can be printed. Ctrl+Z or ⌘Z undoes a ch
 
 ## The rules, and how they're kept
 
-These are **proved** of every bench that the page can hold ([bench.stet](site/src/bench.stet)):
+### Proved
 
-- Every stack adds up exactly to its length. Lengths are whole numbers of millionths.
-- No block is used twice, in one stack or in two.
-- No stack has a block that's struck out, or that isn't in the box.
-- No stack is over the limit, and each has all of its pinned blocks.
+**Of every bench that the page can hold,** including one that's loaded
+([bench.stet](site/src/bench.stet), [block_set.stet](site/src/block_set.stet)):
 
-These are **proved** of the function that makes or refuses a choice
-([choice.stet](site/src/choice.stet)):
+- Every built stack adds up exactly to its length, is within the limit, and has all its pinned blocks.
+- No block is in the sums twice, and none there is struck out or missing from the box. That includes a
+  waiting length's pins.
+- The box has from 1 to 200 blocks, and one of each size.
+
+**Of making a choice** ([choice.stet](site/src/choice.stet), in the terms of
+[meaning.stet](site/src/meaning.stet)):
 
 - A refused choice changes nothing.
-- An accepted choice loses no length, stack or pin, except where it removes, replaces, resizes or
-  unpins that very one.
-- An accepted strike or limit takes effect. A block stays struck until it's put back or the box is
-  changed.
+- An accepted choice of any kind leaves the lengths, pins, strikes, limit and box just as asked. An
+  added length may have to wait, and a struck block is never pinned.
+- It loses no length, standing stack or pin, except one that it removes, resizes or unpins. An accepted
+  offer's stack is built, though it may then be given other blocks.
+- A refusal lists every stack and pin that going ahead would cost, or says that the sheet would be
+  cleared. It lists at least one loss, and none that wouldn't happen.
+- "Go ahead anyway" does what was asked, and costs just what was listed. An offer that's taken with it
+  changes only what that offer says, and is never one that undoes the refused strike or limit.
+- Each new step in the page's history is a bench that one of those two routes returned
+  ([app.stet](site/src/app.stet)). This rests on Stet's model of a page, which is experimental.
 
-The search itself isn't proved. The bench's rules, and the rule that nothing is lost, hold because
-its answer is **checked on every call**. An answer that broke the bench's rules would stop that one
-action with an error, and change nothing. "Go ahead anyway" keeps the bench's rules, and gives up just
-what the refusal listed, which is only tested.
+**Of figures** ([length.stet](site/src/length.stet)):
 
-These are **only tested** too:
+- A typed figure is read as exactly the number that its digits stand for. Any plain figure is accepted
+  if it's a whole number of millionths, above 0 and under 10000.
+- A list that's accepted gives all of its figures, in order. A box has just the rows that were typed,
+  and a series runs from its first figure to its last by its step.
+- The figure that's written for a length stands for exactly that length, with or without the zeros that
+  line it up.
+
+### Checked as the page runs
+
+The search isn't proved. It only proposes blocks, and the bench's rules hold because its answer is
+**checked on every call**. An answer that broke one would stop that action with an error, and change
+nothing. Whether the stacks still stand is checked on every call too, and if one doesn't, the choice is
+refused. "Go ahead anyway" would stop with an error if the bench had changed since the refusal, or if
+its offer didn't work. The proofs say nothing of an action that stops, and that none does is only
+tested.
+
+A saved sheet is checked as it's loaded. If it breaks a rule, the page says that it couldn't be read,
+and shows the examples.
+
+### Only tested
 
 - The search finds an arrangement whenever there is one, and uses the fewest blocks, so a choice is
-  refused only when it has to be. That's compared with trying every arrangement, on small boxes.
+  refused, or a length waits, only when it has to. That's compared with trying every arrangement, on
+  small boxes.
 - The reasons are right, every offer works, and no free blocks come closer than the first offer.
-- Adding, resizing, pinning and changing the box do what was asked.
-- Lengths are read and shown exactly.
-- All that the page draws, and saving, Undo, and two tabs at once.
+- A well-formed list or box is accepted, a mistake gets the right message, and a box's listing in the
+  editor reads back as that box.
+- Each control makes the choice that it names, on the bench that's shown.
+- All that the page draws, such as which figure goes where, and the words of a refusal or an offer.
+- Saving, Undo, and two tabs at once.
+- With its print styles, the page has the sums, reasons and box, has no controls, and fits the width of
+  A4. The Print button is tested as far as the call to the browser.
 
-Printing has no test.
+No test sees a printout's colours, or where its pages break.
 
 ## Limits, and what the brief left open
 
@@ -83,6 +113,7 @@ It's all in site/src, with each file's tests beside it.
 | length, block_set, stack, bench | The values, and the rules that they keep |
 | supply, sharing, shortage, budget | The search for one stack, and for several at once |
 | choice, arrange, losses | Making a choice, or refusing it |
+| meaning | What each choice has to do, which only the proofs use |
 | obstacles, offers, news, wording | What the page has to say |
 | session | The state, saving and Undo |
 | app, views/ | What's drawn, with each view's styles |
