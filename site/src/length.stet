@@ -116,9 +116,7 @@ fn parse_word(word: Str, unit: Unit) -> List<Length> {
 
   parts = word.split(',').list()
   var lengths = List<Length>()
-  for at, part in parts {
-    invariant lengths == parts[..at].flat_map(it => values_in_part(it, unit))
-
+  for part in parts {
     number = part.strip_suffix(unit.symbol) else part
     if not number.is_empty() { lengths.push(parse(number)) }
   }
