@@ -1,5 +1,5 @@
 import test_tabs { css }
-import ../page_helpers { offers, open_with, reasons, strike, sums }
+import ../page_helpers { add, offers, open_with, reasons, strike, sums }
 
 with test_tabs
 
@@ -35,4 +35,16 @@ test "striking a block that a stack can't do without is refused, unless she insi
   expect sums(tab) == ["A waits: ? = 2.125"]
   tab.click(each("Put back 1.005", "Put back all struck blocks"))
   expect sums(tab) == ["A: 1.005 + 1.120 = 2.125"] and tab.count(css(".box .struck")) == 0
+}
+
+test "she's asked to put back only the struck block that the length needs" {
+  tab = open_with("2")
+  strike(tab, "1.005")
+  strike(tab, "50")
+  tab.type("Blocks per stack", "Up to 3")
+  add(tab, "51.005")
+  expect reasons(tab) == ["It needs 1.005, which is struck out."]
+  expect offers(tab)[2..] == ["Put back 1.005", "Allow 4 blocks"]
+  tab.click("Put back 1.005")
+  expect tab.texts(css(".box .struck")) == ["50"]
 }
