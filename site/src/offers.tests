@@ -2,7 +2,7 @@ import random
 import ./bench { Draft }
 import ./block_set { Standard }
 import ./choice { choose }
-import ./helpers { bench_of, box_of, forced, mm, mms, subsets }
+import ./helpers { bench_of, box_of, fewest_by_trial, forced, mm, mms, subsets }
 
 fn nearby_lengths(bench: Bench, at: Int) -> List<Length> {
   nearby(bench, bench.stacks[at]).map(offer => offer.length)
@@ -82,4 +82,32 @@ test "an offer for a length that the search gave up on is built as it was offere
   offer = offers_for(bench, stack)[0]
   expect forced(bench, :accept(offer)).stacks
     == [Stack { letter: 0, length: mm("6"), blocks: offer.stack.blocks, pins }]
+}
+
+test "struck blocks are offered whenever they'd help, and each one that's offered is needed" {
+  var rng = random.new(6), offered = 0
+  box = box_of("0.5 1 1.1 1.2 1.3 1.4 1.5 2 2.5 3 5")
+  for _ in 0..150 {
+    var bench = Bench(box, Limit(2 + rng.below(3)))
+    for _ in 0..6 { bench = forced(bench, :strike(box.blocks()[rng.below(11)])) }
+
+    bench = forced(bench, :add(List.filled_by(2, _ => Length((20 + rng.below(70)) * 100_000))))
+    unheld = box.blocks().filter(block => bench.holder(block) is none)
+    free = unheld.filter(block => not bench.struck.has(block))
+    for stack in bench.stacks.filter(it => not it.is_built()) {
+      restored = offers_for(bench, stack).flat_map(blocks_put_back)
+      expect restored.is_empty() == (fewest_by_trial([stack], unheld, bench.limit) is none)
+      for block in restored {
+        others = restored.filter(other => other != block)
+        expect fewest_by_trial([stack], others + free, bench.limit) is none
+        offered += 1
+      }
+    }
+  }
+
+  expect offered > 100
+}
+
+fn blocks_put_back(offer: Offer) -> List<Length> {
+  if offer.terms is :restore(blocks) { blocks } else { [] }
 }
