@@ -18,7 +18,9 @@ fn remedies(bench: Bench, stack: Stack) -> List<Offer> {
   unheld = unheld_blocks(bench, stack)
   free = unheld.without(bench.struck)
   var found = List<Offer>()
-  if completed(stack, unheld, bench.limit) is some(restored) {
+  if completed(stack, unheld, bench.limit) is some(shortest) {
+    // Sparing the struck blocks takes more searching, which may run out of time.
+    restored = completed(stack, unheld, bench.limit, spared: bench.struck) else shortest
     struck = restored.blocks.filter(block => bench.struck.has(block))
     if not struck.is_empty() {
       found.push(Offer { stack: restored, terms: :restore(struck) })
@@ -80,10 +82,11 @@ fn nearest_within(
   }
 }
 
-fn completed(stack: Stack, supply: Supply, limit: Int) -> Stack? {
+fn completed(stack: Stack, supply: Supply, limit: Int, spared: [Length] = []) -> Stack? {
   var budget = Budget(steps_for_an_offer)
   (rest, room) = (stack.length - stack.pins.sum(), limit - stack.pins.size)
-  found = supply.without(stack.pins).make(rest, room, edit budget) catch OutOfTime(_) { none }
+  others = supply.without(stack.pins)
+  found = others.make_sparing(spared, rest, room, edit budget) catch OutOfTime(_) { none }
   Stack { ..stack, blocks: (stack.pins + try found).sorted() }
 }
 

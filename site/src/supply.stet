@@ -45,6 +45,7 @@ pub fn Supply.make_sparing(
   most: Int,
   edit budget: Budget,
 ) -> List<Length>? {
+  if spared.is_empty() { return @make(total, most, edit budget) }
   if @without(spared).make(total, most, edit budget) is some(blocks) { return blocks }
 
   var best = try @make(total, most, edit budget)
