@@ -69,6 +69,16 @@ test "a pin too many is refused, and nearby lengths are still offered" {
   expect offers(tab) == ["Unpin and use 7.69 (−0.01)", "Unpin and use 7.71 (+0.01)"]
 }
 
+test "an offer that's taken after a pin too many leaves that block pinned" {
+  tab = open_with("7.7")
+  tab.type("Blocks per stack", "Up to 2")
+  tab.click("Pin all of stack A")
+  press_block(tab, "5")
+  tab.click("Pin in stack A (7.7)")
+  tab.click(offers(tab)[0])
+  expect tab.is_visible("Block 5, pinned in stack A")
+}
+
 test "a waiting length shows its pinned block, which can be unpinned there" {
   tab = open_with("7.7")
   press_block(tab, "7.5")
