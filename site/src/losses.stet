@@ -49,6 +49,12 @@ pub fn offers_after(refusal: Refusal, stack: Stack) -> List<Offer> {
     every offer in result { asked_limit(refusal.outcome, :accept(offer)) == limit }
   }
 
+  claim if refusal.choice is :pin(letter, blocks) and letter == stack.letter {
+    every offer in result {
+      every pin in stack.pins { offer.stack.pins.has(pin) or not blocks.has(pin) }
+    }
+  }
+
   offers_for(refusal.outcome, stack).filter(offer => not takes_back(offer, refusal.choice))
 }
 
