@@ -55,14 +55,14 @@ pub fn offers_after(refusal: Refusal, stack: Stack) -> List<Offer> {
     }
   }
 
-  offers_for(refusal.outcome, stack).filter(offer => not takes_back(offer, refusal.choice))
+  wanted: List<Length> = if refusal.choice is :pin(_, blocks) { blocks } else { [] }
+  offers_for(refusal.outcome, stack, wanted).filter(offer => not takes_back(offer, refusal.choice))
 }
 
 fn takes_back(offer: Offer, choice: Choice) -> Bool {
   match offer.terms {
     :restore(blocks) => choice is :strike(block) and blocks.has(block)
     :raise_limit(_) => choice is :limit(_)
-    :unpin => choice is :pin(letter, _) and letter == offer.stack.letter
-    :other_length => false
+    :other_length | :unpin => false
   }
 }

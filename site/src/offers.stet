@@ -9,12 +9,22 @@ import ./supply { Supply }
 
 const steps_for_an_offer = 1_000_000
 
-pub fn offers_for(bench: Bench, stack: Stack) -> List<Offer> {
-  nearby(bench, stack).map(it => Offer { stack: it, terms: :other_length }) + remedies(bench, stack)
+// An offer may give up the stack's pins, but never those in `wanted`.
+pub fn offers_for(bench: Bench, stack: Stack, wanted: [Length] = []) -> List<Offer> {
+  claim every offer in result { keeps_pins(offer.stack, stack, wanted) }
+
+  nearby(bench, stack, wanted).map(it => Offer { stack: it, terms: :other_length })
+    + remedies(bench, stack, wanted)
+}
+
+spec fn keeps_pins(offered: Stack, waiting: Stack, wanted: [Length]) -> Bool {
+  every pin in waiting.pins { offered.pins.has(pin) or not wanted.has(pin) }
 }
 
 // Changes that would let the length be made exactly as it is.
-fn remedies(bench: Bench, stack: Stack) -> List<Offer> {
+fn remedies(bench: Bench, stack: Stack, wanted: [Length] = []) -> List<Offer> {
+  claim every offer in result { keeps_pins(offer.stack, stack, wanted) }
+
   unheld = unheld_blocks(bench, stack)
   free = unheld.without(bench.struck)
   var found = List<Offer>()
@@ -31,7 +41,8 @@ fn remedies(bench: Bench, stack: Stack) -> List<Offer> {
     found.push(Offer { stack: taller, terms: :raise_limit(Limit(taller.blocks.size)) })
   }
 
-  if not stack.pins.is_empty() and completed(unpinned(stack), free, bench.limit) is some(freed) {
+  loosened = unpinned(stack, wanted)
+  if loosened != stack and completed(loosened, free, bench.limit) is some(freed) {
     found.push(Offer { stack: freed, terms: :unpin })
   }
 
@@ -40,15 +51,24 @@ fn remedies(bench: Bench, stack: Stack) -> List<Offer> {
 
 // The nearest shorter and longer lengths that aren't on the sheet yet, with the closer one first.
 // They keep the stack's pins, unless no length can.
-fn nearby(bench: Bench, stack: Stack) -> List<Stack> {
+fn nearby(bench: Bench, stack: Stack, wanted: [Length] = []) -> List<Stack> {
+  offers = either_side(bench, stack)
+  loosened = unpinned(stack, wanted)
+  if offers.is_empty() and loosened != stack { either_side(bench, loosened) } else { offers }
+}
+
+fn either_side(bench: Bench, stack: Stack) -> List<Stack> {
+  claim every offer in result { offer.pins == stack.pins }
+
   offers = Side.all.filter_map(side => nearest(bench, stack, side))
-  if offers.is_empty() and not stack.pins.is_empty() { return nearby(bench, unpinned(stack)) }
   offers.sorted_by(offer => (offer.length - stack.length).abs())
 }
 
 type Side = shorter | longer
 
 fn nearest(bench: Bench, stack: Stack, side: Side) -> Stack? {
+  claim if result is some(found) { found.pins == stack.pins }
+
   // If tall stacks take too long to search, a length that's a little further off will do.
   for limit in reverse 1..=bench.limit {
     var budget = Budget(steps_for_an_offer)
@@ -65,6 +85,8 @@ fn nearest_within(
   limit: Int,
   edit budget: Budget,
 ) -> Stack? {
+  claim if succeeds and result is some(found) { found.pins == stack.pins }
+
   free = unheld_blocks(bench, stack).without(bench.struck + stack.pins)
   (pinned, room) = (stack.pins.sum(), limit - stack.pins.size)
   var length = stack.length
@@ -94,4 +116,6 @@ fn unheld_blocks(bench: Bench, stack: Stack) -> Supply {
   Supply(bench.box.blocks()).without(bench.held_by_others(stack.letter))
 }
 
-fn unpinned(stack: Stack) -> Stack { Stack { ..stack, pins: [] } }
+fn unpinned(stack: Stack, wanted: [Length]) -> Stack {
+  Stack { ..stack, pins: stack.pins.filter(pin => wanted.has(pin)) }
+}

@@ -41,10 +41,17 @@ fn explain_beyond_the_box(blocks: [Length], length: Length) -> Text {
 pub fn offer_label(offer: Offer, waiting: Stack) -> Text {
   match offer.terms {
     :other_length => {
-      verb = if offer.stack.pins == waiting.pins { "Use" } else { "Unpin and use" }
+      verb = if offer.stack.pins == waiting.pins {
+        "Use"
+      } else if offer.stack.pins.is_empty() {
+        "Unpin and use"
+      } else {
+        "Unpin the rest and use"
+      }
+
       "{verb} {show(offer.stack.length)} ({difference(waiting.length, offer.stack.length)})"
     }
-    :unpin => "Unpin its blocks"
+    :unpin => if offer.stack.pins.is_empty() { "Unpin its blocks" } else { "Unpin the rest" }
     :restore(blocks) => "Put back {listed(blocks.map(show))}"
     :raise_limit(limit) => "Allow {limit} blocks"
   }

@@ -66,7 +66,7 @@ test "a pin too many is refused, and nearby lengths are still offered" {
   tab.click("Pin all of stack A")
   press_block(tab, "5")
   tab.click("Pin in stack A (7.7)")
-  expect offers(tab) == ["Unpin and use 7.69 (−0.01)", "Unpin and use 7.71 (+0.01)"]
+  expect offers(tab) == ["Unpin the rest and use 7.5 (−0.2)", "Unpin the rest and use 8 (+0.3)"]
 }
 
 test "an offer that's taken after a pin too many leaves that block pinned" {
@@ -77,6 +77,15 @@ test "an offer that's taken after a pin too many leaves that block pinned" {
   tab.click("Pin in stack A (7.7)")
   tab.click(offers(tab)[0])
   expect tab.is_visible("Block 5, pinned in stack A")
+}
+
+test "a pin that only the stack's other pins prevent can take their place" {
+  tab = open_with("7.7")
+  tab.click("Pin all of stack A")
+  press_block(tab, "5.5")
+  tab.click("Pin in stack A (7.7)")
+  tab.click("Unpin the rest")
+  expect sums(tab) == ["A: 1.0 + 1.2 + 5.5 = 7.7"] and pins(tab) == ["5.5"]
 }
 
 test "a waiting length shows its pinned block, which can be unpinned there" {

@@ -31,6 +31,14 @@ test "a refused choice can be made along with an offer" {
   expect sums(tab) == ["A: 8 = 8", "B: 50 = 50"] and tab.value(limit) == "1"
 }
 
+test "an offer says so when it gives up the stack's pins" {
+  tab = open_with("7.7")
+  tab.click("Pin all of stack A")
+  tab.type(limit, "Up to 1")
+  tab.click("Unpin and use 8 (+0.3)")
+  expect sums(tab) == ["A: 8 = 8"] and pins(tab).is_empty()
+}
+
 test "going ahead anyway leaves the length waiting until there's room" {
   tab = open_with("7.7 50")
   tab.type(limit, "Up to 1")
