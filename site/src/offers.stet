@@ -12,6 +12,7 @@ const steps_for_an_offer = 1_000_000
 // An offer may give up the stack's pins, but never those in `wanted`.
 pub fn offers_for(bench: Bench, stack: Stack, wanted: [Length] = []) -> List<Offer> {
   claim every offer in result { keeps_pins(offer.stack, stack, wanted) }
+  claim every offer in result { keeps_to_its_terms(offer, bench, stack) }
 
   nearby(bench, stack, wanted).map(it => Offer { stack: it, terms: :other_length })
     + remedies(bench, stack, wanted)
@@ -21,9 +22,22 @@ spec fn keeps_pins(offered: Stack, waiting: Stack, wanted: [Length]) -> Bool {
   every pin in waiting.pins { offered.pins.has(pin) or not wanted.has(pin) }
 }
 
+// Its button is labelled by its terms, so it mustn't change anything that they leave out.
+spec fn keeps_to_its_terms(offer: Offer, bench: Bench, waiting: Stack) -> Bool {
+  is_same_length = offer.stack.length == waiting.length
+  is_same_stack = is_same_length and offer.stack.pins == waiting.pins
+  offer.stack.letter == waiting.letter and match offer.terms {
+    :other_length => true
+    :unpin => is_same_length
+    :restore(blocks) => is_same_stack and every block in blocks { offer.stack.blocks.has(block) }
+    :raise_limit(limit) => is_same_stack and limit > bench.limit
+  }
+}
+
 // Changes that would let the length be made exactly as it is.
 fn remedies(bench: Bench, stack: Stack, wanted: [Length] = []) -> List<Offer> {
   claim every offer in result { keeps_pins(offer.stack, stack, wanted) }
+  claim every offer in result { keeps_to_its_terms(offer, bench, stack) }
 
   unheld = unheld_blocks(bench, stack)
   free = unheld.without(bench.struck)
@@ -58,7 +72,7 @@ fn nearby(bench: Bench, stack: Stack, wanted: [Length] = []) -> List<Stack> {
 }
 
 fn either_side(bench: Bench, stack: Stack) -> List<Stack> {
-  claim every offer in result { offer.pins == stack.pins }
+  claim every offer in result { offer.letter == stack.letter and offer.pins == stack.pins }
 
   offers = Side.all.filter_map(side => nearest(bench, stack, side))
   offers.sorted_by(offer => (offer.length - stack.length).abs())
@@ -67,7 +81,7 @@ fn either_side(bench: Bench, stack: Stack) -> List<Stack> {
 type Side = shorter | longer
 
 fn nearest(bench: Bench, stack: Stack, side: Side) -> Stack? {
-  claim if result is some(found) { found.pins == stack.pins }
+  claim if result is some(found) { found.letter == stack.letter and found.pins == stack.pins }
 
   // If tall stacks take too long to search, a length that's a little further off will do.
   for limit in reverse 1..=bench.limit {
@@ -85,7 +99,9 @@ fn nearest_within(
   limit: Int,
   edit budget: Budget,
 ) -> Stack? {
-  claim if succeeds and result is some(found) { found.pins == stack.pins }
+  claim if succeeds and result is some(found) {
+    found.letter == stack.letter and found.pins == stack.pins
+  }
 
   free = unheld_blocks(bench, stack).without(bench.struck + stack.pins)
   (pinned, room) = (stack.pins.sum(), limit - stack.pins.size)
