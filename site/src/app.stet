@@ -18,6 +18,7 @@ claim before session.step_to(next) {
 }
 
 claim never uses session.save except [session.step_to, session.go_back, session.go_forward]
+claim never uses Storage.set except [session.save]
 
 // A test can't see the browser's own print dialog, so it stands in here.
 port Printer {
