@@ -48,6 +48,19 @@ test "an inch box asks before it clears lengths that are in millimetres" {
   expect sums(tab) == ["A: 0.1007 + 0.1430 + 0.4000 + 2.0000 = 2.6437"]
 }
 
+test "a box that would forget a strike asks first, even when the sheet is empty" {
+  tab = open_with("2")
+  strike(tab, "50")
+  tab.click("Clear the sheet")
+  tab.click("Change the box")
+  tab.click(each("Inch, 81 blocks", "Metric, 32 blocks"))
+  tab.click("Use this box")
+  expect tab.texts(css("dialog strong")) == ["The page forgets that 50 is struck out."]
+  tab.click("Leave it as it was")
+  tab.click("Cancel")
+  expect tab.is_visible("Block 50, struck out")
+}
+
 test "the finest and the longest figures reach the sheet as they were typed" {
   tab = open_with("50")
   use_sizes(tab, "0.000001 to 0.000003 by 0.000001\n.10005 50 9999.999990")
