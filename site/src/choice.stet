@@ -59,9 +59,7 @@ pub fn choose(edit bench: Bench, choice: Choice) -> Refusal? {
   // A strike and a limit take effect, and a block stays struck until it's put back.
   claim if result is none and choice is :strike(block) { bench.struck.has(block) }
   claim if result is none and choice is :limit(limit) { bench.limit == limit }
-  claim if choice is not :use_box(_) {
-    every block in old bench.struck { bench.struck.has(block) or choice.restores(block) }
-  }
+  claim every block in old bench.struck { bench.struck.has(block) or choice.restores(block) }
 
   outcome = carried_out(bench, choice)
   losses = losses_from(bench, choice, outcome)
