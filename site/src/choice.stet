@@ -4,7 +4,7 @@ import ./bench { Bench, Draft, Limit }
 import ./block_set { BlockSet }
 import ./length { Length }
 import ./losses { Loss, losses_from }
-import ./meaning { is_as_asked, is_real, loses_only }
+import ./meaning { is_as_asked, is_real, loses_only, restores }
 import ./stack { Letter, Stack }
 
 pub type Choice =
@@ -25,7 +25,7 @@ pub data Offer { stack: Stack, terms: Terms }
 
 pub type Terms = other_length | unpin | restore(List<Length>) | raise_limit(Limit)
 
-// `outcome` is what `bench` would have become, with a stack or a pin lost.
+// `outcome` is what `bench` would have become, with a stack, a pin or a strike lost.
 pub type Refusal {
   pub readonly bench: Bench,
   pub readonly choice: Choice,
@@ -39,7 +39,7 @@ pub type Refusal {
   // Nothing is refused for no reason.
   claim @losses.size > 0
 
-// Makes a choice, unless that would cost a stack or a pin that she didn't ask to give up.
+// Makes a choice, unless that would cost a stack, pin or strike that she didn't ask to give up.
 pub fn choose(edit bench: Bench, choice: Choice) -> Refusal? {
   // A refused choice changes nothing.
   claim if result is not none { identical(bench, old bench) }
@@ -59,7 +59,7 @@ pub fn choose(edit bench: Bench, choice: Choice) -> Refusal? {
   // A strike and a limit take effect, and a block stays struck until it's put back.
   claim if result is none and choice is :strike(block) { bench.struck.has(block) }
   claim if result is none and choice is :limit(limit) { bench.limit == limit }
-  claim every block in old bench.struck { bench.struck.has(block) or choice.restores(block) }
+  claim every block in old bench.struck { bench.struck.has(block) or restores(choice, block) }
 
   outcome = carried_out(bench, choice)
   losses = losses_from(bench, choice, outcome)
@@ -91,14 +91,6 @@ pub fn insist(edit bench: Bench, refusal: Refusal, offer: Offer? = none) {
   bench = refusal.outcome
   taken = offer else return
   if choose(edit bench, :accept(taken)) is not none { panic("an offer didn't work") }
-}
-
-spec fn Choice.restores(self, block: Length) -> Bool {
-  match self {
-    :restore(blocks) => blocks.has(block)
-    :accept(offer) => offer.terms is :restore(blocks) and blocks.has(block)
-    else => false
-  }
 }
 
 // The bench after a choice, whatever that costs.

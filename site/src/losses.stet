@@ -6,16 +6,22 @@ import ./meaning { asked_limit, is_as_asked, is_real, is_to_be_struck, loses_onl
 import ./offers { offers_for }
 import ./stack { Stack }
 
-pub type Loss = whole_sheet | pins(Stack, List<Length>) | stack(Stack)
+pub type Loss = whole_sheet | pins(Stack, List<Length>) | stack(Stack) | strikes(List<Length>)
 
 pub fn losses_from(bench: Bench, choice: Choice, outcome: Bench) -> List<Loss> {
   proved require is_as_asked(bench, choice, outcome.draft())
   claim loses_only(result, bench, choice, outcome)
   claim every loss in result { is_real(loss, bench, choice, outcome) }
 
-  if outcome.box.unit != bench.box.unit and not bench.stacks.is_empty() { return [:whole_sheet] }
-
   var found = List<Loss>()
+  forgotten = bench.struck.filter(block => not outcome.struck.has(block))
+  if choice is :use_box(_) and not forgotten.is_empty() { found.push(:strikes(forgotten)) }
+
+  if outcome.box.unit != bench.box.unit and not bench.stacks.is_empty() {
+    found.push(:whole_sheet)
+    return found
+  }
+
   for at, before in bench.stacks {
     invariant every was in bench.stacks[..at] {
       meaning.removes(choice, was.letter)

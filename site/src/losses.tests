@@ -44,6 +44,10 @@ fn check_waiting(bench: Bench, stack: Stack) {
 
 // What she has that could be lost, in words.
 fn belongings(bench: Bench) -> List<Text> {
+  bench.struck.map(block => "{block} is struck") + on_the_sheet(bench)
+}
+
+fn on_the_sheet(bench: Bench) -> List<Text> {
   bench.stacks.flat_map(stack => {
     pins = stack.pins.map(pin => "{stack.name()} pins {pin}")
     if stack.is_built() { pins + ["{stack.name()} stands"] } else { pins }
@@ -52,14 +56,15 @@ fn belongings(bench: Bench) -> List<Text> {
 
 fn check_losses(bench: Bench, refusal: Refusal) {
   listed = refusal.losses.flat_map(loss => match loss {
-    :whole_sheet => belongings(bench)
+    :strikes(blocks) => blocks.map(block => "{block} is struck")
+    :whole_sheet => on_the_sheet(bench)
     :pins(stack, pins) => pins.map(pin => "{stack.name()} pins {pin}")
     :stack(stack) => ["{stack.name()} stands"]
   })
 
   left = belongings(refusal.outcome)
   expect listed == belongings(bench).filter(it => not left.has(it))
-  lengths_left = if refusal.losses == [:whole_sheet] { 0 } else { bench.stacks.size }
+  lengths_left = if refusal.losses.has(:whole_sheet) { 0 } else { bench.stacks.size }
   expect refusal.outcome.stacks.size == lengths_left
 }
 
@@ -67,12 +72,12 @@ fn check_losses(bench: Bench, refusal: Refusal) {
 fn check_offers(bench: Bench, refusal: Refusal) {
   for loss in refusal.losses {
     :stack(lost) = loss else continue
-    others = belongings(refusal.outcome).filter(it => not it.starts_with(lost.name()))
+    others = on_the_sheet(refusal.outcome).filter(it => not it.starts_with(lost.name()))
     for offer in offers_after(refusal, lost) {
       var after = copy bench
       insist(edit after, refusal, offer)
       expect after.stack(lost.letter)?.blocks.sum() == offer.stack.length
-      expect others.all(it => belongings(after).has(it))
+      expect others.all(it => on_the_sheet(after).has(it))
     }
   }
 }

@@ -93,11 +93,17 @@ spec fn is_to_be_pinned(before: Bench, choice: Choice, letter: Letter, block: Le
   }
 }
 
-// Every length, standing stack and pin is still there, unless the choice gives it up or it's
-// listed.
+// Every length, standing stack, pin and strike is still there, unless the choice gives it up or
+// it's listed.
 pub spec fn loses_only(listed: [Loss], before: Bench, choice: Choice, after: Bench) -> Bool {
-  listed.has(:whole_sheet) or every was in before.stacks {
+  keeps_stacks = listed.has(:whole_sheet) or every was in before.stacks {
     removes(choice, was.letter) or any now in after.stacks { survives(was, choice, now, listed) }
+  }
+
+  keeps_stacks and every block in before.struck {
+    after.struck.has(block) or restores(choice, block) or any loss in listed {
+      loss is :strikes(blocks) and blocks.has(block)
+    }
   }
 }
 
@@ -125,11 +131,22 @@ pub spec fn is_real(loss: Loss, before: Bench, choice: Choice, after: Bench) -> 
     :stack(now) => after.stacks.has(now)
       and now.blocks.size == 0
       and any was in before.stacks { was.letter == now.letter and is_to_stand(was, choice) }
+    :strikes(blocks) => blocks.size > 0 and every block in blocks {
+      before.struck.has(block) and not after.struck.has(block) and not restores(choice, block)
+    }
   }
 }
 
 pub spec fn removes(choice: Choice, letter: Letter) -> Bool {
   choice is :clear or choice == :remove(letter)
+}
+
+pub spec fn restores(choice: Choice, block: Length) -> Bool {
+  match choice {
+    :restore(blocks) => blocks.has(block)
+    :accept(offer) => offer.terms is :restore(blocks) and blocks.has(block)
+    else => false
+  }
 }
 
 spec fn unpins(choice: Choice, letter: Letter, block: Length) -> Bool {

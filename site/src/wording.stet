@@ -12,16 +12,17 @@ pub fn listed(words: [Text]) -> Text {
   "{words[..words.size - 1].join(", ")} and {words[words.size - 1]}"
 }
 
+fn is_or_are(blocks: [Length]) -> Str {
+  if blocks.size == 1 { "is" } else { "are" }
+}
+
 pub fn explain(obstacle: Obstacle, bench: Bench, stack: Stack) -> Text {
   match obstacle {
     :held(blocks, holder) => {
       how = if blocks.all(block => holder.pins.has(block)) { "has pinned" } else { "holds" }
       "It needs {listed(blocks.map(show))}, which stack {holder.title()} {how}."
     }
-    :struck(blocks) => {
-      verb = if blocks.size == 1 { "is" } else { "are" }
-      "It needs {listed(blocks.map(show))}, which {verb} struck out."
-    }
+    :struck(blocks) => "It needs {listed(blocks.map(show))}, which {is_or_are(blocks)} struck out."
     :over_limit(count) => {
       subject = if stack.pins.is_empty() { "It" } else { "With its pins it" }
       "{subject} takes {count} blocks, and the limit is {bench.limit}."
@@ -71,6 +72,10 @@ pub fn refusal_title(choice: Choice) -> Text {
     :use_box(_) => "The box wasn’t changed"
     else => "That wasn’t done"
   }
+}
+
+pub fn forgotten_strikes(blocks: [Length]) -> Text {
+  "The page forgets that {listed(blocks.sorted().map(show))} {is_or_are(blocks)} struck out."
 }
 
 pub fn box_title(box: BlockSet) -> Text {

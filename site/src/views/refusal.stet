@@ -6,7 +6,7 @@ import ../losses { offers_after }
 import ../obstacles { diagnose }
 import ../session
 import ../stack { Stack }
-import ../wording { listed, refusal_title }
+import ../wording { forgotten_strikes, listed, refusal_title }
 import ./advice { Advice }
 
 pub view RefusalDialog(refusal: Refusal) {
@@ -28,6 +28,7 @@ pub view RefusalDialog(refusal: Refusal) {
               "Stack {stack.title()} loses its pin on {listed(pins.map(show))}."
             </strong>
             :stack(stack) => <LostStack refusal={refusal} stack={stack}/>
+            :strikes(blocks) => <strong>{forgotten_strikes(blocks)}</strong>
           }
         </li>
       }
