@@ -35,6 +35,20 @@ test "a box that's refused stays in the editor" {
   expect tab.value("Sizes") == "1 2"
 }
 
+fn click_outside(tab: BrowserTab) {
+  tab.point_at(css("dialog"), -20.0, 20.0)
+  tab.pointer_down()
+  tab.pointer_up()
+}
+
+test "a stray click outside the editor doesn't lose the sizes that she has typed" {
+  tab = open_with("50")
+  tab.click("Change the box")
+  tab.type("Sizes", "24 26")
+  click_outside(tab)
+  expect tab.value(css("textarea")) == "24 26"
+}
+
 test "an inch box asks before it clears lengths that are in millimetres" {
   tab = open_with("2")
   strike(tab, "1")
