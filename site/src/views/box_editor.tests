@@ -1,4 +1,4 @@
-import test_tabs { BrowserTab, css, role }
+import test_tabs { BrowserTab, css, open_tab, role }
 import ../page_helpers { add, open_with, strike, sums }
 
 with test_tabs
@@ -47,6 +47,26 @@ test "a stray click outside the editor doesn't lose the sizes that she has typed
   tab.type("Sizes", "24 26")
   click_outside(tab)
   expect tab.value(css("textarea")) == "24 26"
+}
+
+type Mishap = outside_click | escape | standard_set | change_in_another_tab
+
+test "whatever else would close or refill the editor, her typing stays until she gives it up" {
+  tab = open_with("50")
+  tab.click("Change the box")
+  typed = each("24 26", "1 to")
+  tab.type("Sizes", typed)
+  match each(Mishap.all) {
+    :outside_click => click_outside(tab)
+    :escape => tab.press("escape")
+    :standard_set => tab.click("Metric, 47 blocks")
+    :change_in_another_tab => use_sizes(open_tab("/"), "50 60")
+  }
+
+  if tab.is_visible("Keep editing") { tab.click("Keep editing") }
+  expect tab.value("Sizes") == typed
+  tab.reload()
+  expect tab.browser_messages() == ["Leave site?"]
 }
 
 test "an inch box asks before it clears lengths that are in millimetres" {
