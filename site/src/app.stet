@@ -1,4 +1,5 @@
 import icons { Icon }
+import widgets/dialog
 import widgets/shortcuts
 import widgets/toasts
 import widgets/tooltips
@@ -59,6 +60,7 @@ view Page() {
     <Sheet/>
     <OpenBox/>
     if session.refusal is some(refusal) { <RefusalDialog refusal={refusal}/> }
+    <dialog.ConfirmDialog/>
     <toasts.ToastList/>
     <tooltips.Tooltips/>
   </main>

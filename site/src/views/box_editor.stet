@@ -1,25 +1,56 @@
 // A dialog in which she makes the page's box match her own.
+import router
 import widgets/dialog
-import ../block_set { Mistake, Standard }
+import ../block_set { BlockSet, Mistake, Standard }
 import ../length { Misreading, Unit }
 import ../session
 
+const discard_question = "Discard the sizes that you’ve typed?"
+
+fn may_discard() -> Bool {
+  await dialog.confirm(
+    discard_question,
+    accept: "Discard",
+    decline: "Keep editing",
+    is_destructive: true,
+  )
+}
+
 pub view BoxEditor(on.close) {
-  var opened_with = session.bench.box
   var unit = session.bench.box.unit
   var listing = session.bench.box.listing()
+  var started_from = session.bench.box.listing()
+  var submitted: BlockSet? = none
   var problem: Text? = none
+  live has_typed = @listing != @started_from
 
   // The editor stays open behind a refusal, so that backing out doesn't lose her typing.
   task close_once_changed {
-    run while session.bench.box != @opened_with
+    run while @submitted == session.bench.box
 
     on.close()
   }
 
-  fn start_from(standard: Standard) {
+  task guard_her_typing {
+    run while @has_typed
+
+    await router.ask_before_leaving(discard_question)
+  }
+
+  action dismiss() {
+    skip if running
+
+    if @has_typed and not await may_discard() { return }
+    await on.close()
+  }
+
+  action start_from(standard: Standard) {
+    skip if running
+
+    if @has_typed and not await may_discard() { return }
     @unit = standard.unit
     @listing = standard.contents().listing()
+    @started_from = @listing
     @problem = none
   }
 
@@ -33,10 +64,11 @@ pub view BoxEditor(on.close) {
       return
     }
 
-    if box == @opened_with { on.close() } else { session.make(:use_box(box)) }
+    @submitted = box
+    if box != session.bench.box { session.make(:use_box(box)) }
   }
 
-  <dialog.Dialog class="editor" aria-labelledby="editor-title" on.close={on.close()}>
+  <dialog.Dialog class="editor" aria-labelledby="editor-title" on.close={dismiss()}>
     <h2 id="editor-title">"What’s in your box?"</h2>
     <form on.submit={use_box()}>
       <div class="row" role="group" aria-label="Standard sets">

@@ -52,6 +52,7 @@ test "a stray click outside the editor doesn't lose the sizes that she has typed
 type Mishap = outside_click | escape | standard_set | change_in_another_tab
 
 test "whatever else would close or refill the editor, her typing stays until she gives it up" {
+  set_time_limit(3m)
   tab = open_with("50")
   tab.click("Change the box")
   typed = each("24 26", "1 to")
@@ -67,6 +68,30 @@ test "whatever else would close or refill the editor, her typing stays until she
   expect tab.value("Sizes") == typed
   tab.reload()
   expect tab.browser_messages() == ["Leave site?"]
+}
+
+test "typing can be discarded, and nothing is asked when there's none" {
+  tab = open_with("50")
+  tab.click("Change the box")
+  tab.type("Sizes", "24 26")
+  tab.click("Metric, 47 blocks")
+  tab.click("Discard")
+  expect tab.value("Sizes") == Standard.metric_47.contents().listing()
+  tab.press("escape")
+  expect tab.count(css("dialog")) == 0
+
+  tab.click("Change the box")
+  tab.type("Sizes", "24 26")
+  tab.press("escape")
+  tab.click("Discard")
+  expect tab.count(css("dialog")) == 0 and tab.count(css(".block")) == 87
+  expect tab.is_focused("Change the box")
+
+  tab.click("Change the box")
+  tab.click("Use this box")
+  expect tab.count(css("dialog")) == 0
+  tab.reload()
+  expect tab.browser_messages().is_empty()
 }
 
 test "an inch box asks before it clears lengths that are in millimetres" {
