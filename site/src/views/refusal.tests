@@ -66,3 +66,12 @@ test "several losses are all listed, and going ahead costs just those" {
   expect sums(tab) == ["A waits: ? = 7.7", "B: 20 + 30 = 50", "C waits: ? = 60", "D: 2 = 2"]
   expect pins(tab) == ["2"]
 }
+
+const micrometer_lengths = "2.5 5.1 7.7 10.3 12.9 15 17.6 20.2 22.8 25"
+
+test "a refusal with many losses opens at its title" {
+  tab = open_with(micrometer_lengths)
+  tab.resize(1280, 720)
+  tab.type(limit, "Up to 1")
+  expect tab.bounding_box(css("dialog h2")).y >= 0.0
+}
