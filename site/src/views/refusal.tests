@@ -75,3 +75,19 @@ test "a refusal with many losses opens at its title" {
   tab.type(limit, "Up to 1")
   expect tab.bounding_box(css("dialog h2")).y >= 0.0
 }
+
+test "in any window, a refusal opens with its title, first loss and both answers in sight" {
+  set_time_limit(3m)
+  tab = open_with(each("7.7", micrometer_lengths))
+  (width, height) = each((1280, 720), (360, 640), (740, 360))
+  tab.resize(width, height)
+  tab.type(limit, "Up to 1")
+  parts = tab.bounding_boxes(css("dialog :is(h2, li:first-child strong, footer button)"))
+  expect parts.size == 4
+  for at, part in parts {
+    expect 0.0 <= part.y and part.y + part.height <= F64(height)
+    expect not parts[..at].any(earlier => earlier.overlaps(part))
+  }
+
+  expect tab.is_focused("Leave it as it was")
+}
