@@ -1,6 +1,8 @@
 .refusal { width: min(34rem, 100vw - 1rem) }
+.refusal[open] { display: flex; flex-direction: column }
 
-ul { display: grid; gap: 0.5rem; padding: 0; list-style: none }
+/* Only the list scrolls, or focusing the last button would carry the title out of sight. */
+ul { display: grid; gap: 0.5rem; min-height: 3rem; padding: 0; overflow-y: auto; list-style: none }
 
 li {
   padding: 0.625rem 0.875rem;

@@ -16,7 +16,10 @@ pub view RefusalDialog(refusal: Refusal) {
     on.close={session.dismiss_refusal()}
   >
     <h2 id="refusal-title">{refusal_title(refusal.choice)}</h2>
-    <p>"Your stacks and pins are as they were. If you go ahead:"</p>
+    <p>
+      "Your stacks and pins are as they were. If you go ahead"
+      if refusal.losses.size > 2 { ", all {refusal.losses.size} of these happen:" } else { ":" }
+    </p>
     <ul>
       for i, loss in refusal.losses key i {
         <li>

@@ -74,6 +74,7 @@ test "a refusal with many losses opens at its title" {
   tab.resize(1280, 720)
   tab.type(limit, "Up to 1")
   expect tab.bounding_box(css("dialog h2")).y >= 0.0
+  expect tab.has_text(css("dialog"), "If you go ahead, all 9 of these happen:")
 }
 
 test "in any window, a refusal opens with its title, first loss and both answers in sight" {
