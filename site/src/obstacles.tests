@@ -1,5 +1,7 @@
-import ./block_set { Standard }
+import random
+import ./block_set { BlockSet, Standard }
 import ./helpers { bench_of, box_of, forced, mm, mms }
+import ./length { show }
 
 fn diagnose_last(bench: Bench) -> List<Obstacle> {
   diagnose(bench, bench.stacks[bench.stacks.size - 1])
@@ -27,4 +29,17 @@ test "a search that ran out of time is owned up to" {
   bench = bench_of(box_of("1 4 9"), 2, "4 5")
   stack = Stack { ..bench.stacks[1], is_undecided: true }
   expect diagnose(bench, stack) == [:held(mms("4"), bench.stacks[0]), :undecided]
+}
+
+// The 87 blocks at their measured sizes, which have no round decimal places to guide a search.
+fn measured_box() -> BlockSet {
+  var rng = random.new(7)
+  sizes = Standard.metric_87.contents().blocks().map(size => Length(size + rng.below(200)))
+  box_of(sizes.map(show).join(" "))
+}
+
+test "a length that's been ruled out isn't blamed on an unfinished search" {
+  bench = bench_of(measured_box(), 3, "156.7")
+  expect not bench.stacks[0].is_built() and not bench.stacks[0].is_undecided
+  expect not diagnose_last(bench).has(:undecided)
 }
