@@ -101,9 +101,9 @@ pub spec fn loses_only(listed: [Loss], before: Bench, choice: Choice, after: Ben
   }
 
   keeps_stacks and every block in before.struck {
-    after.struck.has(block) or restores(choice, block) or any loss in listed {
-      loss is :strikes(blocks) and blocks.has(block)
-    }
+    after.struck.has(block)
+      or restores(choice, block)
+      or any loss in listed { loss is :strikes(blocks) and blocks.has(block) }
   }
 }
 

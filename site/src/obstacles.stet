@@ -16,8 +16,24 @@ pub type Obstacle =
   | undecided
 
 pub fn diagnose(bench: Bench, stack: Stack) -> List<Obstacle> {
+  claim every obstacle in result { agrees_with_the_sheet(obstacle, bench, stack) }
+
   var budget = Budget(steps_to_explain)
   diagnose_within(bench, stack, edit budget) catch OutOfTime(_) { [:undecided] }
+}
+
+// A reason never contradicts what she can see. The other reasons rest on the search alone.
+spec fn agrees_with_the_sheet(obstacle: Obstacle, bench: Bench, stack: Stack) -> Bool {
+  match obstacle {
+    :held(blocks, holder) => bench.stacks.has(holder)
+      and holder.letter != stack.letter
+      and blocks.size > 0
+      and every block in blocks { holder.blocks.has(block) or holder.pins.has(block) }
+    :struck(blocks) => blocks.size > 0 and every block in blocks { bench.struck.has(block) }
+    :over_limit(count) => count > bench.limit
+    :undecided => stack.is_undecided
+    else => true
+  }
 }
 
 fn diagnose_within(bench: Bench, stack: Stack, edit budget: Budget) -> List<Obstacle> {
