@@ -35,7 +35,7 @@ fn check_waiting(bench: Bench, stack: Stack) {
   (rest, room) = (stack.length - stack.pins.sum(), bench.limit - stack.pins.size)
   var budget = Budget(100_000_000)
   expect Supply(bench.box.blocks()).without(unavailable).make(rest, room, edit budget) is none
-  expect diagnose(bench, stack).any(obstacle => obstacle is not :undecided)
+  expect diagnose(bench, stack).any(obstacle => obstacle is not :undecided | :unexplained)
 
   offer = offers_for(bench, stack).first() else panic("no offer")
   expect offer.terms is :other_length

@@ -14,12 +14,13 @@ pub type Obstacle =
   | own_pins
   | beyond_the_box
   | undecided
+  | unexplained
 
 pub fn diagnose(bench: Bench, stack: Stack) -> List<Obstacle> {
   claim every obstacle in result { agrees_with_the_sheet(obstacle, bench, stack) }
 
   var budget = Budget(steps_to_explain)
-  diagnose_within(bench, stack, edit budget) catch OutOfTime(_) { [:undecided] }
+  diagnose_within(bench, stack, edit budget) catch OutOfTime(_) { [:unexplained] }
 }
 
 // A reason never contradicts what she can see. The other reasons rest on the search alone.

@@ -41,5 +41,5 @@ fn measured_box() -> BlockSet {
 test "a length that's been ruled out isn't blamed on an unfinished search" {
   bench = bench_of(measured_box(), 3, "156.7")
   expect not bench.stacks[0].is_built() and not bench.stacks[0].is_undecided
-  expect not diagnose_last(bench).has(:undecided)
+  expect diagnose_last(bench) == [:unexplained]
 }

@@ -30,6 +30,7 @@ pub fn explain(obstacle: Obstacle, bench: Bench, stack: Stack) -> Text {
     :own_pins => "No stack of this length can include {listed(stack.pins.sorted().map(show))}."
     :beyond_the_box => explain_beyond_the_box(bench.box.blocks(), stack.length)
     :undecided => "The search stopped before it had tried every way to rearrange the others."
+    :unexplained => "There are too many ways to combine these blocks to say what’s in its way."
   }
 }
 
