@@ -187,6 +187,19 @@ test "a printout fits the width of the paper, with no sum over another" {
   expect not tab.overflows_horizontally(css("html"))
 }
 
+test "a printout names its unit above the sums" {
+  (standard, unit) = each(("Metric, 47 blocks", "millimetres"), ("Inch, 81 blocks", "inches"))
+  tab = open_tab("/")
+  for button in ["Clear the sheet", "Change the box", standard, "Use this box"] {
+    tab.click(button)
+  }
+
+  add(tab, "2")
+  tab.set_printing(true)
+  note = css("p", text: "All figures are in {unit}.")
+  expect tab.bounding_box(note).y < tab.bounding_box(css(".column")).y
+}
+
 type FakePrinter {}
 
 FakePrinter is Printer {
