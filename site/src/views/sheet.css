@@ -63,7 +63,11 @@ footer {
   .paper > header { justify-content: space-between; column-gap: 0; padding-inline: 0.75rem }
 }
 
+/* On screen, the field's label gives the unit. */
+.unit { display: none; margin: 0 }
+
 @media print {
+  .unit { display: block }
   .paper { box-shadow: none }
   .paper > header, .hint { display: none }
 }

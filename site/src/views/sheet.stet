@@ -17,6 +17,7 @@ pub view Sheet() {
         "Clear the sheet"
       </button>
     </header>
+    <p class="unit">"All figures are in {session.bench.box.unit.plural}."</p>
     <div class="squares" tabindex="-1">
       for stack in @stacks { <Column stack={stack}/> }
       if @stacks.is_empty() { <BlankSheet/> }
