@@ -10,6 +10,24 @@ It's written in Stet, whose pages are experimental, and has been tried only in C
     stet test           # runs its tests
     stet release        # writes the site to site/dist
 
+## Questions for the owner
+
+1. **Should she be able to ask for a longer search?** On a crowded sheet the search can give up on a
+   length, or refuse a choice, that's possible. It says that it gave up. With the 32 blocks and a limit
+   of 6, "39.3 39.4 49.6 29.9 16 32.3 10 11.6 24.6 46.1" gets more stacks from 25 times the steps. A
+   "Search longer" button would cost her some seconds, and still not settle every case.
+2. **Will she list her blocks at their measured sizes,** such as 1.00505? The search is made for nominal
+   ones. With measured sizes it often gives up even on a short sheet, and can't say what's in the way.
+   At worst each choice then takes about 6 seconds. They would need another kind of search.
+3. **Does her box have two blocks of one size,** such as a pair of wear blocks? A size names a block
+   here, so she has to leave the pair out, and take it off her lengths by hand.
+4. **Is "It needs…" too strong when a length could be made in several ways?** The page names what's in
+   the way of one of them, so freeing other blocks might do as well. It could say "One way needs…".
+5. **Does she ever write decimals with a comma?** "2,5" is refused as unclear, and so is "10,20". But
+   ",5" is read as 5, and "2,5,5,1" as four lengths. Asking for a space after every comma would end that.
+6. **May a crash of the browser cost the last minute's choices,** strikes included? Its ordinary storage
+   allows that. Stet has a safer kind, but the sheets that are already saved would have to be moved.
+
 ## Using it
 
 - **Type your lengths,** with spaces or commas between them. Each becomes a lettered sum.
@@ -17,12 +35,13 @@ It's written in Stet, whose pages are experimental, and has been tried only in C
 - **Press a figure in a sum** to pin that block, or the total to change the length. Once you've built
   a stack, the pin above it keeps the whole of it in place.
 - **Limit the blocks per stack.** After any choice, the blocks that moved are highlighted.
-- **Change the box** to one of seven standard metric and inch sets, or list your own sizes.
+- **Change the box** to one of seven standard metric and inch sets, or list your own sizes. Unless you
+  press Cancel, the editor asks before it discards what you've typed.
 
 A length that can't be made waits on the sheet. The page says what's in its way, and offers the
 nearest shorter and longer lengths that the free blocks make, leaving out any that you already have.
-It's built as soon as there's room. A choice that would cost a stack or a pin is refused, and you can
-then leave it, take an offer, or go ahead anyway.
+It's built as soon as there's room. A choice that would cost a stack, a pin or a strike is refused, and
+you can then leave it, take an offer, or go ahead anyway.
 
 The sheet is saved in the browser and can be printed. Ctrl+Z or ⌘Z undoes a choice.
 
@@ -44,14 +63,23 @@ The sheet is saved in the browser and can be printed. Ctrl+Z or ⌘Z undoes a ch
 - A refused choice changes nothing.
 - An accepted choice of any kind leaves the lengths, pins, strikes, limit and box just as asked. An
   added length may have to wait, and a struck block is never pinned.
-- It loses no length, standing stack or pin, except one that it removes, resizes or unpins. An accepted
-  offer's stack is built, though it may then be given other blocks.
+- It loses no length, standing stack, pin or strike, except one that it removes, resizes, unpins or puts
+  back. An accepted offer's stack is built, though it may then be given other blocks.
 - A refusal lists every stack and pin that going ahead would cost, or says that the sheet would be
-  cleared. It lists at least one loss, and none that wouldn't happen.
+  cleared, and lists every strike that would be forgotten. It lists at least one loss, and none that
+  wouldn't happen.
 - "Go ahead anyway" does what was asked, and costs just what was listed. An offer that's taken with it
-  changes only what that offer says, and is never one that undoes the refused strike or limit.
-- Each new step in the page's history is a bench that one of those two routes returned
+  changes only what that offer says, and is never one that undoes the refused strike, limit or pin.
+- Apart from Undo and Redo, the page only saves a bench that one of those two routes returned
   ([app.stet](site/src/app.stet)). This rests on Stet's model of a page, which is experimental.
+
+**Of advice** ([offers.stet](site/src/offers.stet), [obstacles.stet](site/src/obstacles.stet)), though
+not that there is any:
+
+- Only an offer of another length changes the length. An offer to put blocks back or to allow more of
+  them keeps the pins too.
+- A stack that's blamed is another one on the sheet, and holds the blocks that are named. A block that's
+  said to be struck out is.
 
 **Of figures** ([length.stet](site/src/length.stet)):
 
@@ -79,14 +107,16 @@ and shows the examples.
 - The search finds an arrangement whenever there is one, and uses the fewest blocks, so a choice is
   refused, or a length waits, only when it has to. That's compared with trying every arrangement, on
   small boxes.
-- The reasons are right, every offer works, and no free blocks come closer than the first offer.
+- A waiting length gets a reason and an offer, the reason names the right blocks, every offer works,
+  and no free blocks come closer than the first offer.
+- An offer puts back no struck block that it could do without, unless that search runs out.
 - A well-formed list or box is accepted, a mistake gets the right message, and a box's listing in the
   editor reads back as that box.
 - Each control makes the choice that it names, on the bench that's shown.
 - All that the page draws, such as which figure goes where, and the words of a refusal or an offer.
-- Saving, Undo, and two tabs at once.
-- With its print styles, the page has the sums, reasons and box, has no controls, and fits the width of
-  A4. The Print button is tested as far as the call to the browser.
+- Saving, Undo, two tabs at once, and keeping what's typed in the box's editor.
+- With its print styles, the page has the unit, sums, reasons and box, has no controls, and fits the
+  width of A4. The Print button is tested as far as the call to the browser.
 
 No test sees a printout's colours, or where its pages break.
 
@@ -96,13 +126,11 @@ No test sees a printout's colours, or where its pages break.
   that a box has, it can run out. The length is then marked "No stack found" and not "Can't be made".
   On a crowded sheet, the stacks may also have more blocks than they need.
 - When lengths compete, a stack that's standing comes first, and then the one that was typed first.
-- A waiting length may have several ways to be made. The page names what's in the way of one of them.
-- A sheet holds 26 lengths, a stack 10 blocks, and a box 200, with one of each size. So a pair of wear
-  blocks has to be left out, and taken off the lengths by hand.
-- A length is under 10000, with up to six decimal places. "2,5" is refused, since it could be one
-  length or two.
-- A struck size stays struck in a new box that has it. A box in the other unit clears the lengths and
-  the strikes.
+- An offer uses only the free blocks, though moving other stacks might allow a nearer length.
+- A sheet holds 26 lengths, a stack 10 blocks, and a box 200, with one of each size.
+- A length is under 10000, with up to six decimal places.
+- A struck size stays struck in a new box that has it, and is forgotten in one that doesn't. A box in
+  the other unit clears the lengths and the strikes. The page asks before it loses any of them.
 
 ## The code
 
