@@ -18,7 +18,7 @@ It's written in Stet, whose pages are experimental, and has been tried only in C
    "Search longer" button would cost her some seconds, and still not settle every case.
 2. **Will she list her blocks at their measured sizes,** such as 1.00505? The search is made for nominal
    ones. With measured sizes it often gives up even on a short sheet, and can't say what's in the way.
-   At worst each choice then takes about 6 seconds. They would need another kind of search.
+   With 200 of them and 26 lengths, each choice takes about 6 seconds. They need another kind of search.
 3. **Does her box have two blocks of one size,** such as a pair of wear blocks? A size names a block
    here, so she has to leave the pair out, and take it off her lengths by hand.
 4. **Is "It needs…" too strong when a length could be made in several ways?** The page names what's in
@@ -70,8 +70,9 @@ The sheet is saved in the browser and can be printed. Ctrl+Z or ⌘Z undoes a ch
   wouldn't happen.
 - "Go ahead anyway" does what was asked, and costs just what was listed. An offer that's taken with it
   changes only what that offer says, and is never one that undoes the refused strike, limit or pin.
-- Apart from Undo and Redo, the page only saves a bench that one of those two routes returned
-  ([app.stet](site/src/app.stet)). This rests on Stet's model of a page, which is experimental.
+- Each new step in the page's history is given a bench that one of those two routes returned, and only
+  such a step, Undo or Redo writes to storage ([app.stet](site/src/app.stet)). This rests on Stet's model
+  of a page, which is experimental.
 
 **Of advice** ([offers.stet](site/src/offers.stet), [obstacles.stet](site/src/obstacles.stet)), though
 not that there is any:
