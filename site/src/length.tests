@@ -30,6 +30,10 @@ test "a comma that may be a decimal mark is refused" {
   )
 }
 
+test "an inch length with no zero before its comma isn't taken for a whole number" {
+  expect parse_list(",125 ,250", :inch) fails Misreading.unclear_comma(",125")
+}
+
 test "figures are padded to line up" {
   expect places_for([100_000_000, 1_005_000, 1_200_000]) == 3
   expect (show(100_000_000), padding(100_000_000, 3)) == ("100", ".000")

@@ -26,6 +26,11 @@ pub fn open_with(lengths: Str) -> BrowserTab {
   tab
 }
 
+pub fn comma_message(quoted: Str) -> Text {
+  "“{quoted}” has a comma that could be a decimal mark. "
+    + "Use a point for decimals, and a space between lengths."
+}
+
 pub fn reasons(tab: BrowserTab) -> List<Text> { tab.texts(css(".reasons")) }
 
 pub fn offers(tab: BrowserTab) -> List<Text> { tab.texts(css(".offers button")) }

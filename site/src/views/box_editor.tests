@@ -1,5 +1,5 @@
 import test_tabs { BrowserTab, css, open_tab, role }
-import ../page_helpers { add, open_with, strike, sums }
+import ../page_helpers { add, comma_message, open_with, strike, sums }
 
 with test_tabs
 
@@ -26,6 +26,22 @@ test "a listing with a mistake changes nothing" {
     == ["2 is listed twice. A box has one block of each size."]
   tab.click("Cancel")
   expect tab.count(css(".block")) == 87
+}
+
+test "a box's sizes keep the rule on commas, in a list or a series" {
+  set_time_limit(120s)
+  tab = open_with("")
+  tab.click("Change the box")
+  for (typed, quoted) in [("1,2,3", "1,2,3"), ("10 20\n1 to 9 by ,5", ",5")] {
+    tab.type("Sizes", typed)
+    tab.click("Use this box")
+    expect tab.count(css(".block")) == 87 and tab.value("Sizes") == typed
+    expect tab.texts(css("dialog [role=alert]")) == [comma_message(quoted)]
+  }
+
+  tab.type("Sizes", "1, 2, 3")
+  tab.click("Use this box")
+  expect tab.texts(css(".block .size")) == ["1", "2", "3"]
 }
 
 test "a box that's refused stays in the editor" {

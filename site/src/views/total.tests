@@ -1,5 +1,5 @@
 import test_tabs { BrowserTab, role }
-import ../page_helpers { open_with, pins, reasons, sums }
+import ../page_helpers { comma_message, open_with, pins, reasons, sums }
 
 with test_tabs
 
@@ -40,4 +40,12 @@ test "a mistaken change is explained, and forgotten if it's abandoned" {
   tab.press("escape")
   tab.click("Change the length of stack A (7.7)")
   expect tab.value("Length of stack A") == "7.7"
+}
+
+test "a length isn't changed to one with a decimal comma" {
+  set_time_limit(120s)
+  tab = open_with("7.7")
+  change_stack_a(tab, ",5")
+  expect sums(tab) == ["A: 1.2 + 6.5 = 7.7"] and tab.value("Length of stack A") == ",5"
+  expect tab.texts(role(:alert)) == [comma_message(",5")]
 }
