@@ -1,6 +1,6 @@
 // The contents of a box of gauge blocks. A box has one block of each size, so a size names a block.
 import json { Json }
-import ./length { Length, Unit, show, value_of, values_in }
+import ./length { Length, Unit, has_decimal_comma, show, value_of, values_in }
 
 pub const max_blocks = 200
 
@@ -66,6 +66,9 @@ pub fn parse(text: Str, unit: Unit) -> BlockSet {
       }
   }
 
+  // A comma that could be a decimal mark is never taken for a gap between sizes.
+  claim if succeeds { every line in text.lines() { not has_decimal_comma(line.trim()) } }
+
   var rows = List<List<Length>>(), seen = Set<Length>()
   for line in text.lines() {
     invariant every earlier in rows {
@@ -97,7 +100,7 @@ pub fn parse(text: Str, unit: Unit) -> BlockSet {
 }
 
 fn parse_row(line: Str, unit: Unit) -> List<Length> {
-  claim if succeeds { describes(line, unit, result) }
+  claim if succeeds { describes(line, unit, result) and not has_decimal_comma(line) }
 
   words = line.words().list()
   if not words.has("to") { return length.parse_list(line, unit) }

@@ -98,6 +98,9 @@ pub fn parse_list(text: Str, unit: Unit) -> List<Length> {
   // Every figure is read, in order, and none is made up.
   claim if succeeds { result == values_in(text, unit) }
 
+  // A comma that could be a decimal mark is never taken for a gap between lengths.
+  claim if has_decimal_comma(text) { fails }
+
   spaced = text.replace(";", " ")
   words = spaced.words().list()
   var lengths = List<Length>()
@@ -136,6 +139,21 @@ spec fn values_in_word(word: [u8], unit: Unit) -> [Int] {
 spec fn values_in_part(part: [u8], unit: Unit) -> [Int] {
   figure = part.strip_suffix(unit.symbol) else part
   if figure.size == 0 { [] } else { [value_of(figure) else 0] }
+}
+
+// Whether some figure begins as a decimal with a comma would: with its whole part, if it has one,
+// and then the comma and a digit.
+pub spec fn has_decimal_comma(text: [u8]) -> Bool {
+  any comma in 0..text.size - 1 {
+    text[comma] == ',' and '0' <= text[comma + 1] <= '9' and any start in 0..=comma {
+      starts_a_figure(text, start) and every at in start..comma { '0' <= text[at] <= '9' }
+    }
+  }
+}
+
+spec fn starts_a_figure(text: [u8], at: Int) -> Bool {
+  before = text.get(at - 1) else ' '
+  before.is_space() or before == ',' or before == ';'
 }
 
 // "2,5" is two and a half in much of the world, so it mustn't be taken for 2 and 5.

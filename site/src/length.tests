@@ -34,6 +34,36 @@ test "an inch length with no zero before its comma isn't taken for a whole numbe
   expect parse_list(",125 ,250", :inch) fails Misreading.unclear_comma(",125")
 }
 
+// The ways to write a figure. One that's left out puts two gaps together, or one at an end.
+table Figure  | text: Str | value: Str | has_point_or_unit: Bool {
+  left_out    | ""        | ""         | false
+  whole       | "15"      | "15"       | false
+  decimal     | "2.5"     | "2.5"      | true
+  point_first | ".5"      | "0.5"      | true
+  point_last  | "7."      | "7"        | true
+  with_unit   | "40mm"    | "40"       | true
+  spaced_unit | "60 mm"   | "60"       | true
+}
+
+test "a comma before a digit needs a point or a unit before it, and any other comma is a gap" {
+  unit = each(Unit.all)
+  figures = [each(Figure.all), each(Figure.all), each(Figure.all)]
+  gaps = [each(",", " ", ";"), each(",", " ", ";")]
+  text = figures[0].text + gaps[0] + figures[1].text + gaps[1] + figures[2].text
+  typed = text.replace("mm", unit.symbol)
+  is_unclear = [0, 1].any(at => {
+    is_before_digit = figures[at + 1].text.get(0) is some('0'..='9')
+    gaps[at] == "," and is_before_digit and not figures[at].has_point_or_unit
+  })
+
+  if is_unclear {
+    expect parse_list(typed, unit) fails Misreading.unclear_comma(_)
+  } else {
+    written = figures.filter(figure => figure != :left_out)
+    expect parse_list(typed, unit).map(show).join(" ") == written.map(it => it.value).join(" ")
+  }
+}
+
 test "figures are padded to line up" {
   expect places_for([100_000_000, 1_005_000, 1_200_000]) == 3
   expect (show(100_000_000), padding(100_000_000, 3)) == ("100", ".000")
