@@ -23,20 +23,25 @@ It's written in Stet, whose pages are experimental, and has been tried only in C
    here, so she has to leave the pair out, and take it off her lengths by hand.
 4. **Is "It needs…" too strong when a length could be made in several ways?** The page names what's in
    the way of one of them, so freeing other blocks might do as well. It could say "One way needs…".
-5. **Does she ever write decimals with a comma?** "2,5" is refused as unclear, and so is "10,20". But
-   ",5" is read as 5, and "2,5,5,1" as four lengths. Asking for a space after every comma would end that.
-6. **May a crash of the browser cost the last minute's choices,** strikes included? Its ordinary storage
+5. **May a crash of the browser cost the last minute's choices,** strikes included? Its ordinary storage
    allows that. Stet has a safer kind, but the sheets that are already saved would have to be moved.
 
 ## Using it
 
-- **Type your lengths,** with spaces or commas between them. Each becomes a lettered sum.
+- **Type your lengths,** with spaces between them, or commas as below. Each becomes a lettered sum.
 - **Press a block in the box** to strike it out, put it back, or pin it in a stack.
 - **Press a figure in a sum** to pin that block, or the total to change the length. Once you've built
   a stack, the pin above it keeps the whole of it in place.
 - **Limit the blocks per stack.** After any choice, the blocks that moved are highlighted.
 - **Change the box** to one of seven standard metric and inch sets, or list your own sizes. Unless you
   press Cancel, the editor asks before it discards what you've typed.
+
+**Commas.** A comma with a digit straight after it could be a decimal mark. So it's refused, unless the
+figure straight before it, with no space between, already has a decimal point or ends in its unit. Any
+other comma separates lengths. So ",5", "2.5 ,5" and "10,20,30" are refused, while "10, 20", "17.6,15",
+"40mm,50mm" and "40 mm,50 mm" are each two lengths. The message quotes the word that has the comma,
+nothing changes, and your typing stays to be corrected. The rule is the same when you add lengths,
+change one, or list a box's sizes.
 
 A length that can't be made waits on the sheet. The page says what's in its way, and offers the
 nearest shorter and longer lengths that the free blocks make, leaving out any that you already have.
@@ -88,6 +93,8 @@ not that there is any:
   if it's a whole number of millionths, above 0 and under 10000.
 - A list that's accepted gives all of its figures, in order. A box has just the rows that were typed,
   and a series runs from its first figure to its last by its step.
+- No list or box is accepted if a comma in it could be a decimal mark: one that has a digit after it,
+  and nothing but digits before it in its figure.
 - The figure that's written for a length stands for exactly that length, with or without the zeros that
   line it up.
 
@@ -111,8 +118,8 @@ and shows the examples.
 - A waiting length gets a reason and an offer, the reason names the right blocks, every offer works,
   and no free blocks come closer than the first offer.
 - An offer puts back no struck block that it could do without, unless that search runs out.
-- A well-formed list or box is accepted, a mistake gets the right message, and a box's listing in the
-  editor reads back as that box.
+- A well-formed list or box is accepted, with every comma that the rule allows. A mistake gets the right
+  message, and a box's listing in the editor reads back as that box.
 - Each control makes the choice that it names, on the bench that's shown.
 - All that the page draws, such as which figure goes where, and the words of a refusal or an offer.
 - Saving, Undo, two tabs at once, and keeping what's typed in the box's editor.

@@ -67,7 +67,9 @@ pub fn parse(text: Str, unit: Unit) -> BlockSet {
   }
 
   // A comma that could be a decimal mark is never taken for a gap between sizes.
-  claim if succeeds { every line in text.lines() { not has_decimal_comma(line.trim()) } }
+  claim if succeeds {
+    every line in text.lines() { not has_decimal_comma(line.trim()) }
+  }
 
   var rows = List<List<Length>>(), seen = Set<Length>()
   for line in text.lines() {
@@ -100,11 +102,14 @@ pub fn parse(text: Str, unit: Unit) -> BlockSet {
 }
 
 fn parse_row(line: Str, unit: Unit) -> List<Length> {
-  claim if succeeds { describes(line, unit, result) and not has_decimal_comma(line) }
+  claim if succeeds {
+    describes(line, unit, result) and not has_decimal_comma(line)
+  }
 
   words = line.words().list()
   if not words.has("to") { return length.parse_list(line, unit) }
 
+  length.refuse_unclear_commas(line, unit)
   [from, "to", to, "by", increment] = words else fail Mistake.bad_series(line)
   (first, last, step) = (length.parse(from), length.parse(to), length.parse(increment))
   if last < first or (last - first) % step != 0 { fail Mistake.uneven_series(line) }

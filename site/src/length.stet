@@ -59,8 +59,8 @@ pub fn Misreading.message(self) -> Text {
     :too_long(word) => "“{word}” is too long. A length has to be under 10000."
     :too_fine(word) =>
       "“{word}” has more than {max_places} decimal places, and nothing is rounded here."
-    :unclear_comma(word) =>
-      "“{word}” could be one length or two. Use a point for decimals, or a space between lengths."
+    :unclear_comma(word) => "“{word}” has a comma that could be a decimal mark. "
+      + "Use a point for decimals, and a space between lengths."
   }
 }
 
@@ -101,13 +101,13 @@ pub fn parse_list(text: Str, unit: Unit) -> List<Length> {
   // A comma that could be a decimal mark is never taken for a gap between lengths.
   claim if has_decimal_comma(text) { fails }
 
+  refuse_unclear_commas(text, unit)
   spaced = text.replace(";", " ")
   words = spaced.words().list()
   var lengths = List<Length>()
   for at, word in words {
     invariant lengths == words[..at].flat_map(it => values_in_word(it, unit))
 
-    if may_have_decimal_comma(word) { fail Misreading.unclear_comma(word) }
     lengths.append(parse_word(word, unit))
   }
 
@@ -141,13 +141,14 @@ spec fn values_in_part(part: [u8], unit: Unit) -> [Int] {
   if figure.size == 0 { [] } else { [value_of(figure) else 0] }
 }
 
-// Whether some figure begins as a decimal with a comma would: with its whole part, if it has one,
-// and then the comma and a digit.
 pub spec fn has_decimal_comma(text: [u8]) -> Bool {
-  any comma in 0..text.size - 1 {
-    text[comma] == ',' and '0' <= text[comma + 1] <= '9' and any start in 0..=comma {
-      starts_a_figure(text, start) and every at in start..comma { '0' <= text[at] <= '9' }
-    }
+  any at in 0..text.size { is_decimal_comma(text, at) }
+}
+
+// Its figure begins as a decimal would: with the whole part, if any, and then the mark and a digit.
+spec fn is_decimal_comma(text: [u8], at: Int) -> Bool {
+  text.get(at) == ',' and text.get(at + 1) is some('0'..='9') and any start in 0..=at {
+    starts_a_figure(text, start) and every i in start..at { '0' <= text[i] <= '9' }
   }
 }
 
@@ -156,10 +157,36 @@ spec fn starts_a_figure(text: [u8], at: Int) -> Bool {
   before.is_space() or before == ',' or before == ';'
 }
 
-// "2,5" is two and a half in much of the world, so it mustn't be taken for 2 and 5.
-fn may_have_decimal_comma(word: Str) -> Bool {
-  parts = word.split(',').list().filter(part => not part.is_empty())
-  parts.size == 2 and parts[0].bytes.all(c => c.is_digit())
+// "2,5" is two and a half in much of the world, so it mustn't be taken for 2 and 5. A comma before
+// a digit is only a gap if the figure before it already has its point, or ends in its unit.
+pub fn refuse_unclear_commas(text: Str, unit: Unit) {
+  claim if has_decimal_comma(text) { fails }
+
+  var figure_start = 0
+  for at, c in text.bytes {
+    invariant figure_start <= at
+      and every i in figure_start + 1..=at { not starts_a_figure(text, i) }
+    invariant every i in 0..at { not is_decimal_comma(text, i) }
+
+    is_unclear = c == ','
+      and text.get(at + 1) is some('0'..='9')
+      and not text[figure_start..at].has('.')
+      and not ends_in_unit(text[..at], unit)
+    if is_unclear { fail Misreading.unclear_comma(word_around(text, at)) }
+    if c.is_space() or c is ',' | ';' { figure_start = at + 1 }
+  }
+}
+
+// "40 mm" does, just as "40mm" does, but a symbol that follows no number isn't a figure.
+fn ends_in_unit(text: Str, unit: Unit) -> Bool {
+  number = text.strip_suffix(unit.symbol) else return false
+  number.trim_end().bytes.last() is some('0'..='9' | '.')
+}
+
+fn word_around(text: Str, at: Int) -> Str {
+  space_before = text.bytes[..at].find_last_where(c => c.is_space()) else -1
+  rest = text[space_before + 1..]
+  rest[..rest.bytes.find_where(c => c.is_space()) else rest.size]
 }
 
 // Writes a length with no trailing zeros, as in "12.9" or "25".

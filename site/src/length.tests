@@ -18,7 +18,7 @@ test "what isn't a length is refused, and never rounded" {
 }
 
 test "a list may use spaces, commas, semicolons and its own unit" {
-  lengths = parse_list(" 2.5, 5.1,7.7;10mm\n15 mm 1,2,3", :millimetre)
+  lengths = parse_list(" 2.5, 5.1,7.7;10mm\n15 mm 1, 2, 3", :millimetre)
   expect lengths.map(show) == ["2.5", "5.1", "7.7", "10", "15", "1", "2", "3"]
   expect parse_list(" , ", :inch).is_empty()
   expect parse_list("1 in", :millimetre) fails Misreading.not_a_number(_)
@@ -32,6 +32,16 @@ test "a comma that may be a decimal mark is refused" {
 
 test "an inch length with no zero before its comma isn't taken for a whole number" {
   expect parse_list(",125 ,250", :inch) fails Misreading.unclear_comma(",125")
+}
+
+test "the word with the comma is quoted, and not the rest of the list" {
+  expect parse_list("7.7 2.5,15,17.6\t8", :inch) fails Misreading.unclear_comma("2.5,15,17.6")
+  expect parse_list("½ ±,5° ¼", :inch) fails Misreading.unclear_comma("±,5°")
+}
+
+test "only a figure's own unit makes its comma a gap" {
+  typed = each("mm,5", "40, mm,5", "40mm mm,5", "40in,5")
+  expect parse_list(typed, :millimetre) fails Misreading.unclear_comma(_)
 }
 
 // The ways to write a figure. One that's left out puts two gaps together, or one at an end.
