@@ -26,6 +26,12 @@ pub fn open_with(lengths: Str) -> BrowserTab {
   tab
 }
 
+pub fn use_sizes(tab: BrowserTab, listing: Str) {
+  tab.click("Change the box")
+  tab.type("Sizes", listing)
+  tab.click("Use this box")
+}
+
 pub fn comma_message(quoted: Str) -> Text {
   "“{quoted}” has a comma that could be a decimal mark. "
     + "Use a point for decimals, and a space between lengths."

@@ -1,5 +1,5 @@
-import test_tabs
-import ../page_helpers { offers, open_with, reasons, sums }
+import test_tabs { BrowserTab, css }
+import ../page_helpers { add, offers, open_with, reasons, strike, sums, use_sizes }
 
 with test_tabs
 
@@ -16,6 +16,45 @@ test "a waiting length names the stack that holds its block, and offers nearby l
 test "a length that's asked for twice is told of all the blocks that its twin holds" {
   expect reasons(open_with("2.125 2.125"))
     == ["It needs 1.005 and 1.12, which stack A (2.125) holds."]
+}
+
+fn open_with_box(sizes: Str, limit: Int) -> BrowserTab {
+  tab = open_with("")
+  use_sizes(tab, sizes)
+  tab.type("Blocks per stack", "Up to {limit}")
+  tab
+}
+
+test "a held block isn't said to be needed when another would do" {
+  set_time_limit(120s)
+  tab = open_with_box("1 2 3 4", 2)
+  add(tab, "1 2 5")
+  expect reasons(tab) == ["One way needs 2, which stack B (2) holds."]
+  expect offers(tab) == ["Use 4 (−1)", "Use 7 (+2)"]
+  tab.click("Remove stack A")
+  expect sums(tab) == ["B: 2 = 2", "C: 1 + 4 = 5"]
+}
+
+test "a struck block isn't said to be needed when another would do" {
+  set_time_limit(120s)
+  tab = open_with_box("1 2 3 4", 2)
+  for block in ["1", "2"] { strike(tab, block) }
+  add(tab, "5")
+  expect reasons(tab) == ["One way needs 2, which is struck out."]
+}
+
+test "a needed block comes before those of one way, in a refusal as on the sheet" {
+  set_time_limit(120s)
+  reason = "It needs 20, which stack C (20) holds. One way also needs 2, which stack B (2) holds."
+  tab = open_with_box("1 2 3 4 20", 3)
+  add(tab, "1 2 20 25")
+  expect sums(tab)[3] == "D waits: ? = 25" and reasons(tab) == [reason]
+
+  tab.click("Use 7 (−18)")
+  tab.click("Change the length of stack D (7)")
+  tab.type("Length of stack D", "25")
+  tab.click("Change")
+  expect tab.texts(css("dialog .reasons")) == [reason]
 }
 
 test "a waiting length is built when the stack in its way is removed" {

@@ -1,13 +1,7 @@
 import test_tabs { BrowserTab, css, open_tab, role }
-import ../page_helpers { add, comma_message, open_with, strike, sums }
+import ../page_helpers { add, comma_message, open_with, strike, sums, use_sizes }
 
 with test_tabs
-
-fn use_sizes(tab: BrowserTab, listing: Str) {
-  tab.click("Change the box")
-  tab.type("Sizes", listing)
-  tab.click("Use this box")
-}
 
 test "her own box replaces the standard one, and a struck size stays struck" {
   tab = open_with("50")
