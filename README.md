@@ -21,9 +21,7 @@ It's written in Stet, whose pages are experimental, and has been tried only in C
    With 200 of them and 26 lengths, each choice takes about 6 seconds. They need another kind of search.
 3. **Does her box have two blocks of one size,** such as a pair of wear blocks? A size names a block
    here, so she has to leave the pair out, and take it off her lengths by hand.
-4. **Is "It needs…" too strong when a length could be made in several ways?** The page names what's in
-   the way of one of them, so freeing other blocks might do as well. It could say "One way needs…".
-5. **May a crash of the browser cost the last minute's choices,** strikes included? Its ordinary storage
+4. **May a crash of the browser cost the last minute's choices,** strikes included? Its ordinary storage
    allows that. Stet has a safer kind, but the sheets that are already saved would have to be moved.
 
 ## Using it
@@ -47,6 +45,13 @@ A length that can't be made waits on the sheet. The page says what's in its way,
 nearest shorter and longer lengths that the free blocks make, leaving out any that you already have.
 It's built as soon as there's room. A choice that would cost a stack, a pin or a strike is refused, and
 you can then leave it, take an offer, or go ahead anyway.
+
+**"It needs"** is said of a held or struck block only when every way to make the length uses it. A way
+is any stack from the whole box, held and struck blocks included, that has the length's pins and is
+within the limit. If none is within the limit, the ways are those with the fewest blocks. The needed
+blocks come first. The other held or struck blocks of one way follow in one sentence, which begins "One
+way needs", or "One way also needs" after an "It needs". A block goes there too if the page can't tell
+in time whether it's needed. A refusal uses the same words.
 
 The sheet is saved in the browser and can be printed. Ctrl+Z or ⌘Z undoes a choice.
 
@@ -115,8 +120,10 @@ and shows the examples.
 - The search finds an arrangement whenever there is one, and uses the fewest blocks, so a choice is
   refused, or a length waits, only when it has to. That's compared with trying every arrangement, on
   small boxes.
-- A waiting length gets a reason and an offer, the reason names the right blocks, every offer works,
-  and no free blocks come closer than the first offer.
+- A waiting length gets a reason and an offer, every offer works, and no free blocks come closer than
+  the first offer.
+- There's no way to make a length without a block that "It needs", and the blocks that a reason names
+  are all the held or struck ones of one way. That's compared with trying every stack, on a small box.
 - An offer puts back no struck block that it could do without, unless that search runs out.
 - A well-formed list or box is accepted, with every comma that the rule allows. A mistake gets the right
   message, and a box's listing in the editor reads back as that box.

@@ -3,7 +3,7 @@ import ./bench { Bench, max_limit }
 import ./block_set { BlockSet }
 import ./choice { Choice, Offer }
 import ./length { Length, show }
-import ./obstacles { Obstacle }
+import ./obstacles { Obstacle, Unavailable }
 import ./stack { Stack, letter_name }
 
 // Joins words as in "A, B and C".
@@ -16,13 +16,18 @@ fn is_or_are(blocks: [Length]) -> Str {
   if blocks.size == 1 { "is" } else { "are" }
 }
 
-pub fn explain(obstacle: Obstacle, bench: Bench, stack: Stack) -> Text {
+pub fn explain(obstacles: [Obstacle], bench: Bench, stack: Stack) -> Text {
+  has_needed = obstacles.any(obstacle => obstacle is :every_way_needs(_))
+  obstacles.map(obstacle => sentence(obstacle, has_needed, bench, stack)).join(" ")
+}
+
+fn sentence(obstacle: Obstacle, has_needed: Bool, bench: Bench, stack: Stack) -> Text {
   match obstacle {
-    :held(blocks, holder) => {
-      how = if blocks.all(block => holder.pins.has(block)) { "has pinned" } else { "holds" }
-      "It needs {listed(blocks.map(show))}, which stack {holder.title()} {how}."
+    :every_way_needs(group) => "It needs {clause(group)}."
+    :one_way_needs(groups) => {
+      verb = if has_needed { "also needs" } else { "needs" }
+      "One way {verb} {groups.map(clause).join(", and ")}."
     }
-    :struck(blocks) => "It needs {listed(blocks.map(show))}, which {is_or_are(blocks)} struck out."
     :over_limit(count) => {
       subject = if stack.pins.is_empty() { "It" } else { "With its pins it" }
       "{subject} takes {count} blocks, and the limit is {bench.limit}."
@@ -31,6 +36,16 @@ pub fn explain(obstacle: Obstacle, bench: Bench, stack: Stack) -> Text {
     :beyond_the_box => explain_beyond_the_box(bench.box.blocks(), stack.length)
     :undecided => "The search stopped before it had tried every way to rearrange the others."
     :unexplained => "There are too many ways to combine these blocks to say what’s in its way."
+  }
+}
+
+fn clause(group: Unavailable) -> Text {
+  match group {
+    :held(blocks, holder) => {
+      how = if blocks.all(block => holder.pins.has(block)) { "has pinned" } else { "holds" }
+      "{listed(blocks.map(show))}, which stack {holder.title()} {how}"
+    }
+    :struck(blocks) => "{listed(blocks.map(show))}, which {is_or_are(blocks)} struck out"
   }
 }
 

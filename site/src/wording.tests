@@ -1,12 +1,35 @@
 import random
 import ./bench { Limit }
-import ./helpers { box_of, forced, subsets }
+import ./block_set { Standard }
+import ./helpers { bench_of, box_of, forced, mm, mms, subsets }
 import ./length
 import ./obstacles { diagnose }
 import ./stack { Letter }
 
-fn reason_for(bench: Bench, stack: Stack) -> Text {
-  diagnose(bench, stack).map(obstacle => explain(obstacle, bench, stack)).join(" ")
+fn reason_for(bench: Bench, stack: Stack) -> Text { explain(diagnose(bench, stack), bench, stack) }
+
+test "no other way is mentioned when a needed block is all that's missing" {
+  bench = bench_of(Standard.metric_47.contents(), 4, "10 21.005 11.005")
+  expect reason_for(bench, bench.stacks[2]) == "It needs 1.005, which stack B (21.005) holds."
+}
+
+test "one way's struck, pinned and held blocks share a sentence" {
+  var bench = forced(bench_of(box_of("10 11 12 13 14 16"), 3, "10 11 12 13"), :pin(2, mms("12")))
+  bench = forced(forced(bench, :strike(mm("14"))), :strike(mm("16")))
+
+  // It's 10 + 12 + 16, or 11 + 13 + 14.
+  bench = forced(bench, :add(mms("38")))
+  expect reason_for(bench, bench.stacks[4])
+    == "One way needs 16, which is struck out, "
+      + "and 10, which stack A (10) holds, and 12, which stack C (12) has pinned."
+}
+
+test "over the limit, the ways are those with the fewest blocks" {
+  // 1 + 2 + 3 + 4 + 15 does without the 20, but it takes five blocks.
+  bench = bench_of(box_of("1 2 3 4 15 20"), 1, "1 2 20 25")
+  expect reason_for(bench, bench.stacks[3])
+    == "It takes 3 blocks, and the limit is 1. "
+      + "It needs 20, which stack C (20) holds. One way also needs 2, which stack B (2) holds."
 }
 
 // The blocks in the sentences that begin so. A stack's length is in brackets, and isn't read.

@@ -12,7 +12,7 @@ pub view Advice(
   offers: List<Offer>,
   on.accept: Offer,
 ) {
-  <p class="reasons">{obstacles.map(obstacle => explain(obstacle, bench, stack)).join(" ")}</p>
+  <p class="reasons">{explain(obstacles, bench, stack)}</p>
   if not offers.any(offer => offer.terms is :other_length) {
     <p>"The blocks that are left make no other length."</p>
   }
