@@ -10,20 +10,6 @@ It's written in Stet, whose pages are experimental, and has been tried only in C
     stet test           # runs its tests
     stet release        # writes the site to site/dist
 
-## Questions for the owner
-
-1. **Should she be able to ask for a longer search?** On a crowded sheet the search can give up on a
-   length, or refuse a choice, that's possible. It says that it gave up. With the 32 blocks and a limit
-   of 6, "39.3 39.4 49.6 29.9 16 32.3 10 11.6 24.6 46.1" gets more stacks from 25 times the steps. A
-   "Search longer" button would cost her some seconds, and still not settle every case.
-2. **Will she list her blocks at their measured sizes,** such as 1.00505? The search is made for nominal
-   ones. With measured sizes it often gives up even on a short sheet, and can't say what's in the way.
-   With 200 of them and 26 lengths, each choice takes about 6 seconds. They need another kind of search.
-3. **Does her box have two blocks of one size,** such as a pair of wear blocks? A size names a block
-   here, so she has to leave the pair out, and take it off her lengths by hand.
-4. **May a crash of the browser cost the last minute's choices,** strikes included? Its ordinary storage
-   allows that. Stet has a safer kind, but the sheets that are already saved would have to be moved.
-
 ## Using it
 
 - **Type your lengths,** with spaces between them, or commas as below. Each becomes a lettered sum.
@@ -139,13 +125,19 @@ No test sees a printout's colours, or where its pages break.
 
 - The search has a budget of steps, so that the page always answers. When the lengths need nearly all
   that a box has, it can run out. The length is then marked "No stack found" and not "Can't be made".
-  On a crowded sheet, the stacks may also have more blocks than they need.
+  On a crowded sheet, the stacks may also have more blocks than they need, or a possible choice be
+  refused. There's no "Search longer" button.
+- Blocks are listed at their nominal sizes. With measured ones, such as 1.00505, the page may be slow,
+  or find no stack.
+- A box has one block of each size, so a pair of wear blocks can't be listed.
 - When lengths compete, a stack that's standing comes first, and then the one that was typed first.
 - An offer uses only the free blocks, though moving other stacks might allow a nearer length.
-- A sheet holds 26 lengths, a stack 10 blocks, and a box 200, with one of each size.
-- A length is under 10000, with up to six decimal places.
+- A sheet holds 26 lengths, a stack 10 blocks, and a box 200.
+- A length is under 10000, with up to six decimal places. A point is always a decimal point, and never
+  marks thousands, so "1.000,5" is the two lengths 1 and 5.
 - A struck size stays struck in a new box that has it, and is forgotten in one that doesn't. A box in
   the other unit clears the lengths and the strikes. The page asks before it loses any of them.
+- A crash of the browser may cost the latest choices, strikes included.
 
 ## The code
 
