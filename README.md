@@ -1,7 +1,8 @@
 # Gauge Block Stacks
 
 A page that chooses gauge blocks for several test lengths at once, from one box, so that every stack
-can be built together and left to settle. It runs in the browser, with no server.
+can be built together and left to settle. If they don't all fit, it plans the job in several sittings.
+It runs in the browser, with no server.
 
 It's written in Stet, whose pages are experimental, and has been tried only in Chromium.
 
@@ -19,6 +20,7 @@ It's written in Stet, whose pages are experimental, and has been tried only in C
 - **Limit the blocks per stack.** After any choice, the blocks that moved are highlighted.
 - **Change the box** to one of seven standard metric and inch sets, or list your own sizes. Unless you
   press Cancel, the editor asks before it discards what you've typed.
+- **Plan the sittings** when the lengths don't fit one box, or move a length by the arrows above it.
 
 **Commas.** A comma with a digit straight after it could be a decimal mark. So it's refused, unless the
 figure straight before it, with no space between, already has a decimal point or ends in its unit. Any
@@ -28,9 +30,9 @@ nothing changes, and your typing stays to be corrected. The rule is the same whe
 change one, or list a box's sizes.
 
 A length that can't be made waits on the sheet. The page says what's in its way, and offers the
-nearest shorter and longer lengths that the free blocks make, leaving out any that you already have.
-It's built as soon as there's room. A choice that would cost a stack, a pin or a strike is refused, and
-you can then leave it, take an offer, or go ahead anyway.
+nearest shorter and longer lengths that the free blocks make, leaving out any that its sitting already
+has. It's built as soon as there's room. A choice that would cost a stack, a pin or a strike is refused,
+and you can then leave it, take an offer, or go ahead anyway.
 
 **"It needs"** is said of a held or struck block only when every way to make the length uses it. A way
 is any stack from the whole box, held and struck blocks included, that has the length's pins and is
@@ -40,6 +42,38 @@ way needs", or "One way also needs" after an "It needs". A block goes there too 
 in time whether it's needed. A refusal uses the same words.
 
 The sheet is saved in the browser and can be printed. Ctrl+Z or ⌘Z undoes a choice.
+
+### Sittings
+
+A sitting is the stacks that are built and settle together, and are then taken apart before the next.
+Each length is in one. They share the box, the strikes, the limit and the 26 letters. The rules above
+hold within each, but two sittings may use the same block. An emptied sitting goes, unless it's the only
+one, and the rest keep their order, numbered from 1.
+
+- **The page shows one sitting,** and the box shows that one's holders. With several, a tab for each has
+  its letters, and says which are waiting. New lengths join the one that's shown. "Clear the sheet"
+  clears them all.
+- **"Plan the sittings"** builds every length that could be made alone with its pins, in the fewest
+  sittings, and then with the fewest blocks. Lengths keep their letters and pins, and a built stack with
+  a pin stays in its sitting. A length that can't be made even alone still waits, and adds no sitting
+  unless its pins force one. The page then shows sitting 1, and says how many there are. If the search
+  runs out, it takes the best plan that it found, and says so when fewer sittings might do. If it finds
+  nothing better than your sheet, nothing changes, and it says that.
+- **A length moves with its pins,** to another sitting or a new one, and both are then arranged. The
+  stacks and pins that are already there come first, so a move that would cost its own stack or a pin is
+  refused. The page stays on the sitting that's shown, unless that has gone.
+- **A waiting length's first offer** is "Build it in sitting 2", for the earliest other sitting whose
+  free blocks make it with its pins. Failing that it's "Build it in a new sitting", if it can be made
+  alone. A refusal has this offer too, for a stack that would be lost. The reason and the other offers
+  are about the length's own sitting.
+- **Strikes, the limit and the box reach every sitting.** Such a choice is refused if it would cost a
+  stack or a pin in any, and the refusal lists them all with their sittings. When stacks change in a
+  sitting that isn't shown, the page says which. Any other choice but planning and clearing leaves the
+  sittings that it doesn't involve exactly as they were.
+- **A length changes sitting** only when you plan, move it or take that offer. A plan or a move is one
+  step of Undo, and switching is none.
+- **In print,** each of several sittings starts a page, headed as in "Sitting 1 of 2", with its own sums
+  and box. Sittings are saved, and a sheet that was saved before there were any opens as one.
 
 ## The rules, and how they're kept
 
