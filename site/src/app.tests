@@ -83,6 +83,21 @@ test "the stacks, strikes, pins and limit outlast a reload" {
   expect tab.is_visible("Block 50, struck out") and tab.value("Blocks per stack") == "3"
 }
 
+test "a sheet that was saved before there were sittings opens as one" {
+  saved = `{"box":{"unit":"millimetre","rows":[[1000000,2000000,4000000,8000000]]},`
+    + `"struck":[8000000],"limit":2,"stacks":[`
+    + `{"letter":2,"length":3000000,"blocks":[1000000,2000000],"pins":[2000000]},`
+    + `{"letter":1,"length":12000000,"blocks":[],"pins":[],"is_undecided":false}]}`
+  tab = open_tab("/")
+  tab.store(:local, "bench", saved)
+  tab.reload()
+  expect sums(tab) == ["C: 1 + 2 = 3", "B waits: ? = 12"] and pins(tab) == ["2"]
+  expect tab.is_visible("Block 8, struck out") and tab.value("Blocks per stack") == "2"
+  add(tab, "4")
+  tab.reload()
+  expect sums(tab) == ["C: 1 + 2 = 3", "B waits: ? = 12", "A: 4 = 4"]
+}
+
 // Changes the saved text, as a hand or another version of the page might.
 fn tamper(tab: BrowserTab, part: Str, replacement: Str) {
   saved = tab.stored(:local, "bench") else panic("nothing was saved")

@@ -1,4 +1,4 @@
-// Everything that's on the technician's bench, and the rules that it always keeps.
+// Everything that's on the technician's bench in one sitting, and the rules that it always keeps.
 import json { Json }
 import ./block_set { BlockSet, has_repeats }
 import ./length { Length }
@@ -104,6 +104,8 @@ pub proof fn every_bench_passes_the_check(bench: Bench) {
 pub fn Bench.draft(self) -> Draft {
   Draft { box: @box, struck: @struck, limit: @limit, stacks: @stacks }
 }
+
+pub fn Bench.has(self, letter: Letter) -> Bool { @stacks.any(stack => stack.letter == letter) }
 
 pub fn Bench.stack(self, letter: Letter) -> Stack? {
   @stacks.first_where(stack => stack.letter == letter)

@@ -6,6 +6,7 @@ import ./news { news }
 import ./bench { Bench }
 import ./block_set { Standard }
 import ./choice { Choice, Offer, Refusal, choose, insist }
+import ./job { Job }
 import ./length { Length }
 import ./stack { Letter }
 
@@ -18,8 +19,8 @@ fn example() -> Bench {
   start
 }
 
-live saved = storage.slot("bench", example(), on.outside_change: forget_the_past())
-pub live bench = @saved.value
+live saved = storage.slot("bench", Job(example()), on.outside_change: forget_the_past())
+pub live bench = @saved.value.sittings[0]
 pub live is_unreadable = @saved.is_unreadable
 pub live is_example = @bench.stacks.map(it => it.length) == example_lengths
 
@@ -73,7 +74,7 @@ fn save(next: Bench) {
   sentences = news(@bench, next)
   if not sentences.is_empty() { toasts.show(sentences.join(" ")) }
   @previous = @bench
-  @saved.set(next)
+  @saved.set(Job(next))
 }
 
 // Another tab has changed the bench, and going on from an older one would erase its work.
