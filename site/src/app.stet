@@ -4,7 +4,8 @@ import widgets/shortcuts
 import widgets/toasts
 import widgets/tooltips
 import ./bench { Bench }
-import ./choice { choose, insist }
+import ./job { Job }
+import ./request { choose, insist }
 import ./session
 import ./views/box { OpenBox }
 import ./views/refusal { RefusalDialog }
@@ -12,6 +13,7 @@ import ./views/sheet { Sheet }
 
 // No handler can go round the claims of `choose` and `insist`.
 claim never uses Bench.from_draft except [choose, insist]
+claim never uses Job.from_sittings except [choose, insist]
 
 claim before session.step_to(next) {
   (any choose(chosen, _) returned _ { chosen == next })

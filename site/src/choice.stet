@@ -1,10 +1,9 @@
-// What the technician can ask for, and when she's refused.
+// What the technician can ask for, and what that makes of one sitting.
 import ./arrange { arranged }
 import ./bench { Bench, Draft, Limit }
 import ./block_set { BlockSet }
 import ./length { Length }
-import ./losses { Loss, losses_from }
-import ./meaning { is_as_asked, is_real, loses_only, restores }
+import ./meaning { is_as_asked }
 import ./stack { Letter, Stack }
 
 pub type Choice =
@@ -25,79 +24,11 @@ pub data Offer { stack: Stack, terms: Terms }
 
 pub type Terms = other_length | unpin | restore(List<Length>) | raise_limit(Limit)
 
-// `outcome` is what `bench` would have become, with a stack, a pin or a strike lost.
-pub type Refusal {
-  pub readonly bench: Bench,
-  pub readonly choice: Choice,
-  pub readonly outcome: Bench,
-  pub readonly losses: List<Loss>,
-}
-  claim is_as_asked(@bench, @choice, @outcome.draft())
-  // She's told of all that she would lose, and of nothing that she wouldn't.
-  claim loses_only(@losses, @bench, @choice, @outcome)
-  claim every loss in @losses { is_real(loss, @bench, @choice, @outcome) }
-  // Nothing is refused for no reason.
-  claim @losses.size > 0
-
-// Makes a choice, unless that would cost a stack, pin or strike that she didn't ask to give up.
-pub fn choose(edit bench: Bench, choice: Choice) -> Refusal? {
-  // A refused choice changes nothing.
-  claim if result is not none { identical(bench, old bench) }
-  claim if result is some(refusal) { refusal.bench == bench and refusal.choice == choice }
-
-  // An accepted choice does what was asked, and nothing else.
-  claim if result is none { is_as_asked(old bench, choice, bench.draft()) }
-
-  // An accepted offer leaves its stack built.
-  claim if result is none and choice is :accept(offer) {
-    every stack in bench.stacks { stack.letter != offer.stack.letter or stack.blocks.size > 0 }
-  }
-
-  // No choice takes away a length, a standing stack or a pin, except for those that it names.
-  claim if result is none { loses_only([], old bench, choice, bench) }
-
-  // A strike and a limit take effect, and a block stays struck until it's put back.
-  claim if result is none and choice is :strike(block) { bench.struck.has(block) }
-  claim if result is none and choice is :limit(limit) { bench.limit == limit }
-  claim every block in old bench.struck { bench.struck.has(block) or restores(choice, block) }
-
-  outcome = carried_out(bench, choice)
-  losses = losses_from(bench, choice, outcome)
-  if not losses.is_empty() {
-    return Refusal { bench: copy bench, choice, outcome, losses }
-  }
-
-  bench = outcome
-  none
-}
-
-// Goes ahead with a refused choice, and then takes the offer if there is one.
-pub fn insist(edit bench: Bench, refusal: Refusal, offer: Offer? = none) {
-  // What she was told is only true of the bench that it was worked out for.
-  require refusal.bench == bench
-
-  // It does what was asked, and costs just what was listed.
-  claim if offer is none {
-    is_as_asked(old bench, refusal.choice, bench.draft())
-      and loses_only(refusal.losses, old bench, refusal.choice, bench)
-  }
-
-  // An offer starts from that same outcome, and costs nothing more.
-  claim if offer is some(taken) {
-    is_as_asked(refusal.outcome, :accept(taken), bench.draft())
-      and loses_only([], refusal.outcome, :accept(taken), bench)
-  }
-
-  bench = refusal.outcome
-  taken = offer else return
-  if choose(edit bench, :accept(taken)) is not none { panic("an offer didn't work") }
-}
-
-// The bench after a choice, whatever that costs.
-fn carried_out(bench: Bench, choice: Choice) -> Bench {
+// The bench after a choice, whatever that costs. A new length gets none of the letters in `taken`.
+pub fn carried_out(bench: Bench, choice: Choice, taken: [Letter] = []) -> Bench {
   claim is_as_asked(bench, choice, result.draft())
 
-  draft = amended(bench, choice)
+  draft = amended(bench, choice, taken)
   if only_restricts(bench, choice) and Bench.from_draft(draft) is some(unmoved) { return unmoved }
   stacks = with_blocks_from(arranged(draft), draft.stacks)
   Bench.from_draft(Draft { ..draft, stacks }) else panic("the search broke a rule")
@@ -122,7 +53,7 @@ fn only_restricts(bench: Bench, choice: Choice) -> Bool {
 }
 
 // Writes down what's asked for, and leaves the stacks for `arranged` to mend.
-fn amended(bench: Bench, choice: Choice) -> Draft {
+fn amended(bench: Bench, choice: Choice, taken: [Letter]) -> Draft {
   claim meaning.has_asked_box_and_limit(bench, choice, result)
   claim meaning.has_asked_strikes(bench, choice, result)
   claim meaning.has_asked_lengths(bench, choice, result.stacks)
@@ -130,7 +61,7 @@ fn amended(bench: Bench, choice: Choice) -> Draft {
 
   var draft = bench.draft()
   match choice {
-    :add(lengths) => add(edit draft.stacks, lengths)
+    :add(lengths) => add(edit draft.stacks, lengths, taken)
     :remove(letter) => draft.stacks.retain(stack => stack.letter != letter)
     :clear => draft.stacks.clear()
     :resize(letter, length) => resize(edit draft.stacks, letter, length)
@@ -147,10 +78,13 @@ fn amended(bench: Bench, choice: Choice) -> Draft {
   Draft { ..draft, stacks }
 }
 
-fn add(edit stacks: List<Stack>, lengths: [Length]) {
+fn add(edit stacks: List<Stack>, lengths: [Length], taken: [Letter]) {
   for length in lengths {
     var unused = 0
-    while stacks.any(stack => stack.letter == unused) { unused += 1 }
+    while stacks.any(stack => stack.letter == unused) or taken.any(it => it == unused) {
+      unused += 1
+    }
+
     stacks.push(Stack { letter: Letter.of(unused) else panic("the sheet is full"), length })
   }
 }

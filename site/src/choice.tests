@@ -2,29 +2,29 @@ import random
 import sim
 import tasks
 import ./block_set { Standard }
-import ./helpers { bench_of, box_of, fewest_by_trial, mm, mms }
+import ./helpers { bench_of, box_of, fewest_by_trial, is_accepted, mm, mms }
 
 fn blocks_of(bench: Bench) -> List<List<Length>> { bench.stacks.map(stack => stack.blocks) }
 
 test "the stacks move off a struck block, and back when it's restored" {
   var bench = bench_of(box_of("1 to 5 by 1"), 2, "5 4")
-  expect choose(edit bench, :strike(mm("5"))) is none
+  expect is_accepted(edit bench, :strike(mm("5")))
   expect blocks_of(bench) == [mms("2 3"), mms("4")]
-  expect choose(edit bench, :restore(mms("5"))) is none
+  expect is_accepted(edit bench, :restore(mms("5")))
   expect blocks_of(bench) == [mms("5"), mms("4")]
 }
 
 test "a pin takes a block from another stack, which is rebuilt" {
   var bench = bench_of(box_of("1 to 9 by 1"), 2, "9 8")
-  expect choose(edit bench, :pin(0, mms("8"))) is none
+  expect is_accepted(edit bench, :pin(0, mms("8")))
   expect bench.stacks[0].blocks == mms("1 8") and bench.stacks[1].blocks.size == 2
-  expect choose(edit bench, :unpin(0, mms("8"))) is none
+  expect is_accepted(edit bench, :unpin(0, mms("8")))
   expect blocks_of(bench) == [mms("9"), mms("8")]
 }
 
 test "a choice that would cost a stack or a pin is refused" {
   var bench = bench_of(box_of("1 2 4 8 12"), 2, "3 12")
-  expect choose(edit bench, :pin(1, mms("12"))) is none
+  expect is_accepted(edit bench, :pin(1, mms("12")))
   before = copy bench
   choice: Choice = each(
     Choice.strike(mm("1")),
@@ -36,7 +36,7 @@ test "a choice that would cost a stack or a pin is refused" {
     Choice.use_box(box_of("1 2 4 8")),
     Choice.use_box(Standard.inch_81.contents()),
   )
-  expect choose(edit bench, choice) is not none
+  expect not is_accepted(edit bench, choice)
   expect bench == before
 }
 
@@ -44,7 +44,7 @@ test "a choice that would cost a stack or a pin is refused" {
 test "an offer of a struck block is refused, and one of a held block is stopped" {
   var bench = carried_out(bench_of(box_of("1 4 9"), 2, "5 2"), :strike(mm("9")))
   (struck, held) = (offer_of_one_block(1, mm("9")), offer_of_one_block(1, mm("1")))
-  expect choose(edit bench, struck) is not none
+  expect not is_accepted(edit bench, struck)
   sim.allow_panics(1)
   expect tasks.isolated(() => carried_out(bench, held)) fails tasks.StopReport { .. }
 }
@@ -55,8 +55,8 @@ fn offer_of_one_block(letter: Letter, block: Length) -> Choice {
 
 test "a waiting length is built once its block is free, and letters are used again" {
   var bench = bench_of(box_of("1 4 9"), 2, "5 1")
-  expect choose(edit bench, :remove(0)) is none
-  expect choose(edit bench, :add(mms("9 4"))) is none
+  expect is_accepted(edit bench, :remove(0))
+  expect is_accepted(edit bench, :add(mms("9 4")))
   expect bench.stacks.map(stack => stack.title()) == ["B (1)", "A (9)", "C (4)"]
   expect blocks_of(bench) == [mms("1"), mms("9"), mms("4")]
 }
@@ -89,7 +89,7 @@ test "a strike, a pin or a limit is refused only if no arrangement allows it" {
       }
 
       is_possible = fewest_by_trial(stacks, usable, limit) is not none
-      expect (choose(edit bench, choice) is none) == is_possible
+      expect is_accepted(edit bench, choice) == is_possible
       if not is_possible { refused += 1 }
     }
   }
@@ -102,7 +102,7 @@ test "on a crowded bench, nothing moves for a choice that the stacks already mee
   var bench = bench_of(each(Standard.metric_47, Standard.metric_87).contents(), 10, lengths)
   before = blocks_of(bench)
   for stack in copy bench.stacks {
-    expect choose(edit bench, :pin(stack.letter, stack.blocks)) is none
+    expect is_accepted(edit bench, :pin(stack.letter, stack.blocks))
     expect blocks_of(bench) == before
   }
 }

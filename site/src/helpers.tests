@@ -1,8 +1,10 @@
 // Short ways to write lengths and boxes in tests.
 import ./bench { Bench, Limit }
 import ./block_set { BlockSet }
-import ./choice { Choice, choose, insist }
-import ./length { Length }
+import ./choice { Choice, carried_out }
+import ./job { Job }
+import ./length { Length, show }
+import ./request { choose, insist }
 import ./stack { Stack }
 
 pub fn mm(word: Str) -> Length {
@@ -52,12 +54,50 @@ pub fn fewest_by_trial(stacks: [Stack], blocks: [Length], limit: Int) -> Int? {
   counts.min()
 }
 
+// Makes a choice on a sheet that has just this sitting.
+pub fn is_accepted(edit bench: Bench, choice: Choice) -> Bool {
+  var job = Job(bench)
+  outcome = choose(edit job, :choice(choice, 0))
+  bench = copy job.sittings[0]
+  not outcome.is_refused()
+}
+
 // Makes a choice, and goes ahead with it if it's refused.
-pub fn forced(take bench: Bench, choice: Choice) -> Bench {
-  if choose(edit bench, choice) is some(refusal) { insist(edit bench, refusal) }
-  bench
+pub fn forced(bench: Bench, choice: Choice) -> Bench {
+  var job = Job(bench)
+  outcome = choose(edit job, :choice(choice, 0))
+  if outcome.is_refused() { _ = insist(edit job, outcome) }
+  job.sittings[0]
 }
 
 pub fn bench_of(box: BlockSet, limit: Limit, lengths: Str) -> Bench {
   forced(Bench(box, limit), :add(mms(lengths)))
+}
+
+pub fn small_box() -> BlockSet { box_of("1 2 3 4") }
+
+// A job with a sitting for each list of lengths.
+pub fn job_of(box: BlockSet, limit: Limit, sittings: [Str]) -> Job {
+  var benches = List<Bench>()
+  for lengths in sittings {
+    taken = benches.flat_map(bench => bench.stacks.map(stack => stack.letter))
+    benches.push(carried_out(Bench(box, limit), :add(mms(lengths)), taken))
+  }
+
+  Job.from_sittings(benches) else panic("not a job")
+}
+
+// Each sitting in a line, such as "A = 1* + 2, B waits with 4*". A star marks a pin.
+pub fn sketch(job: Job) -> List<Text> {
+  job.sittings.map(bench => bench.stacks.map(sketch_of_stack).join(", "))
+}
+
+fn sketch_of_stack(stack: Stack) -> Text {
+  figures = stack.figures().map(it => if stack.pins.has(it) { "{show(it)}*" } else { show(it) })
+  if stack.is_built() { return "{stack.name()} = {figures.join(" + ")}" }
+  if figures.is_empty() {
+    "{stack.name()} waits"
+  } else {
+    "{stack.name()} waits with {figures.join(" ")}"
+  }
 }

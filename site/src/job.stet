@@ -2,6 +2,7 @@
 // it keeps a bench's rules, though two of them may use the same block.
 import json { Json }
 import ./bench { Bench }
+import ./meaning
 import ./stack { Letter, Stack }
 
 pub type Job { pub readonly sittings: List<Bench> }
@@ -37,6 +38,8 @@ pub fn Job.new(bench: Bench) -> Job { Job { sittings: [bench] } }
 
 // An emptied sitting goes, unless it's the only one. Returns none if the rest break a job's rules.
 pub fn Job.from_sittings(benches: [Bench]) -> Job? {
+  claim if result is some(job) { meaning.keeps_the_sittings(benches, job) }
+
   var sittings = benches.filter(bench => not bench.stacks.is_empty())
   if sittings.is_empty() { sittings.push(try benches.first()) }
   if not sittings.all(bench => shares_the_box(bench, sittings[0])) { return none }

@@ -1,6 +1,6 @@
 // What a refused choice would have cost.
 import ./bench { Bench }
-import ./choice { Choice, Offer, Refusal }
+import ./choice { Choice, Offer }
 import ./length { Length }
 import ./meaning { asked_limit, is_as_asked, is_real, is_to_be_struck, loses_only }
 import ./offers { offers_for }
@@ -46,23 +46,23 @@ pub fn losses_from(bench: Bench, choice: Choice, outcome: Bench) -> List<Loss> {
 }
 
 // The offers for a stack that would be lost, apart from any that would take the choice back.
-pub fn offers_after(refusal: Refusal, stack: Stack) -> List<Offer> {
-  claim if refusal.choice is :strike(block) {
-    every offer in result { is_to_be_struck(refusal.outcome, :accept(offer), block) }
+pub fn offers_after(choice: Choice, outcome: Bench, stack: Stack) -> List<Offer> {
+  claim if choice is :strike(block) {
+    every offer in result { is_to_be_struck(outcome, :accept(offer), block) }
   }
 
-  claim if refusal.choice is :limit(limit) {
-    every offer in result { asked_limit(refusal.outcome, :accept(offer)) == limit }
+  claim if choice is :limit(limit) {
+    every offer in result { asked_limit(outcome, :accept(offer)) == limit }
   }
 
-  claim if refusal.choice is :pin(letter, blocks) and letter == stack.letter {
+  claim if choice is :pin(letter, blocks) and letter == stack.letter {
     every offer in result {
       every pin in stack.pins { offer.stack.pins.has(pin) or not blocks.has(pin) }
     }
   }
 
-  wanted: List<Length> = if refusal.choice is :pin(_, blocks) { blocks } else { [] }
-  offers_for(refusal.outcome, stack, wanted).filter(offer => not takes_back(offer, refusal.choice))
+  wanted: List<Length> = if choice is :pin(_, blocks) { blocks } else { [] }
+  offers_for(outcome, stack, wanted).filter(offer => not takes_back(offer, choice))
 }
 
 fn takes_back(offer: Offer, choice: Choice) -> Bool {

@@ -3,9 +3,10 @@ import random
 import ./bench { Draft, Limit }
 import ./block_set { Standard }
 import ./budget { Budget }
-import ./choice { choose, insist }
-import ./helpers { box_of, forced }
+import ./helpers { box_of, forced, is_accepted }
+import ./job { Job }
 import ./obstacles { diagnose }
+import ./request { Outcome, choose, insist }
 import ./stack { Letter }
 import ./supply { Supply }
 
@@ -54,30 +55,34 @@ fn on_the_sheet(bench: Bench) -> List<Text> {
   })
 }
 
-fn check_losses(bench: Bench, refusal: Refusal) {
-  listed = refusal.losses.flat_map(loss => match loss {
-    :strikes(blocks) => blocks.map(block => "{block} is struck")
-    :whole_sheet => on_the_sheet(bench)
-    :pins(stack, pins) => pins.map(pin => "{stack.name()} pins {pin}")
-    :stack(stack) => ["{stack.name()} stands"]
-  })
+fn check_losses(refusal: Outcome) {
+  for at, bench in refusal.before.sittings {
+    effect = refusal.effects[at]
+    listed = effect.losses.flat_map(loss => match loss {
+      :strikes(blocks) => blocks.map(block => "{block} is struck")
+      :whole_sheet => on_the_sheet(bench)
+      :pins(stack, pins) => pins.map(pin => "{stack.name()} pins {pin}")
+      :stack(stack) => ["{stack.name()} stands"]
+    })
 
-  left = belongings(refusal.outcome)
-  expect listed == belongings(bench).filter(it => not left.has(it))
-  lengths_left = if refusal.losses.has(:whole_sheet) { 0 } else { bench.stacks.size }
-  expect refusal.outcome.stacks.size == lengths_left
+    left = belongings(effect.bench)
+    expect listed == belongings(bench).filter(it => not left.has(it))
+    lengths_left = if effect.losses.has(:whole_sheet) { 0 } else { bench.stacks.size }
+    expect effect.bench.stacks.size == lengths_left
+  }
 }
 
 // Each offer in a refusal builds its stack, and costs no other stack anything more.
-fn check_offers(bench: Bench, refusal: Refusal) {
-  for loss in refusal.losses {
-    :stack(lost) = loss else continue
-    others = on_the_sheet(refusal.outcome).filter(it => not it.starts_with(lost.name()))
-    for offer in offers_after(refusal, lost) {
-      var after = copy bench
-      insist(edit after, refusal, offer)
+fn check_offers(refusal: Outcome, choice: Choice) {
+  for cost in refusal.costs() {
+    :stack(lost) = cost.loss else continue
+    left = refusal.after.sittings.flat_map(on_the_sheet)
+    others = left.filter(it => not it.starts_with(lost.name()))
+    for offer in offers_after(choice, refusal.effects[cost.sitting].bench, lost) {
+      var after = copy refusal.before
+      _ = insist(edit after, refusal, some(:choice(:accept(offer), 0)))
       expect after.stack(lost.letter)?.blocks.sum() == offer.stack.length
-      expect others.all(it => on_the_sheet(after).has(it))
+      expect others.all(it => after.sittings.flat_map(on_the_sheet).has(it))
     }
   }
 }
@@ -85,15 +90,18 @@ fn check_offers(bench: Bench, refusal: Refusal) {
 test "in long sessions with real boxes, every refusal and every waiting length is explained" {
   set_time_limit(3m)
   var rng = random.new(each(1..=4))
-  var bench = Bench(Standard.metric_87.contents(), 5)
+  var job = Job(Bench(Standard.metric_87.contents(), 5))
   for _ in 0..60 {
-    if choose(edit bench, any_choice(bench, edit rng)) is some(refusal) {
-      expect not refusal.losses.is_empty()
-      check_losses(bench, refusal)
-      check_offers(bench, refusal)
-      if rng.below(2) == 0 { insist(edit bench, refusal) }
+    choice = any_choice(job.sittings[0], edit rng)
+    outcome = choose(edit job, :choice(choice, 0))
+    if outcome.is_refused() {
+      expect not outcome.costs().is_empty()
+      check_losses(outcome)
+      check_offers(outcome, choice)
+      if rng.below(2) == 0 { _ = insist(edit job, outcome) }
     }
 
+    bench = job.sittings[0]
     for stack in bench.stacks {
       if not stack.is_built() { check_waiting(bench, stack) }
     }
@@ -127,23 +135,26 @@ test "any sheet that can be loaded can be worked on, and saved again" {
   set_time_limit(3m)
   var rng = random.new(5), refused = 0
   for _ in 0..200 {
-    var bench = odd_bench(edit rng)
+    bench = odd_bench(edit rng)
     for stack in bench.stacks.filter(it => not it.is_built()) {
       _ = diagnose(bench, stack)
       for offer in offers_for(bench, stack) {
         var after = copy bench
-        expect choose(edit after, :accept(offer)) is none
+        expect is_accepted(edit after, :accept(offer))
       }
     }
 
-    if choose(edit bench, any_choice(bench, edit rng)) is some(refusal) {
-      check_losses(bench, refusal)
-      check_offers(bench, refusal)
-      insist(edit bench, refusal)
+    var job = Job(bench)
+    choice = any_choice(bench, edit rng)
+    outcome = choose(edit job, :choice(choice, 0))
+    if outcome.is_refused() {
+      check_losses(outcome)
+      check_offers(outcome, choice)
+      _ = insist(edit job, outcome)
       refused += 1
     }
 
-    expect json.decode<Bench>(json.encode(bench)) == bench
+    expect json.decode<Job>(json.encode(job)) == job
   }
 
   expect 20 < refused < 180

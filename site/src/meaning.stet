@@ -1,11 +1,63 @@
-// What each choice means, for the claims in choice.stet. This settles all of the next bench but the
-// blocks, which are the search's to pick. It calls none of the code that makes a choice, so that a
-// slip there can't be here too.
+// What each choice means, for the claims in request.stet and choice.stet. This settles all of the
+// next job but the blocks, which are the search's to pick. It calls none of the code that makes a
+// choice, so that a slip there can't be here too.
 import ./bench { Bench, Draft }
 import ./choice { Choice }
+import ./job { Job }
 import ./length { Length }
 import ./losses { Loss }
+import ./request { Effect, Request }
 import ./stack { Letter, Stack }
+
+// Each sitting has had its part of the request, and one that has no part is exactly as it was.
+pub spec fn is_carried_out(before: Job, request: Request, effects: [Effect]) -> Bool {
+  match request {
+    :choice(choice, shown) => effects.size == before.sittings.size and every at in 0..effects.size {
+      was = before.sittings[at]
+      match asked_of(was, at == shown, choice) {
+        some(part) => follows(was, part, effects[at])
+        none => is_untouched(was, effects[at])
+      }
+    }
+  }
+}
+
+// Strikes, the limit, the box and clearing reach every sitting, even as the terms of an offer.
+pub spec fn asked_of(sitting: Bench, is_shown: Bool, choice: Choice) -> Choice? {
+  is_involved = match choice {
+    :add(_) => is_shown
+    :remove(letter) | :resize(letter, _) | :pin(letter, _) | :unpin(letter, _) =>
+      is_in(sitting, letter)
+    :accept(offer) => is_in(sitting, offer.stack.letter)
+    else => true
+  }
+
+  if is_involved { return choice }
+  if choice is :accept(offer) and offer.terms is :restore(blocks) { return :restore(blocks) }
+  if choice is :accept(offer) and offer.terms is :raise_limit(limit) { return :limit(limit) }
+  none
+}
+
+pub spec fn is_in(sitting: Bench, letter: Letter) -> Bool {
+  any stack in sitting.stacks { stack.letter == letter }
+}
+
+spec fn is_untouched(was: Bench, effect: Effect) -> Bool {
+  effect.bench == was and effect.losses.size == 0
+}
+
+pub spec fn follows(was: Bench, choice: Choice, effect: Effect) -> Bool {
+  is_as_asked(was, choice, effect.bench.draft())
+    and loses_only(effect.losses, was, choice, effect.bench)
+    and every loss in effect.losses { is_real(loss, was, choice, effect.bench) }
+}
+
+// An emptied sitting goes, unless it's the only one, and the rest keep their order.
+pub spec fn keeps_the_sittings(benches: [Bench], after: Job) -> Bool {
+  occupied = benches.filter(bench => bench.stacks.size > 0)
+  if occupied.size > 0 { return after.sittings == occupied }
+  benches.size > 0 and after.sittings.size == 1 and after.sittings[0] == benches[0]
+}
 
 // The choice has been made, and nothing else has changed.
 pub spec fn is_as_asked(before: Bench, choice: Choice, after: Draft) -> Bool {

@@ -1,8 +1,7 @@
 import random
 import ./bench { Draft }
 import ./block_set { Standard }
-import ./choice { choose }
-import ./helpers { bench_of, box_of, fewest_by_trial, forced, mm, mms, subsets }
+import ./helpers { bench_of, box_of, fewest_by_trial, forced, is_accepted, mm, mms, subsets }
 
 fn nearby_lengths(bench: Bench, at: Int) -> List<Length> {
   nearby(bench, bench.stacks[at]).map(offer => offer.length)
@@ -65,7 +64,7 @@ test "every offer works, and no free blocks come closer" {
 
       for offer in offers_for(bench, stack) {
         var after = copy bench
-        expect choose(edit after, :accept(offer)) is none and after.stacks[at].is_built()
+        expect is_accepted(edit after, :accept(offer)) and after.stacks[at].is_built()
         offered += 1
       }
     }

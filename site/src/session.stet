@@ -1,42 +1,49 @@
-// The page's state: the bench, and what has been done to it.
+// The page's state: the job, and what has been done to it.
 import storage
 import extra/undo { History }
 import widgets/toasts
 import ./news { news }
 import ./bench { Bench }
 import ./block_set { Standard }
-import ./choice { Choice, Offer, Refusal, choose, insist }
+import ./choice { Choice }
 import ./job { Job }
 import ./length { Length }
+import ./request { Outcome, Request, choose, insist }
 import ./stack { Letter }
 
 // The last two lengths both need the 1.005 block, so a first visit shows one of them waiting.
 const example_lengths: List<Length> = [7_700_000, 25_000_000, 41_125_000, 2_125_000, 2_375_000]
 
-fn example() -> Bench {
-  var start = Bench(Standard.metric_87.contents(), 5)
-  _ = choose(edit start, :add(example_lengths))
+fn example() -> Job {
+  var start = Job(Bench(Standard.metric_87.contents(), 5))
+  _ = choose(edit start, :choice(:add(example_lengths), 0))
   start
 }
 
-live saved = storage.slot("bench", Job(example()), on.outside_change: forget_the_past())
-pub live bench = @saved.value.sittings[0]
+live saved = storage.slot("bench", example(), on.outside_change: forget_the_past())
+pub live job = @saved.value
 pub live is_unreadable = @saved.is_unreadable
 pub live is_example = @bench.stacks.map(it => it.length) == example_lengths
 
-// The bench before the latest change, from which the page marks the blocks that moved.
-pub var previous: Bench? = none
+pub live shown = 0
+pub live bench = @job.sittings[@shown]
 
-var history = History<Bench>.new(max_steps: 200)
+// The job before the latest change, from which the page marks the blocks that moved.
+pub var previous: Job? = none
+
+var history = History<Job>.new(max_steps: 200)
 pub live can_undo = @history.can_undo()
 pub live can_redo = @history.can_redo()
 
 // The choice that has just been refused, while she decides what to do about it.
-pub var refusal: Refusal? = none
+pub var refusal: Outcome? = none
 
-pub fn make(choice: Choice) {
-  var next = copy @bench
-  @refusal = choose(edit next, choice)
+pub fn make(choice: Choice) { ask(:choice(choice, @shown)) }
+
+pub fn ask(request: Request) {
+  var next = copy @job
+  outcome = choose(edit next, request)
+  @refusal = if outcome.is_refused() { outcome } else { none }
   step_to(next)
 }
 
@@ -45,39 +52,39 @@ pub fn set_pinned(letter: Letter, blocks: [Length], is_pinned: Bool) {
 }
 
 // Goes ahead with the refused choice, now that she has seen what it costs.
-pub fn go_ahead(offer: Offer? = none) {
+pub fn go_ahead(offer: Request? = none) {
   refused = @refusal.take() else return
-  var next = copy @bench
-  insist(edit next, refused, offer)
+  var next = copy @job
+  _ = insist(edit next, refused, offer)
   step_to(next)
 }
 
 pub fn dismiss_refusal() { @refusal = none }
 
 pub fn go_back() {
-  var next = copy @bench
+  var next = copy @job
   if @history.undo(edit next) { save(next) }
 }
 
 pub fn go_forward() {
-  var next = copy @bench
+  var next = copy @job
   if @history.redo(edit next) { save(next) }
 }
 
-fn step_to(next: Bench) {
-  if next == @bench { return }
-  @history.record(@bench)
+fn step_to(next: Job) {
+  if next == @job { return }
+  @history.record(@job)
   save(next)
 }
 
-fn save(next: Bench) {
-  sentences = news(@bench, next)
+fn save(next: Job) {
+  sentences = news(@job, next)
   if not sentences.is_empty() { toasts.show(sentences.join(" ")) }
-  @previous = @bench
-  @saved.set(Job(next))
+  @previous = @job
+  @saved.set(next)
 }
 
-// Another tab has changed the bench, and going on from an older one would erase its work.
+// Another tab has changed the job, and going on from an older one would erase its work.
 fn forget_the_past() {
   @history.clear()
   @previous = none

@@ -4,6 +4,7 @@ import ./block_set { BlockSet }
 import ./choice { Choice, Offer }
 import ./length { Length, show }
 import ./obstacles { Obstacle, Unavailable }
+import ./request { Request }
 import ./stack { Stack, letter_name }
 
 // Joins words as in "A, B and C".
@@ -78,7 +79,13 @@ fn difference(from: Length, to: Length) -> Text {
   if to > from { "+{show(Length(to - from))}" } else { "−{show(Length(from - to))}" }
 }
 
-pub fn refusal_title(choice: Choice) -> Text {
+pub fn refusal_title(request: Request) -> Text {
+  match request {
+    :choice(choice, _) => what_was_not_done(choice)
+  }
+}
+
+fn what_was_not_done(choice: Choice) -> Text {
   match choice {
     :strike(block) => "{show(block)} wasn’t struck out"
     :pin(letter, blocks) =>

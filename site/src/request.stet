@@ -1,0 +1,157 @@
+// What a choice does to the whole job, and when she's refused.
+import ./bench { Bench }
+import ./choice { Choice, carried_out }
+import ./job { Job }
+import ./losses { Loss, losses_from }
+import ./meaning { is_carried_out, keeps_the_sittings, restores }
+
+// A choice is made with one sitting shown, which any new lengths join.
+pub type Request = choice(Choice, shown: Int)
+
+// What one sitting would become, and what it would lose that she didn't ask to give up.
+pub data Effect { bench: Bench, losses: List<Loss> = [] }
+
+// `effects` has one for each sitting of `before`, even if that's been emptied.
+pub type Outcome {
+  pub readonly before: Job,
+  pub readonly request: Request,
+  pub readonly effects: List<Effect>,
+  pub readonly after: Job,
+}
+  // Each sitting is just as she asked. Its losses are all that she would lose there, and nothing
+  // that she wouldn't.
+  claim is_carried_out(@before, @request, @effects)
+  claim keeps_the_sittings(@effects.map(effect => effect.bench), @after)
+
+// Nothing is refused for no reason.
+pub fn Outcome.is_refused(self) -> Bool {
+  claim result == any effect in @effects { effect.losses.size > 0 }
+
+  @effects.any(effect => not effect.losses.is_empty())
+}
+
+pub data Cost { sitting: Int, loss: Loss }
+
+// The losses as a refusal lists them. One that the sittings share, such as a strike, comes once.
+pub fn Outcome.costs(self) -> List<Cost> {
+  claim every effect in @effects {
+    every loss in effect.losses {
+      any cost in result { cost.loss == loss }
+    }
+  }
+
+  claim every cost in result {
+    0 <= cost.sitting < @effects.size and @effects[cost.sitting].losses.has(cost.loss)
+  }
+
+  var costs = List<Cost>()
+  for sitting, effect in @effects {
+    for loss in effect.losses {
+      if not costs.any(cost => cost.loss == loss) { costs.push(Cost { sitting, loss }) }
+    }
+  }
+
+  costs
+}
+
+// Makes a choice, unless that would cost a stack, pin or strike that she didn't ask to give up.
+pub fn choose(edit job: Job, request: Request) -> Outcome {
+  claim result.before == old job and result.request == request
+
+  // A refused choice changes nothing, and an accepted one does what was asked and nothing else.
+  claim if result.is_refused() { identical(job, old job) } else { job == result.after }
+
+  // An accepted offer leaves its stack built.
+  claim if not result.is_refused() and request is :choice(:accept(offer), _) {
+    every bench in job.sittings {
+      every stack in bench.stacks { stack.letter != offer.stack.letter or stack.blocks.size > 0 }
+    }
+  }
+
+  // A strike and a limit take effect in every sitting, and a block stays struck until it's put
+  // back.
+  claim if not result.is_refused() and request is :choice(:strike(block), _) {
+    every bench in job.sittings { bench.struck.has(block) }
+  }
+
+  claim if not result.is_refused() and request is :choice(:limit(limit), _) {
+    every bench in job.sittings { bench.limit == limit }
+  }
+
+  claim every block in old job.sittings[0].struck {
+    job.sittings[0].struck.has(block) or (request is :choice(choice, _) and restores(choice, block))
+  }
+
+  outcome = outcome_of(job, request)
+  if not outcome.is_refused() { job = outcome.after }
+  outcome
+}
+
+// Goes ahead with a refused choice, and then takes the offer if there is one.
+pub fn insist(edit job: Job, refusal: Outcome, offer: Request? = none) -> Outcome {
+  // What she was told is only true of the job that it was worked out for.
+  require refusal.before == job
+
+  // It does what was asked, and costs just what was listed.
+  claim job == result.after
+  claim if offer is none { result == refusal }
+
+  // An offer starts from that same outcome, and costs nothing more.
+  claim if offer is some(taken) {
+    result.before == refusal.after and result.request == taken and not result.is_refused()
+  }
+
+  job = refusal.after
+  taken = offer else return refusal
+  outcome = choose(edit job, taken)
+  if outcome.is_refused() { panic("an offer didn't work") }
+  outcome
+}
+
+fn outcome_of(job: Job, request: Request) -> Outcome {
+  claim result.before == job and result.request == request
+
+  effects = match request {
+    :choice(choice, shown) => effects_of_choice(job, choice, shown)
+  }
+
+  benches = effects.map(effect => effect.bench)
+  after = Job.from_sittings(benches) else panic("the sittings broke a rule")
+  Outcome { before: job, request, effects, after }
+}
+
+fn effects_of_choice(job: Job, choice: Choice, shown: Int) -> List<Effect> {
+  claim is_carried_out(job, :choice(choice, shown), result)
+
+  List.filled_by(job.sittings.size, at => {
+    bench = job.sittings[at]
+    part = part_of(choice, bench, at == shown) else return Effect { bench }
+    effect_of(part, bench, job)
+  })
+}
+
+// What a choice asks of one sitting, if anything.
+fn part_of(choice: Choice, bench: Bench, is_shown: Bool) -> Choice? {
+  claim result == meaning.asked_of(bench, is_shown, choice)
+
+  match choice {
+    :clear | :strike(_) | :restore(_) | :limit(_) | :use_box(_) => choice
+    :add(_) if is_shown => choice
+    :remove(letter) | :resize(letter, _) | :pin(letter, _) | :unpin(letter, _)
+      if bench.has(letter) => choice
+    :accept(offer) if bench.has(offer.stack.letter) => choice
+    :accept(offer) => match offer.terms {
+      :restore(blocks) => :restore(blocks)
+      :raise_limit(limit) => :limit(limit)
+      :other_length | :unpin => none
+    }
+    else => none
+  }
+}
+
+fn effect_of(choice: Choice, bench: Bench, job: Job) -> Effect {
+  claim meaning.follows(bench, choice, result)
+
+  after = carried_out(bench, choice, taken: job.stacks().map(stack => stack.letter))
+  Effect { bench: after, losses: losses_from(bench, choice, after) }
+}
