@@ -23,15 +23,25 @@ fn change_in(before: Job, stack: Stack) -> Change? {
   if earlier.is_built() { :rearranged } else { :freed }
 }
 
-// A sentence for each kind of change.
-pub fn news(before: Job, after: Job) -> List<Text> {
+// A sentence for each kind of change in each sitting, beginning with the one that's shown.
+pub fn news(before: Job, after: Job, shown: Int) -> List<Text> {
+  var sentences = news_of(before, after.sittings[shown].stacks, none)
+  for at, bench in after.sittings {
+    if at != shown { sentences.append(news_of(before, bench.stacks, at)) }
+  }
+
+  sentences
+}
+
+fn news_of(before: Job, stacks: [Stack], elsewhere: Int?) -> List<Text> {
   Change.all.filter_map(change => {
-    names =
-      after.stacks().filter(stack => change_in(before, stack) == change).map(stack => stack.name())
-    match names.size {
-      0 => none
-      1 => "Stack {names[0]} {change.of_one}."
-      else => "Stacks {listed(names)} {change.of_several}."
-    }
+    names = stacks.filter(stack => change_in(before, stack) == change).map(stack => stack.name())
+    if names.is_empty() { return none }
+    is_one = names.size == 1
+    subject = "{if is_one { "Stack" } else { "Stacks" }} {listed(names)}"
+    verb = if is_one { change.of_one } else { change.of_several }
+    sitting = elsewhere else return "{subject} {verb}."
+    built = if is_one { "was built" } else { "were built" }
+    "{subject} {if change == :freed { built } else { verb }} in sitting {sitting + 1}."
   })
 }

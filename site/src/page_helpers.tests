@@ -1,5 +1,7 @@
 // Ways for the page tests to read the page and to work it.
-import test_tabs { BrowserTab, css, open_tab }
+import json
+import test_tabs { BrowserTab, css, open_tab, role }
+import ./job { Job }
 
 // Each column as it's drawn, such as "A: 1.2 + 6.5 = 7.7".
 pub fn sums(tab: BrowserTab) -> List<Text> {
@@ -26,6 +28,14 @@ pub fn open_with(lengths: Str) -> BrowserTab {
   tab
 }
 
+// Opens the page as if this job had been saved.
+pub fn open_job(job: Job) -> BrowserTab {
+  tab = open_tab("/")
+  tab.store(:local, "bench", json.encode(job))
+  tab.reload()
+  tab
+}
+
 pub fn use_sizes(tab: BrowserTab, listing: Str) {
   tab.click("Change the box")
   tab.type("Sizes", listing)
@@ -49,3 +59,16 @@ pub fn strike(tab: BrowserTab, block: Str) {
 }
 
 pub fn pins(tab: BrowserTab) -> List<Text> { tab.texts(css(".line[aria-pressed=true] .figure")) }
+
+// Each block that's out of the box, and the letter that's in its place, as in "1 A 2 C".
+pub fn holders(tab: BrowserTab) -> Text { tab.texts(css(".taken .size, .taken .tag")).join(" ") }
+
+pub fn sittings(tab: BrowserTab) -> List<Text> { tab.texts(role(:tab)) }
+
+pub fn shown(tab: BrowserTab) -> Text {
+  tab.texts(css("[role=tab][aria-selected=true] strong")).join("")
+}
+
+pub fn switch_to(tab: BrowserTab, number: Int) {
+  tab.click(css("[role=tab] strong", text: "Sitting {number}"))
+}

@@ -8,6 +8,7 @@ import ./block_set { Standard }
 import ./choice { Choice }
 import ./job { Job }
 import ./length { Length }
+import ./place { Place }
 import ./request { Outcome, Request, choose, insist }
 import ./stack { Letter }
 
@@ -23,9 +24,10 @@ fn example() -> Job {
 live saved = storage.slot("bench", example(), on.outside_change: forget_the_past())
 pub live job = @saved.value
 pub live is_unreadable = @saved.is_unreadable
-pub live is_example = @bench.stacks.map(it => it.length) == example_lengths
+pub live is_example = @job.sittings.size == 1 and @job.stacks().map(it => it.length) == example_lengths
 
-pub live shown = 0
+var place = Place.first()
+pub live shown = @place.find_in(@job)
 pub live bench = @job.sittings[@shown]
 
 // The job before the latest change, from which the page marks the blocks that moved.
@@ -37,6 +39,8 @@ pub live can_redo = @history.can_redo()
 
 // The choice that has just been refused, while she decides what to do about it.
 pub var refusal: Outcome? = none
+
+pub fn switch_to(sitting: Size) { @place = Place(@job, sitting) }
 
 pub fn make(choice: Choice) { ask(:choice(choice, @shown)) }
 
@@ -78,9 +82,11 @@ fn step_to(next: Job) {
 }
 
 fn save(next: Job) {
-  sentences = news(@job, next)
+  sitting = Place(@job, @shown).find_in(next)
+  sentences = news(@job, next, sitting)
   if not sentences.is_empty() { toasts.show(sentences.join(" ")) }
   @previous = @job
+  @place = Place(next, sitting)
   @saved.set(next)
 }
 

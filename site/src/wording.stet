@@ -2,6 +2,7 @@
 import ./bench { Bench, max_limit }
 import ./block_set { BlockSet }
 import ./choice { Choice, Offer }
+import ./job { Job }
 import ./length { Length, show }
 import ./obstacles { Obstacle, Unavailable }
 import ./request { Request }
@@ -95,6 +96,12 @@ fn what_was_not_done(choice: Choice) -> Text {
     :use_box(_) => "The box wasn’t changed"
     else => "That wasn’t done"
   }
+}
+
+// Begins a sentence about a stack, and names its sitting if there are several.
+pub fn stack_in(job: Job, sitting: Int, stack: Stack) -> Text {
+  if job.sittings.size == 1 { return "Stack {stack.title()}" }
+  "In sitting {sitting + 1}, stack {stack.title()}"
 }
 
 pub fn forgotten_strikes(blocks: [Length]) -> Text {

@@ -15,7 +15,7 @@ pub view LengthEntry() {
       return
     }
 
-    @problem = problem_with_count(lengths.size, max_stacks - session.bench.stacks.size)
+    @problem = problem_with_count(lengths.size, max_stacks - session.job.stacks().size)
     if @problem is not none { return }
     session.make(:add(lengths))
     @text = ""

@@ -6,7 +6,7 @@ import ../obstacles { diagnose }
 import ../request { Outcome }
 import ../session
 import ../stack { Stack }
-import ../wording { forgotten_strikes, listed, refusal_title }
+import ../wording { forgotten_strikes, listed, refusal_title, stack_in }
 import ./advice { Advice }
 
 pub view RefusalDialog(refusal: Outcome) {
@@ -30,7 +30,7 @@ pub view RefusalDialog(refusal: Outcome) {
               "The sheet is cleared, since its lengths are in {session.bench.box.unit.plural}."
             </strong>
             :pins(stack, pins) => <strong>
-              "Stack {stack.title()} loses its pin on {listed(pins.map(show))}."
+              "{stack_in(refusal.before, cost.sitting, stack)} loses its pin on {listed(pins.map(show))}."
             </strong>
             :stack(stack) => <LostStack refusal={refusal} sitting={cost.sitting} stack={stack}/>
             :strikes(blocks) => <strong>{forgotten_strikes(blocks)}</strong>
@@ -60,7 +60,7 @@ view LostStack(refusal: Outcome, sitting: Int, stack: Stack) {
   }
 
   <strong>
-    "Stack {stack.title()} "
+    "{stack_in(refusal.before, sitting, stack)} "
     if stack.is_undecided { "is left unbuilt." } else { "can’t be made." }
   </strong>
   <Advice

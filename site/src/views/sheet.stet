@@ -4,6 +4,7 @@ import ../session
 import ../wording { tally }
 import ./column { Column }
 import ./entry { LengthEntry }
+import ./sittings { Sittings }
 import ../length { Length, Unit }
 
 pub view Sheet() {
@@ -18,10 +19,12 @@ pub view Sheet() {
       </button>
     </header>
     <p class="unit">"All figures are in {session.bench.box.unit.plural}."</p>
-    <div class="squares" tabindex="-1">
-      for stack in @stacks { <Column stack={stack}/> }
-      if @stacks.is_empty() { <BlankSheet/> }
-    </div>
+    <Sittings>
+      <div class="squares" tabindex="-1">
+        for stack in @stacks { <Column stack={stack}/> }
+        if @stacks.is_empty() { <BlankSheet/> }
+      </div>
+    </Sittings>
     if not @stacks.is_empty() {
       <footer>
         <p class="tally">
