@@ -15,7 +15,7 @@ import ./views/sheet { Sheet }
 claim never uses Bench.from_draft except [choose, insist]
 claim never uses Job.from_sittings except [choose, insist]
 
-claim before session.step_to(next) {
+claim before session.step_to(next, _) {
   (any choose(chosen, _) returned _ { chosen == next })
     or any insist(insisted, _, _) returned _ { insisted == next }
 }

@@ -168,6 +168,7 @@ test "a printout has the sums, pins, reasons and the box, and none of the contro
     "Clear the sheet",
     "Remove stack A",
     "Pin all of stack A",
+    "Move stack A",
     "Use 2.376 (+0.001)",
     "Change the box",
     "Press a figure to pin that block, or a total to change it.",

@@ -36,6 +36,41 @@ pub fn arranged(take draft: Draft, steps: Int = steps_to_fit) -> List<Stack> {
   draft.stacks
 }
 
+// Adds a length from another sitting. The stacks and pins that are already here come first, so it
+// keeps only the pins that they can spare, and waits if they leave it no room.
+pub fn arranged_with(take draft: Draft, arrival: Stack) -> List<Stack> {
+  var guest = Stack { letter: arrival.letter, length: arrival.length }
+  for pin in arrival.pins {
+    pinned = Stack { ..guest, pins: guest.pins + [pin] }
+    var budget = Budget(max(steps_to_fit / arrival.pins.size, steps_for_one))
+    draft.stacks = making_way(draft, pinned, edit budget) else continue
+    guest = pinned
+  }
+
+  is_free = not arrival.blocks.any(block => draft.stacks.any(stack => stack.holds(block)))
+  if is_free { guest.blocks = arrival.blocks }
+  draft.stacks.push(guest)
+
+  // A stack that was standing comes before a length that's only waiting here.
+  var budget = Budget(steps_to_fit / 2)
+  if not is_free { build(edit draft, guest.letter, edit budget) }
+  arranged(draft)
+}
+
+// The stacks once they've given up the guest's pins, if none is lost by that and no pin is either.
+fn making_way(take draft: Draft, guest: Stack, edit budget: Budget) -> List<Stack>? {
+  holder = draft.stacks.first_where(stack => guest.pins.any(pin => stack.holds(pin)))
+    else return draft.stacks
+  if guest.pins.any(pin => holder.pins.has(pin)) { return none }
+
+  standing = built(draft).size
+  draft.put(Stack { ..holder, blocks: [] })
+  draft.stacks.push(guest)
+  build(edit draft, holder.letter, edit budget)
+  _ = draft.stacks.pop()
+  if built(draft).size == standing { draft.stacks } else { none }
+}
+
 // Shortening the stacks may have freed the very blocks that a search gave up on finding.
 fn retry_undecided(edit draft: Draft, steps: Int) {
   for stack in draft.stacks.filter(it => it.is_undecided) {

@@ -35,7 +35,7 @@ pub fn carried_out(bench: Bench, choice: Choice, taken: [Letter] = []) -> Bench 
 }
 
 // Only the blocks are taken from the search, so it can't alter a letter, a length or a pin.
-fn with_blocks_from(found: [Stack], stacks: [Stack]) -> List<Stack> {
+pub fn with_blocks_from(found: [Stack], stacks: [Stack]) -> List<Stack> {
   List.filled_by(stacks.size, at => {
     Stack { ..stacks[at], blocks: found[at].blocks, is_undecided: found[at].is_undecided }
   })

@@ -6,6 +6,7 @@ import ./choice { Choice }
 import ./job { Job }
 import ./length { Length }
 import ./losses { Loss }
+import ./moves { Move }
 import ./request { Effect, Request }
 import ./stack { Letter, Stack }
 
@@ -19,7 +20,85 @@ pub spec fn is_carried_out(before: Job, request: Request, effects: [Effect]) -> 
         none => is_untouched(was, effects[at])
       }
     }
+    :move(move) => is_moved(before, move, effects)
   }
+}
+
+// The length leaves its sitting for another, which may be the new one that comes last.
+spec fn is_moved(before: Job, move: Move, effects: [Effect]) -> Bool {
+  count = before.sittings.size
+  effects.size == count + 1
+    and move.to <= count
+    and (every at in 0..count {
+      was = before.sittings[at]
+      if at == move.to {
+        not is_in(was, move.letter) and has_arrived(before, move, was, effects[at])
+      } else if is_in(was, move.letter) {
+        follows(was, :remove(move.letter), effects[at])
+      } else {
+        is_untouched(was, effects[at])
+      }
+    })
+    and any blank: Bench {
+      is_new_sitting(before, blank)
+        and if move.to == count {
+          has_arrived(before, move, blank, effects[count])
+        } else {
+          is_untouched(blank, effects[count])
+        }
+    }
+}
+
+pub spec fn is_new_sitting(job: Job, bench: Bench) -> Bool {
+  bench.stacks.size == 0 and has_the_same_box(bench, job.sittings[0])
+}
+
+pub spec fn has_the_same_box(one: Bench, other: Bench) -> Bool {
+  one.box == other.box and one.struck == other.struck and one.limit == other.limit
+}
+
+spec fn has_arrived(before: Job, move: Move, was: Bench, effect: Effect) -> Bool {
+  any bench in before.sittings {
+    any stack in bench.stacks {
+      arrival = if move.blocks.size == 0 { stack } else { Stack { ..stack, blocks: move.blocks } }
+      stack.letter == move.letter and has_received(was, arrival, effect)
+    }
+  }
+}
+
+// The stacks and pins that were there lose nothing. Whatever the arrival loses is listed, and
+// nothing else is.
+pub spec fn has_received(was: Bench, arrival: Stack, effect: Effect) -> Bool {
+  (stacks, listed) = (effect.bench.stacks, effect.losses)
+  if stacks.size != was.stacks.size + 1 { return false }
+
+  now = stacks[was.stacks.size]
+  has_fallen = arrival.blocks.size > 0 and now.blocks.size == 0
+  has_the_same_box(effect.bench, was)
+    and (every i in 0..was.stacks.size { loses_nothing(was.stacks[i], stacks[i]) })
+    and now.letter == arrival.letter
+    and now.length == arrival.length
+    and (every pin in now.pins { arrival.pins.has(pin) })
+    and (not has_fallen or listed.has(:stack(now)))
+    and (every pin in arrival.pins {
+      now.pins.has(pin) or any loss in listed { loss is :pins(_, pins) and pins.has(pin) }
+    })
+    and every loss in listed {
+      match loss {
+        :stack(stack) => stack == now and has_fallen
+        :pins(stack, pins) => stack == arrival
+          and pins.size > 0
+          and every pin in pins { arrival.pins.has(pin) and not now.pins.has(pin) }
+        else => false
+      }
+    }
+}
+
+pub spec fn loses_nothing(was: Stack, now: Stack) -> Bool {
+  now.letter == was.letter
+    and now.length == was.length
+    and now.pins == was.pins
+    and (now.blocks.size > 0 or was.blocks.size == 0)
 }
 
 // Strikes, the limit, the box and clearing reach every sitting, even as the terms of an offer.

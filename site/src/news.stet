@@ -1,7 +1,7 @@
 // What a choice did to the stacks, since she may have built some of them already.
 import ./job { Job }
 import ./length { Length }
-import ./stack { Stack }
+import ./stack { Letter, Stack }
 import ./wording { listed }
 
 // The blocks that have joined a stack which was already on the sheet.
@@ -10,10 +10,10 @@ pub fn new_blocks(before: Job, stack: Stack) -> List<Length> {
   stack.blocks.filter(block => not earlier.blocks.has(block))
 }
 
-table Change | of_one: Str       | of_several: Str {
-  rearranged | "was rearranged"  | "were rearranged"
-  freed      | "can now be made" | "can now be made"
-  waiting    | "has to wait"     | "have to wait"
+table Change | of_one: Str       | of_several: Str   | after_a_move: Str {
+  rearranged | "was rearranged"  | "were rearranged" | "rearranged"
+  freed      | "can now be made" | "can now be made" | "built"
+  waiting    | "has to wait"     | "have to wait"    | "has to wait"
 }
 
 fn change_in(before: Job, stack: Stack) -> Change? {
@@ -23,14 +23,30 @@ fn change_in(before: Job, stack: Stack) -> Change? {
   if earlier.is_built() { :rearranged } else { :freed }
 }
 
-// A sentence for each kind of change in each sitting, beginning with the one that's shown.
-pub fn news(before: Job, after: Job, shown: Int) -> List<Text> {
-  var sentences = news_of(before, after.sittings[shown].stacks, none)
+// A sentence for each length that she moved, and then for each kind of change in each sitting,
+// beginning with the one that's shown.
+pub fn news(before: Job, after: Job, shown: Int, moved: [Letter] = []) -> List<Text> {
+  var sentences = List<Text>(), elsewhere = List<Text>()
   for at, bench in after.sittings {
-    if at != shown { sentences.append(news_of(before, bench.stacks, at)) }
+    for stack in bench.stacks.filter(stack => moved.has(stack.letter)) {
+      more = if change_in(before, stack) is some(change) {
+        ", and {change.after_a_move}"
+      } else {
+        ""
+      }
+
+      sentences.insert(0, "Stack {stack.name()} was moved to sitting {at + 1}{more}.")
+    }
+
+    others = bench.stacks.filter(stack => not moved.has(stack.letter))
+    if at == shown {
+      sentences.append(news_of(before, others, none))
+    } else {
+      elsewhere.append(news_of(before, others, at))
+    }
   }
 
-  sentences
+  sentences + elsewhere
 }
 
 fn news_of(before: Job, stacks: [Stack], elsewhere: Int?) -> List<Text> {

@@ -1,6 +1,7 @@
 // Ways for the page tests to read the page and to work it.
 import json
 import test_tabs { BrowserTab, css, open_tab, role }
+import ./helpers { job_of, small_box }
 import ./job { Job }
 
 // Each column as it's drawn, such as "A: 1.2 + 6.5 = 7.7".
@@ -42,6 +43,13 @@ pub fn use_sizes(tab: BrowserTab, listing: Str) {
   tab.click("Use this box")
 }
 
+// Opens the page with these lengths, the blocks 1, 2, 3 and 4, and a limit of 2.
+pub fn open_with_small_box(lengths: Str) -> BrowserTab {
+  tab = open_job(job_of(small_box(), 2, [""]))
+  add(tab, lengths)
+  tab
+}
+
 pub fn comma_message(quoted: Str) -> Text {
   "“{quoted}” has a comma that could be a decimal mark. "
     + "Use a point for decimals, and a space between lengths."
@@ -71,4 +79,9 @@ pub fn shown(tab: BrowserTab) -> Text {
 
 pub fn switch_to(tab: BrowserTab, number: Int) {
   tab.click(css("[role=tab] strong", text: "Sitting {number}"))
+}
+
+pub fn move(tab: BrowserTab, letter: Str, to: Str) {
+  tab.click("Move stack {letter}")
+  tab.click("Move to {to}")
 }

@@ -4,14 +4,17 @@ import ./choice { Choice, carried_out }
 import ./job { Job }
 import ./losses { Loss, losses_from }
 import ./meaning { is_carried_out, keeps_the_sittings, restores }
+import ./moves { Move, new_sitting, received }
+import ./stack { Stack }
 
 // A choice is made with one sitting shown, which any new lengths join.
-pub type Request = choice(Choice, shown: Int)
+pub type Request = choice(Choice, shown: Int) | move(Move)
 
 // What one sitting would become, and what it would lose that she didn't ask to give up.
 pub data Effect { bench: Bench, losses: List<Loss> = [] }
 
-// `effects` has one for each sitting of `before`, even if that's been emptied.
+// `effects` has one for each sitting of `before`, even if that's been emptied. After a move it
+// has one more, for a new sitting.
 pub type Outcome {
   pub readonly before: Job,
   pub readonly request: Request,
@@ -113,6 +116,7 @@ fn outcome_of(job: Job, request: Request) -> Outcome {
 
   effects = match request {
     :choice(choice, shown) => effects_of_choice(job, choice, shown)
+    :move(move) => effects_of_move(job, move)
   }
 
   benches = effects.map(effect => effect.bench)
@@ -127,6 +131,24 @@ fn effects_of_choice(job: Job, choice: Choice, shown: Int) -> List<Effect> {
     bench = job.sittings[at]
     part = part_of(choice, bench, at == shown) else return Effect { bench }
     effect_of(part, bench, job)
+  })
+}
+
+fn effects_of_move(job: Job, move: Move) -> List<Effect> {
+  claim is_carried_out(job, :move(move), result)
+
+  benches = job.sittings + [new_sitting(job)]
+  stack = job.stack(move.letter) else panic("no such stack")
+  if benches[move.to].has(move.letter) { panic("it's in that sitting already") }
+  arrival = if move.blocks.is_empty() { stack } else { Stack { ..stack, blocks: move.blocks } }
+  List.filled_by(benches.size, at => {
+    bench = benches[at]
+    if at == move.to { return received(bench, arrival) }
+    if bench.has(move.letter) {
+      effect_of(:remove(move.letter), bench, job)
+    } else {
+      Effect { bench }
+    }
   })
 }
 

@@ -24,7 +24,9 @@ fn example() -> Job {
 live saved = storage.slot("bench", example(), on.outside_change: forget_the_past())
 pub live job = @saved.value
 pub live is_unreadable = @saved.is_unreadable
-pub live is_example = @job.sittings.size == 1 and @job.stacks().map(it => it.length) == example_lengths
+
+pub live is_example =
+  @job.sittings.size == 1 and @job.stacks().map(it => it.length) == example_lengths
 
 var place = Place.first()
 pub live shown = @place.find_in(@job)
@@ -48,7 +50,7 @@ pub fn ask(request: Request) {
   var next = copy @job
   outcome = choose(edit next, request)
   @refusal = if outcome.is_refused() { outcome } else { none }
-  step_to(next)
+  step_to(next, moved_by(request))
 }
 
 pub fn set_pinned(letter: Letter, blocks: [Length], is_pinned: Bool) {
@@ -59,8 +61,12 @@ pub fn set_pinned(letter: Letter, blocks: [Length], is_pinned: Bool) {
 pub fn go_ahead(offer: Request? = none) {
   refused = @refusal.take() else return
   var next = copy @job
-  _ = insist(edit next, refused, offer)
-  step_to(next)
+  outcome = insist(edit next, refused, offer)
+  step_to(next, moved_by(refused.request) + moved_by(outcome.request))
+}
+
+fn moved_by(request: Request) -> List<Letter> {
+  if request is :move(move) { [move.letter] } else { [] }
 }
 
 pub fn dismiss_refusal() { @refusal = none }
@@ -75,15 +81,15 @@ pub fn go_forward() {
   if @history.redo(edit next) { save(next) }
 }
 
-fn step_to(next: Job) {
+fn step_to(next: Job, moved: [Letter]) {
   if next == @job { return }
   @history.record(@job)
-  save(next)
+  save(next, moved)
 }
 
-fn save(next: Job) {
+fn save(next: Job, moved: [Letter] = []) {
   sitting = Place(@job, @shown).find_in(next)
-  sentences = news(@job, next, sitting)
+  sentences = news(@job, next, sitting, moved)
   if not sentences.is_empty() { toasts.show(sentences.join(" ")) }
   @previous = @job
   @place = Place(next, sitting)

@@ -83,6 +83,7 @@ fn difference(from: Length, to: Length) -> Text {
 pub fn refusal_title(request: Request) -> Text {
   match request {
     :choice(choice, _) => what_was_not_done(choice)
+    :move(move) => "Stack {letter_name(move.letter)} wasn’t moved to sitting {move.to + 1}"
   }
 }
 

@@ -5,6 +5,7 @@
   min-width: calc(4 * var(--square));
 
   header { display: flex; align-items: center; height: var(--square); padding-left: 2px }
+  header :global(.tag) { margin-right: auto }
   ol { margin: 0; padding: 0; list-style: none }
 }
 
@@ -28,7 +29,7 @@ li:last-child:not(:first-child) .line::before {
   text-align: center;
 }
 
-.tool {
+header :global(.tool) {
   display: grid;
   place-items: center;
   width: var(--square);
@@ -38,7 +39,6 @@ li:last-child:not(:first-child) .line::before {
   color: var(--pencil);
   font-size: 0.8125rem;
 
-  &:first-of-type { margin-left: auto }
   &:hover { color: var(--ink); background: var(--ruling) }
 }
 
@@ -65,7 +65,7 @@ button.line:is(:hover, :focus-visible):enabled {
   .pin { opacity: 1 }
 }
 
-.line[aria-pressed="true"] .pin, .tool[aria-pressed="true"] {
+.line[aria-pressed="true"] .pin, header .tool[aria-pressed="true"] {
   color: var(--primary-text);
   opacity: 1;
 
@@ -88,5 +88,5 @@ button.line:is(:hover, :focus-visible):enabled {
 
 @media print {
   .column { break-inside: avoid }
-  .tool, .note :global(.offers) { display: none }
+  header :global(.tool), .note :global(.offers) { display: none }
 }

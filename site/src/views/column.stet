@@ -8,6 +8,7 @@ import ../session
 import ../stack { Stack }
 import ./advice { Advice }
 import ./figure { Figure }
+import ./move_menu { MoveMenu }
 import ./tag { Tag }
 import ./total { Total }
 
@@ -69,6 +70,7 @@ view Heading(stack: Stack) {
         <Icon name={icons.pin}/>
       </button>
     }
+    <MoveMenu stack={stack}/>
     <button
       class="plain tool"
       aria-label="Remove stack {stack.name()}"

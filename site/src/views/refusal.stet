@@ -3,6 +3,7 @@ import widgets/dialog
 import ../length { show }
 import ../losses { offers_after }
 import ../obstacles { diagnose }
+import ../offers { offers_for }
 import ../request { Outcome }
 import ../session
 import ../stack { Stack }
@@ -57,6 +58,7 @@ view LostStack(refusal: Outcome, sitting: Int, stack: Stack) {
   live obstacles = diagnose(@bench, stack)
   live offers = match refusal.request {
     :choice(choice, _) => offers_after(choice, @bench, stack)
+    :move(_) => offers_for(@bench, stack)
   }
 
   <strong>

@@ -1,0 +1,42 @@
+// Moving a length to another sitting.
+import ./arrange { arranged_with }
+import ./bench { Bench, Draft }
+import ./choice { with_blocks_from }
+import ./job { Job }
+import ./length { Length }
+import ./losses { Loss }
+import ./meaning { has_received }
+import ./request { Effect }
+import ./stack { Letter, Stack }
+
+// `to` is the number of sittings, for a new one. An offer gives the blocks to build it from there.
+pub data Move { letter: Letter, to: Size, blocks: List<Length> = [] }
+
+// A sitting with no lengths yet, which has the job's box, strikes and limit.
+pub fn new_sitting(job: Job) -> Bench {
+  claim meaning.is_new_sitting(job, result)
+
+  draft = Draft { ..job.sittings[0].draft(), stacks: [] }
+  Bench.from_draft(draft) else panic("an empty sitting broke a rule")
+}
+
+// What a sitting becomes when a length joins it, and what that length loses.
+pub fn received(bench: Bench, arrival: Stack) -> Effect {
+  claim has_received(bench, arrival, result)
+
+  found = arranged_with(bench.draft(), arrival)
+  placed = found[bench.stacks.size]
+  pins = arrival.pins.filter(pin => placed.pins.has(pin))
+  stacks = with_blocks_from(found, bench.stacks + [Stack { ..arrival, pins }])
+  after = Bench.from_draft(Draft { ..bench.draft(), stacks }) else panic("the search broke a rule")
+  for at, was in bench.stacks {
+    if was.is_built() and not stacks[at].is_built() { panic("a move cost another stack") }
+  }
+
+  var losses = List<Loss>()
+  lost_pins = arrival.pins.filter(pin => not pins.has(pin))
+  if not lost_pins.is_empty() { losses.push(:pins(arrival, lost_pins)) }
+  now = stacks[bench.stacks.size]
+  if arrival.is_built() and not now.is_built() { losses.push(:stack(now)) }
+  Effect { bench: after, losses }
+}
