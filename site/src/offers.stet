@@ -3,11 +3,35 @@
 import ./bench { Bench, Limit, max_limit }
 import ./budget { Budget, OutOfTime }
 import ./choice { Offer }
+import ./job { Job }
 import ./length { Length, longest }
+import ./moves { Move }
 import ./stack { Stack }
 import ./supply { Supply }
 
 const steps_for_an_offer = 1_000_000
+
+// The earliest other sitting whose free blocks make the length with its pins, or else a new one.
+pub fn offer_elsewhere(job: Job, stack: Stack) -> Move? {
+  claim if result is some(move) {
+    move.letter == stack.letter
+      and move.to <= job.sittings.size
+      and (move.to == job.sittings.size or not job.sittings[move.to].has(stack.letter))
+  }
+
+  first = job.sittings[0]
+  usable = Supply(first.box.blocks()).without(first.struck)
+  alone = try completed(stack, usable, first.limit)
+  for to, bench in job.sittings {
+    held = bench.held_by_others(stack.letter)
+    if bench.has(stack.letter) or stack.pins.any(pin => held.has(pin)) { continue }
+    if completed(stack, usable.without(held), bench.limit) is some(there) {
+      return Move { letter: stack.letter, to, blocks: there.blocks }
+    }
+  }
+
+  Move { letter: stack.letter, to: job.sittings.size, blocks: alone.blocks }
+}
 
 // An offer may give up the stack's pins, but never those in `wanted`.
 pub fn offers_for(bench: Bench, stack: Stack, wanted: [Length] = []) -> List<Offer> {

@@ -1,7 +1,12 @@
 import random
 import ./bench { Draft }
 import ./block_set { Standard }
-import ./helpers { bench_of, box_of, fewest_by_trial, forced, is_accepted, mm, mms, subsets }
+import ./choice { Choice }
+import ./helpers {
+  bench_of, box_of, fewest_by_trial, forced, is_accepted, job_of, mm, mms, subsets,
+}
+import ./request { choose, insist }
+import ./stack { Letter }
 
 fn nearby_lengths(bench: Bench, at: Int) -> List<Length> {
   nearby(bench, bench.stacks[at]).map(offer => offer.length)
@@ -109,4 +114,40 @@ test "struck blocks are offered whenever they'd help, and each one that's offere
 
 fn blocks_put_back(offer: Offer) -> List<Length> {
   if offer.terms is :restore(blocks) { blocks } else { [] }
+}
+
+test "the earliest sitting with room is offered, or else a new one, and the offer works" {
+  var rng = random.new(9), to_old = 0, to_new = 0
+  box = box_of("0.5 1 1.5 2 2.5 3 4")
+  for _ in 0..150 {
+    lists = List.filled_by(4, _ => List.filled_by(3, _ => "{1 + rng.below(8)}").join(" "))
+    var job = job_of(box, Limit(2 + rng.below(2)), lists.map(list => list[..]))
+    for turn in 0..5 {
+      block = box.blocks()[rng.below(7)]
+      choice: Choice = if turn == 0 { :strike(block) } else { :pin(Letter(rng.below(12)), [block]) }
+      outcome = choose(edit job, :choice(choice, 0))
+      if outcome.is_refused() { _ = insist(edit job, outcome) }
+    }
+
+    usable = box.blocks().filter(block => not job.sittings[0].struck.has(block))
+    free = job.sittings.map(bench => usable.filter(block => bench.holder(block) is none)) + [usable]
+    for stack in job.stacks().filter(it => not it.is_built()) {
+      earliest = List.filled_by(5, at => at).first_where(at => {
+        at != job.sitting_of(stack.letter)
+          and fewest_by_trial([stack], free[at], job.sittings[0].limit) is not none
+      })
+
+      offer = offer_elsewhere(job, stack)
+      expect offer?.to == earliest
+      move = offer else continue
+      var after = copy job
+      expect not choose(edit after, :move(move)).is_refused()
+      expect after.sittings[move.to].stack(stack.letter) is some(made)
+        and made.is_built()
+        and made.pins == stack.pins
+      if move.to == 4 { to_new += 1 } else { to_old += 1 }
+    }
+  }
+
+  expect to_old > 50 and to_new > 50
 }

@@ -4,6 +4,7 @@ import ./block_set { BlockSet }
 import ./choice { Choice, Offer }
 import ./job { Job }
 import ./length { Length, show }
+import ./moves { Move }
 import ./obstacles { Obstacle, Unavailable }
 import ./request { Request }
 import ./stack { Stack, letter_name }
@@ -74,6 +75,14 @@ pub fn offer_label(offer: Offer, waiting: Stack) -> Text {
     :restore(blocks) => "Put back {listed(blocks.map(show))}"
     :raise_limit(limit) => "Allow {limit} blocks"
   }
+}
+
+// The move is worked out for `job`. A refused move may have emptied a sitting of that, so the
+// number is taken from the job that she sees.
+pub fn move_label(move: Move, job: Job, seen: Job) -> Text {
+  bench = job.sittings.get(move.to) else return "Build it in a new sitting"
+  sitting = seen.sitting_of(bench.stacks[0].letter) else panic("she can't see that sitting")
+  "Build it in sitting {sitting + 1}"
 }
 
 fn difference(from: Length, to: Length) -> Text {

@@ -1,24 +1,38 @@
 // Why a length can't be made, and what to do about it.
 import ../bench { Bench }
 import ../choice { Offer }
+import ../job { Job }
 import ../obstacles { Obstacle }
+import ../offers { offer_elsewhere }
+import ../request { Request }
+import ../session
 import ../stack { Stack }
-import ../wording { explain, offer_label }
+import ../wording { explain, move_label, offer_label }
 
+// `bench` is the length's own sitting in `job`. That's the job that she sees, except in a refusal.
 pub view Advice(
+  seen: Job,
+  job: Job,
   bench: Bench,
   stack: Stack,
   obstacles: List<Obstacle>,
   offers: List<Offer>,
-  on.accept: Offer,
+  on.accept: Request,
 ) {
+  live elsewhere = offer_elsewhere(job, stack)
+
   <p class="reasons">{explain(obstacles, bench, stack)}</p>
   if not offers.any(offer => offer.terms is :other_length) {
     <p>"The blocks that are left make no other length."</p>
   }
   <div class="offers">
+    if @elsewhere is some(move) {
+      <button class="small" on.click={on.accept(:move(move))}>{move_label(move, job, seen)}</button>
+    }
     for i, offer in offers key i {
-      <button class="small" on.click={on.accept(offer)}>{offer_label(offer, stack)}</button>
+      <button class="small" on.click={on.accept(:choice(:accept(offer), session.shown))}>
+        {offer_label(offer, stack)}
+      </button>
     }
   </div>
 }

@@ -1,5 +1,9 @@
 import test_tabs { BrowserTab, css }
-import ../page_helpers { add, offers, open_with, reasons, strike, sums, use_sizes }
+import ../helpers { job_of, small_box }
+import ../page_helpers {
+  add, move, offers, open_job, open_with, press_block, reasons, shown, sittings, strike, sums,
+  switch_to, use_sizes,
+}
 
 with test_tabs
 
@@ -7,7 +11,7 @@ test "a waiting length names the stack that holds its block, and offers nearby l
   tab = open_with("50 2.125 2.375")
   expect reasons(tab) == ["It needs 1.005, which stack B (2.125) holds."]
   expect sums(tab)[2] == "C waits: ? = 2.375"
-  expect offers(tab) == ["Use 2.374 (−0.001)", "Use 2.376 (+0.001)"]
+  expect offers(tab) == ["Build it in a new sitting", "Use 2.374 (−0.001)", "Use 2.376 (+0.001)"]
   tab.click("Use 2.376 (+0.001)")
   expect sums(tab) == ["A: 50 = 50", "B: 1.005 + 1.120 = 2.125", "C: 1.006 + 1.370 = 2.376"]
   expect reasons(tab).is_empty()
@@ -30,7 +34,7 @@ test "a held block isn't said to be needed when another would do" {
   tab = open_with_box("1 2 3 4", 2)
   add(tab, "1 2 5")
   expect reasons(tab) == ["One way needs 2, which stack B (2) holds."]
-  expect offers(tab) == ["Use 4 (−1)", "Use 7 (+2)"]
+  expect offers(tab) == ["Build it in a new sitting", "Use 4 (−1)", "Use 7 (+2)"]
   tab.click("Remove stack A")
   expect sums(tab) == ["B: 2 = 2", "C: 1 + 4 = 5"]
 }
@@ -81,4 +85,55 @@ test "a length that the box can't make isn't rounded" {
   ]
   expect offers(tab)
     == ["Use 0.5 (+0.3)", "Use 10 (−0.0004)", "Use 10.001 (+0.0006)", "Use 400 (−500)"]
+}
+
+test "a length is built in a new sitting, and a strike then reaches both" {
+  set_time_limit(120s)
+  tab = open_with("2.125 2.375")
+  expect offers(tab)[0] == "Build it in a new sitting"
+  tab.click("Build it in a new sitting")
+  expect shown(tab) == "Sitting 1" and sums(tab) == ["A: 1.005 + 1.120 = 2.125"]
+  expect tab.is_visible("Stack B was moved to sitting 2, and built.")
+
+  strike(tab, "1.005")
+  expect tab.texts(css("dialog strong")) == [
+    "In sitting 1, stack A (2.125) can’t be made.",
+    "In sitting 2, stack B (2.375) can’t be made.",
+  ]
+  tab.click("Leave it as it was")
+  switch_to(tab, 2)
+  expect sums(tab) == ["B: 1.005 + 1.370 = 2.375"] and tab.count(css(".box .struck")) == 0
+
+  strike(tab, "1.005")
+  tab.click("Go ahead anyway")
+  expect sittings(tab) == ["Sitting 1 waiting: A", "Sitting 2 waiting: B"]
+  expect offers(tab) == ["Use 2.374 (−0.001)", "Use 2.376 (+0.001)", "Put back 1.005"]
+  switch_to(tab, 1)
+  expect offers(tab) == ["Use 2.124 (−0.001)", "Use 2.126 (+0.001)", "Put back 1.005"]
+
+  tab.click(each("Put back 1.005", "Put back all struck blocks"))
+  expect sittings(tab) == ["Sitting 1 A", "Sitting 2 B"]
+  expect tab.is_visible("Stack A can now be made. Stack B was built in sitting 2.")
+}
+
+test "a refusal offers another sitting for a stack that would be lost, in one step" {
+  set_time_limit(120s)
+  tab = open_with("2.125 2.375")
+  press_block(tab, "1.005")
+  tab.click("Pin in stack B (2.375)")
+  tab.click(css("dialog button", text: "Build it in a new sitting"))
+  expect sittings(tab) == ["Sitting 1 B", "Sitting 2 A"]
+  expect tab.is_visible("Block 1.005, pinned in stack B")
+  tab.click("Undo")
+  expect sums(tab) == ["A: 1.005 + 1.120 = 2.125", "B waits: ? = 2.375"]
+}
+
+test "a refused move's offer names a sitting by the number that it has now" {
+  set_time_limit(120s)
+  tab = open_job(job_of(small_box(), 2, ["7", "4", "1"]))
+  move(tab, "A", "sitting 2")
+  expect offers(tab)[0] == "Build it in sitting 3"
+  tab.click("Build it in sitting 3")
+  expect sittings(tab) == ["Sitting 1 B", "Sitting 2 C A"]
+    and sums(tab) == ["C: 1 = 1", "A: 3 + 4 = 7"]
 }

@@ -29,11 +29,13 @@ view Waiting(stack: Stack) {
       if stack.is_undecided { "No stack found" } else { "Can’t be made" }
     </strong>
     <Advice
+      seen={session.job}
+      job={session.job}
       bench={session.bench}
       stack={stack}
       obstacles={@obstacles}
       offers={@offers}
-      on.accept={session.make(:accept(value))}
+      on.accept={session.ask(value)}
     />
   </div>
 }

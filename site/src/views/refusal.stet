@@ -66,10 +66,12 @@ view LostStack(refusal: Outcome, sitting: Int, stack: Stack) {
     if stack.is_undecided { "is left unbuilt." } else { "can’t be made." }
   </strong>
   <Advice
+    seen={refusal.before}
+    job={refusal.after}
     bench={@bench}
     stack={stack}
     obstacles={@obstacles}
     offers={@offers}
-    on.accept={session.go_ahead(offer: :choice(:accept(value), session.shown))}
+    on.accept={session.go_ahead(offer: value)}
   />
 }
