@@ -101,6 +101,45 @@ pub spec fn loses_nothing(was: Stack, now: Stack) -> Bool {
     and (now.blocks.size > 0 or was.blocks.size == 0)
 }
 
+// The job has the same lengths and pins, and every stack that stood still stands. Built stacks with
+// pins are together just if they were, and their sittings keep their order.
+pub spec fn is_regrouped(before: Job, after: Job) -> Bool {
+  (were, are) = (stacks_of(before), stacks_of(after))
+  has_the_same_box(after.sittings[0], before.sittings[0])
+    and are.size == were.size
+    and (every was in were {
+      any now in are { loses_nothing(was, now) }
+    })
+    and every one in were {
+      every other in were {
+        not (is_built_and_pinned(one) and is_built_and_pinned(other))
+          or is_earlier(before, one.letter, other.letter)
+            == is_earlier(after, one.letter, other.letter)
+      }
+    }
+}
+
+spec fn stacks_of(job: Job) -> [Stack] { job.sittings.flat_map(bench => bench.stacks) }
+
+spec fn is_built_and_pinned(stack: Stack) -> Bool { stack.blocks.size > 0 and stack.pins.size > 0 }
+
+pub spec fn is_earlier(job: Job, one: Letter, other: Letter) -> Bool {
+  any j in 0..job.sittings.size {
+    is_in(job.sittings[j], other) and any i in 0..j { is_in(job.sittings[i], one) }
+  }
+}
+
+// It has fewer lengths waiting, or else fewer sittings, or else fewer blocks.
+pub spec fn is_better(one: Job, other: Job) -> Bool {
+  if waiting_in(one) != waiting_in(other) { return waiting_in(one) < waiting_in(other) }
+  if one.sittings.size != other.sittings.size { return one.sittings.size < other.sittings.size }
+  blocks_in(one) < blocks_in(other)
+}
+
+spec fn waiting_in(job: Job) -> Int { stacks_of(job).count(stack => stack.blocks.size == 0) }
+
+spec fn blocks_in(job: Job) -> Int { stacks_of(job).sum(stack => stack.blocks.size) }
+
 // Strikes, the limit, the box and clearing reach every sitting, even as the terms of an offer.
 pub spec fn asked_of(sitting: Bench, is_shown: Bool, choice: Choice) -> Choice? {
   is_involved = match choice {

@@ -24,7 +24,7 @@ pub fn economize(stacks: [Stack], supply: Supply, limit: Int, edit budget: Budge
   search.best else stacks
 }
 
-fn block_count(stacks: [Stack]) -> Int { stacks.sum(stack => stack.blocks.size) }
+pub fn block_count(stacks: [Stack]) -> Int { stacks.sum(stack => stack.blocks.size) }
 
 // A stack during the search. Its blocks include all that it's been given, and none that it's been
 // denied or that another has been given.
