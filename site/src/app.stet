@@ -5,19 +5,21 @@ import widgets/toasts
 import widgets/tooltips
 import ./bench { Bench }
 import ./job { Job }
+import ./plan { plan }
 import ./request { choose, insist }
 import ./session
 import ./views/box { OpenBox }
 import ./views/refusal { RefusalDialog }
 import ./views/sheet { Sheet }
 
-// No handler can go round the claims of `choose` and `insist`.
-claim never uses Bench.from_draft except [choose, insist]
-claim never uses Job.from_sittings except [choose, insist]
+// No handler can go round the claims of `choose`, `insist` and `plan`.
+claim never uses Bench.from_draft except [choose, insist, plan]
+claim never uses Job.from_sittings except [choose, insist, plan]
 
-claim before session.step_to(next, _) {
+claim before session.step_to(next) {
   (any choose(chosen, _) returned _ { chosen == next })
-    or any insist(insisted, _, _) returned _ { insisted == next }
+    or (any insist(insisted, _, _) returned _ { insisted == next })
+    or any plan(planned, _) returned _ { planned == next }
 }
 
 claim never uses session.save except [session.step_to, session.go_back, session.go_forward]

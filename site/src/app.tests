@@ -165,6 +165,7 @@ test "a printout has the sums, pins, reasons and the box, and none of the contro
     "Print",
     "Lengths in millimetres",
     "Blocks per stack",
+    "Plan the sittings",
     "Clear the sheet",
     "Remove stack A",
     "Pin all of stack A",

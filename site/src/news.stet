@@ -61,3 +61,21 @@ fn news_of(before: Job, stacks: [Stack], elsewhere: Int?) -> List<Text> {
     "{subject} {if change == :freed { built } else { verb }} in sitting {sitting + 1}."
   })
 }
+
+pub fn news_of_plan(before: Job, after: Job, is_fewest: Bool) -> Text {
+  sittings = after.sittings.size.with_noun("sitting", "sittings")
+  var sentences: List<Text> = if after == before {
+    ["No better plan was found, so nothing has changed.", "The job takes {sittings}."]
+  } else {
+    ["The job is planned in {sittings}."]
+  }
+
+  if not is_fewest {
+    sentences.push("The search ran out, so fewer sittings might do.")
+  }
+
+  waiting = after.stacks().filter(stack => not stack.is_built()).map(stack => stack.name())
+  if waiting.size == 1 { sentences.push("Stack {waiting[0]} still waits.") }
+  if waiting.size > 1 { sentences.push("Stacks {listed(waiting)} still wait.") }
+  sentences.join(" ")
+}

@@ -85,3 +85,11 @@ pub fn move(tab: BrowserTab, letter: Str, to: Str) {
   tab.click("Move stack {letter}")
   tab.click("Move to {to}")
 }
+
+// The sums of each sitting in turn. It leaves the last one shown.
+pub fn all_sums(tab: BrowserTab) -> List<List<Text>> {
+  List.filled_by(sittings(tab).size, at => {
+    switch_to(tab, at + 1)
+    sums(tab)
+  })
+}

@@ -2,13 +2,14 @@
 import storage
 import extra/undo { History }
 import widgets/toasts
-import ./news { news }
+import ./news { news, news_of_plan }
 import ./bench { Bench }
 import ./block_set { Standard }
 import ./choice { Choice }
 import ./job { Job }
 import ./length { Length }
 import ./place { Place }
+import ./plan { plan }
 import ./request { Outcome, Request, choose, insist }
 import ./stack { Letter }
 
@@ -50,7 +51,17 @@ pub fn ask(request: Request) {
   var next = copy @job
   outcome = choose(edit next, request)
   @refusal = if outcome.is_refused() { outcome } else { none }
-  step_to(next, moved_by(request))
+  announce(next, moved_by(request))
+  step_to(next)
+}
+
+pub fn plan_the_sittings() {
+  var next = copy @job
+  is_fewest = plan(edit next)
+  toasts.show(news_of_plan(@job, next, is_fewest), duration: 10s)
+  if next == @job { return }
+  step_to(next)
+  switch_to(0)
 }
 
 pub fn set_pinned(letter: Letter, blocks: [Length], is_pinned: Bool) {
@@ -62,7 +73,8 @@ pub fn go_ahead(offer: Request? = none) {
   refused = @refusal.take() else return
   var next = copy @job
   outcome = insist(edit next, refused, offer)
-  step_to(next, moved_by(refused.request) + moved_by(outcome.request))
+  announce(next, moved_by(refused.request) + moved_by(outcome.request))
+  step_to(next)
 }
 
 fn moved_by(request: Request) -> List<Letter> {
@@ -73,28 +85,37 @@ pub fn dismiss_refusal() { @refusal = none }
 
 pub fn go_back() {
   var next = copy @job
-  if @history.undo(edit next) { save(next) }
+  if not @history.undo(edit next) { return }
+  announce(next)
+  save(next)
 }
 
 pub fn go_forward() {
   var next = copy @job
-  if @history.redo(edit next) { save(next) }
+  if not @history.redo(edit next) { return }
+  announce(next)
+  save(next)
 }
 
-fn step_to(next: Job, moved: [Letter]) {
+fn step_to(next: Job) {
   if next == @job { return }
   @history.record(@job)
-  save(next, moved)
+  save(next)
 }
 
-fn save(next: Job, moved: [Letter] = []) {
-  sitting = Place(@job, @shown).find_in(next)
-  sentences = news(@job, next, sitting, moved)
-  if not sentences.is_empty() { toasts.show(sentences.join(" ")) }
+fn save(next: Job) {
   @previous = @job
-  @place = Place(next, sitting)
+  @place = Place(next, shown_in(next))
   @saved.set(next)
 }
+
+fn announce(next: Job, moved: [Letter] = []) {
+  if next == @job { return }
+  sentences = news(@job, next, shown_in(next), moved)
+  if not sentences.is_empty() { toasts.show(sentences.join(" ")) }
+}
+
+fn shown_in(next: Job) -> Size { Place(@job, @shown).find_in(next) }
 
 // Another tab has changed the job, and going on from an older one would erase its work.
 fn forget_the_past() {

@@ -14,9 +14,14 @@ pub view Sheet() {
     <header>
       <LengthEntry/>
       <LimitPicker/>
-      <button class="ghost" disabled={@stacks.is_empty()} on.click={clear_sheet()}>
-        "Clear the sheet"
-      </button>
+      <div class="row">
+        <button disabled={@stacks.is_empty()} on.click={session.plan_the_sittings()}>
+          "Plan the sittings"
+        </button>
+        <button class="ghost" disabled={@stacks.is_empty()} on.click={clear_sheet()}>
+          "Clear the sheet"
+        </button>
+      </div>
     </header>
     <p class="unit">"All figures are in {session.bench.box.unit.plural}."</p>
     <Sittings>
