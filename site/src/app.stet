@@ -9,6 +9,7 @@ import ./plan { plan }
 import ./request { choose, insist }
 import ./session
 import ./views/box { OpenBox }
+import ./views/printout { Printout }
 import ./views/refusal { RefusalDialog }
 import ./views/sheet { Sheet }
 
@@ -61,8 +62,7 @@ view Page() {
         "Your saved sheet couldn’t be read. Check the box, and strike out its blocks again."
       </p>
     }
-    <Sheet/>
-    <OpenBox/>
+    <Printout><Sheet/><OpenBox/></Printout>
     if session.refusal is some(refusal) { <RefusalDialog refusal={refusal}/> }
     <dialog.ConfirmDialog/>
     <toasts.ToastList/>

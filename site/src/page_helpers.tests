@@ -4,10 +4,11 @@ import test_tabs { BrowserTab, css, open_tab, role }
 import ./helpers { job_of, small_box }
 import ./job { Job }
 
-// Each column as it's drawn, such as "A: 1.2 + 6.5 = 7.7".
+// Each column of the sitting that's shown, such as "A: 1.2 + 6.5 = 7.7".
 pub fn sums(tab: BrowserTab) -> List<Text> {
-  List.filled_by(tab.count(css(".column")), at => {
-    column = ".column:nth-of-type({at + 1})"
+  columns = "[aria-label=Stacks] .column"
+  List.filled_by(tab.count(css(columns)), at => {
+    column = "{columns}:nth-of-type({at + 1})"
     letter = tab.texts(css("{column} header .tag")).join("")
     blocks = tab.texts(css("{column} li")).join(" + ")
     total = tab.texts(css("{column} .total .figure")).join("")

@@ -1,8 +1,10 @@
 // The open box. A block that's in a stack leaves an empty slot, marked with the stack's letter.
 import icons { Icon }
 import widgets/menus
+import ../bench { Bench }
 import ../length { Length, show }
 import ../session
+import ../stack { Stack }
 import ../wording { box_summary, box_title }
 import ./box_editor { BoxEditor }
 import ./tag { Tag, hue_of }
@@ -34,6 +36,48 @@ pub view OpenBox() {
   if @is_editing { <BoxEditor on.close={@is_editing = false}/> }
 }
 
+// The box as it is in a sitting that isn't shown, which is only seen on paper.
+pub view PrintedBox(bench: Bench) {
+  <section class="box">
+    <header>
+      <h2>{box_title(bench.box)}</h2>
+      <p class="summary">{box_summary(bench)}</p>
+    </header>
+    <div class="lining">
+      for i, row in bench.box.rows key i {
+        <ul>
+          for block in row {
+            <li>
+              <Block
+                block={block}
+                holder={bench.holder(block)}
+                is_struck={bench.struck.has(block)}
+              />
+            </li>
+          }
+        </ul>
+      }
+    </div>
+  </section>
+}
+
+view Block(block: Length, holder: Stack?, is_struck: Bool) {
+  <span
+    class="block"
+    class.taken={holder is not none}
+    class.struck={is_struck}
+    style.--hue={holder.map(stack => hue_of(stack.letter))}
+  >
+    <span class="size">{show(block)}</span>
+    if holder is some(stack) {
+      <span class="holder">
+        <Tag letter={stack.letter}/>
+        if stack.pins.has(block) { <Icon name={icons.pin}/> }
+      </span>
+    }
+  </span>
+}
+
 view Slot(block: Length) {
   live holder = session.bench.holder(block)
   live is_struck = session.bench.struck.has(block)
@@ -45,20 +89,7 @@ view Slot(block: Length) {
 
   <menus.Menu class="plain slot" aria-label="Block {show(block)}{@whereabouts}">
     view label() {
-      <span
-        class="block"
-        class.taken={@holder is not none}
-        class.struck={@is_struck}
-        style.--hue={@holder.map(stack => hue_of(stack.letter))}
-      >
-        <span class="size">{show(block)}</span>
-        if @holder is some(stack) {
-          <span class="holder">
-            <Tag letter={stack.letter}/>
-            if @is_pinned { <Icon name={icons.pin}/> }
-          </span>
-        }
-      </span>
+      <Block block={block} holder={@holder} is_struck={@is_struck}/>
     }
     if @is_struck {
       <menus.MenuItem on.click={session.make(:restore([block]))}>

@@ -1,5 +1,6 @@
 // One stack, set out as a sum.
 import icons { Icon }
+import ../bench { Bench }
 import ../length { Length, places_for, show }
 import ../news { new_blocks }
 import ../obstacles { diagnose }
@@ -12,16 +13,16 @@ import ./move_menu { MoveMenu }
 import ./tag { Tag }
 import ./total { Total }
 
-pub view Column(stack: Stack) {
+pub view Column(bench: Bench, stack: Stack) {
   <article class="column" class.waiting={not stack.is_built()} aria-label="Stack {stack.name()}">
-    if stack.is_built() { <Sum stack={stack}/> } else { <Waiting stack={stack}/> }
+    if stack.is_built() { <Sum stack={stack}/> } else { <Waiting bench={bench} stack={stack}/> }
   </article>
 }
 
 // A length that can't be made is a sum with a number missing.
-view Waiting(stack: Stack) {
-  live obstacles = diagnose(session.bench, stack)
-  live offers = offers_for(session.bench, stack)
+view Waiting(bench: Bench, stack: Stack) {
+  live obstacles = diagnose(bench, stack)
+  live offers = offers_for(bench, stack)
 
   <Sum stack={stack}/>
   <div class="note">
@@ -31,7 +32,7 @@ view Waiting(stack: Stack) {
     <Advice
       seen={session.job}
       job={session.job}
-      bench={session.bench}
+      bench={bench}
       stack={stack}
       obstacles={@obstacles}
       offers={@offers}

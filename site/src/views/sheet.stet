@@ -1,5 +1,5 @@
 // The squared paper that the sums are written on.
-import ../bench { max_limit }
+import ../bench { Bench, max_limit }
 import ../session
 import ../wording { tally }
 import ./column { Column }
@@ -23,10 +23,10 @@ pub view Sheet() {
         </button>
       </div>
     </header>
-    <p class="unit">"All figures are in {session.bench.box.unit.plural}."</p>
+    <UnitNote/>
     <Sittings>
       <div class="squares" tabindex="-1">
-        for stack in @stacks { <Column stack={stack}/> }
+        for stack in @stacks { <Column bench={session.bench} stack={stack}/> }
         if @stacks.is_empty() { <BlankSheet/> }
       </div>
     </Sittings>
@@ -43,6 +43,21 @@ pub view Sheet() {
       </footer>
     }
   </section>
+}
+
+// The sums of a sitting that isn't shown, which are only seen on paper.
+pub view PrintedSheet(bench: Bench) {
+  <section class="paper">
+    <UnitNote/>
+    <div class="squares">
+      for stack in bench.stacks { <Column bench={bench} stack={stack}/> }
+    </div>
+    <footer><p class="tally">{tally(bench.stacks)}</p></footer>
+  </section>
+}
+
+view UnitNote() {
+  <p class="unit">"All figures are in {session.bench.box.unit.plural}."</p>
 }
 
 view LimitPicker() {

@@ -77,3 +77,12 @@ test "saved sittings that share a letter, or not the limit, are never shown" {
   tab.reload()
   expect tab.has_text(css(".alert"), "Your saved sheet couldn’t be read.")
 }
+
+test "many sittings, and one with many letters, fit a phone" {
+  set_time_limit(120s)
+  tab = open_job(job_of(small_box(), 2, ["9 ".repeat(18), "1", "2", "3", "4", "5", "6", "7", "8"]))
+  tab.resize(320, 640)
+  expect not tab.overflows_horizontally(css("html"))
+  tags = tab.bounding_boxes(css("[role=tab] .tag"))
+  expect tags.size == 26 and tags.all(tag => tag.x >= 0.0 and tag.x + tag.width <= 320.0)
+}

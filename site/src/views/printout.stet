@@ -1,0 +1,31 @@
+// On paper, each sitting has a page. Those that aren't shown are drawn all the time, and hidden on
+// screen, since the browser's own Print command doesn't wait for the page.
+import ../bench { Bench }
+import ../session
+import ./box { PrintedBox }
+import ./sheet { PrintedSheet }
+
+// The children are the sitting that's shown.
+pub view Printout(children: view()) {
+  for at, bench in session.job.sittings key at {
+    if at < session.shown { <OtherSitting at={at} bench={bench}/> }
+  }
+  <div class="sitting"><Title at={session.shown}/>children()</div>
+  for at, bench in session.job.sittings key at {
+    if at > session.shown { <OtherSitting at={at} bench={bench}/> }
+  }
+}
+
+view OtherSitting(at: Int, bench: Bench) {
+  <div class="sitting other">
+    <Title at={at}/>
+    <PrintedSheet bench={bench}/>
+    <PrintedBox bench={bench}/>
+  </div>
+}
+
+view Title(at: Int) {
+  live count = session.job.sittings.size
+
+  if @count > 1 { <h2>"Sitting {at + 1} of {@count}"</h2> }
+}
