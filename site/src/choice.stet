@@ -79,6 +79,14 @@ fn amended(bench: Bench, choice: Choice, taken: [Letter]) -> Draft {
 }
 
 fn add(edit stacks: List<Stack>, lengths: [Length], taken: [Letter]) {
+  claim stacks.size == old stacks.size + lengths.size
+  claim every i in 0..old stacks.size { stacks[i] == (old stacks)[i] }
+  claim every i in old stacks.size..stacks.size {
+    stacks[i].length == lengths[i - old stacks.size]
+      and stacks[i].pins.size == 0
+      and every was in old stacks { was.letter != stacks[i].letter }
+  }
+
   for length in lengths {
     var unused = 0
     while stacks.any(stack => stack.letter == unused) or taken.any(it => it == unused) {
@@ -90,6 +98,11 @@ fn add(edit stacks: List<Stack>, lengths: [Length], taken: [Letter]) {
 }
 
 fn resize(edit stacks: List<Stack>, letter: Letter, length: Length) {
+  claim stacks.size == old stacks.size and every i in 0..stacks.size {
+    was = (old stacks)[i]
+    stacks[i] == if was.letter == letter { Stack { ..was, length } } else { was }
+  }
+
   for edit stack in stacks {
     if stack.letter == letter { stack.length = length }
   }

@@ -40,25 +40,33 @@ pub fn Job.new(bench: Bench) -> Job { Job { sittings: [bench] } }
 pub fn Job.from_sittings(benches: [Bench]) -> Job? {
   claim if result is some(job) { meaning.keeps_the_sittings(benches, job) }
 
-  var sittings = benches.filter(bench => not bench.stacks.is_empty())
+  var sittings = benches.filter(bench => bench.stacks.size > 0)
   if sittings.is_empty() { sittings.push(try benches.first()) }
   if not sittings.all(bench => shares_the_box(bench, sittings[0])) { return none }
   if not have_own_letters(sittings) { return none }
   Job { sittings }
 }
 
-fn shares_the_box(one: Bench, other: Bench) -> Bool {
+pub fn shares_the_box(one: Bench, other: Bench) -> Bool {
   one.box == other.box and one.struck == other.struck and one.limit == other.limit
 }
 
 fn have_own_letters(sittings: [Bench]) -> Bool {
+  claim result == every i in 0..sittings.size {
+    every j in 0..i { not share_a_letter(sittings[i], sittings[j]) }
+  }
+
   for i in 0..sittings.size {
     for j in 0..i {
-      if sittings[i].stacks.any(stack => sittings[j].has(stack.letter)) { return false }
+      if share_a_letter(sittings[i], sittings[j]) { return false }
     }
   }
 
   true
+}
+
+fn share_a_letter(one: Bench, other: Bench) -> Bool {
+  one.stacks.any(stack => other.has(stack.letter))
 }
 
 pub fn Job.stacks(self) -> List<Stack> { @sittings.flat_map(bench => bench.stacks) }

@@ -4,6 +4,7 @@ import ./choice { Choice, Offer }
 import ./length { Length }
 import ./meaning { asked_limit, is_as_asked, is_real, is_to_be_struck, loses_only }
 import ./offers { offers_for }
+import ./request { Outcome }
 import ./stack { Stack }
 
 pub type Loss = whole_sheet | pins(Stack, List<Length>) | stack(Stack) | strikes(List<Length>)
@@ -46,21 +47,29 @@ pub fn losses_from(bench: Bench, choice: Choice, outcome: Bench) -> List<Loss> {
 }
 
 // The offers for a stack that would be lost, apart from any that would take the choice back.
-pub fn offers_after(choice: Choice, outcome: Bench, stack: Stack) -> List<Offer> {
-  claim if choice is :strike(block) {
-    every offer in result { is_to_be_struck(outcome, :accept(offer), block) }
+pub fn offers_after(refusal: Outcome, sitting: Int, stack: Stack) -> List<Offer> {
+  require 0 <= sitting < refusal.effects.size
+
+  claim if refusal.request is :choice(:strike(block), _) {
+    every offer in result {
+      is_to_be_struck(refusal.effects[sitting].bench, :accept(offer), block)
+    }
   }
 
-  claim if choice is :limit(limit) {
-    every offer in result { asked_limit(outcome, :accept(offer)) == limit }
+  claim if refusal.request is :choice(:limit(limit), _) {
+    every offer in result {
+      asked_limit(refusal.effects[sitting].bench, :accept(offer)) == limit
+    }
   }
 
-  claim if choice is :pin(letter, blocks) and letter == stack.letter {
+  claim if refusal.request is :choice(:pin(letter, blocks), _) and letter == stack.letter {
     every offer in result {
       every pin in stack.pins { offer.stack.pins.has(pin) or not blocks.has(pin) }
     }
   }
 
+  outcome = refusal.effects[sitting].bench
+  :choice(choice, _) = refusal.request else return offers_for(outcome, stack)
   wanted: List<Length> = if choice is :pin(_, blocks) { blocks } else { [] }
   offers_for(outcome, stack, wanted).filter(offer => not takes_back(offer, choice))
 }

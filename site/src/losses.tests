@@ -73,12 +73,12 @@ fn check_losses(refusal: Outcome) {
 }
 
 // Each offer in a refusal builds its stack, and costs no other stack anything more.
-fn check_offers(refusal: Outcome, choice: Choice) {
+fn check_offers(refusal: Outcome) {
   for cost in refusal.costs() {
     :stack(lost) = cost.loss else continue
     left = refusal.after.sittings.flat_map(on_the_sheet)
     others = left.filter(it => not it.starts_with(lost.name()))
-    for offer in offers_after(choice, refusal.effects[cost.sitting].bench, lost) {
+    for offer in offers_after(refusal, cost.sitting, lost) {
       var after = copy refusal.before
       _ = insist(edit after, refusal, some(:choice(:accept(offer), 0)))
       expect after.stack(lost.letter)?.blocks.sum() == offer.stack.length
@@ -97,7 +97,7 @@ test "in long sessions with real boxes, every refusal and every waiting length i
     if outcome.is_refused() {
       expect not outcome.costs().is_empty()
       check_losses(outcome)
-      check_offers(outcome, choice)
+      check_offers(outcome)
       if rng.below(2) == 0 { _ = insist(edit job, outcome) }
     }
 
@@ -149,7 +149,7 @@ test "any sheet that can be loaded can be worked on, and saved again" {
     outcome = choose(edit job, :choice(choice, 0))
     if outcome.is_refused() {
       check_losses(outcome)
-      check_offers(outcome, choice)
+      check_offers(outcome)
       _ = insist(edit job, outcome)
       refused += 1
     }

@@ -136,9 +136,9 @@ pub spec fn is_better(one: Job, other: Job) -> Bool {
   blocks_in(one) < blocks_in(other)
 }
 
-spec fn waiting_in(job: Job) -> Int { stacks_of(job).count(stack => stack.blocks.size == 0) }
+pub spec fn waiting_in(job: Job) -> Int { stacks_of(job).count(stack => stack.blocks.size == 0) }
 
-spec fn blocks_in(job: Job) -> Int { stacks_of(job).sum(stack => stack.blocks.size) }
+pub spec fn blocks_in(job: Job) -> Int { stacks_of(job).sum(stack => stack.blocks.size) }
 
 // Strikes, the limit, the box and clearing reach every sitting, even as the terms of an offer.
 pub spec fn asked_of(sitting: Bench, is_shown: Bool, choice: Choice) -> Choice? {

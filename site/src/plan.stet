@@ -2,7 +2,7 @@
 import ./bench { Bench, Draft }
 import ./budget { Budget, OutOfTime }
 import ./grouping { Group, Problem, regrouped }
-import ./job { Job }
+import ./job { Job, shares_the_box }
 import ./meaning
 import ./sharing { block_count }
 import ./stack { Letter, Stack }
@@ -36,6 +36,8 @@ pub fn plan(edit job: Job, steps: Int = steps_to_plan) -> Bool {
 }
 
 fn cost(job: Job) -> (Int, Int, Int) {
+  claim result == (meaning.waiting_in(job), job.sittings.size, meaning.blocks_in(job))
+
   stacks = job.stacks()
   (stacks.count(stack => not stack.is_built()), job.sittings.size, block_count(stacks))
 }
@@ -43,20 +45,31 @@ fn cost(job: Job) -> (Int, Int, Int) {
 fn stays(stack: Stack) -> Bool { stack.is_built() and not stack.pins.is_empty() }
 
 fn keeps_everything(before: Job, after: Job) -> Bool {
-  stacks = before.stacks()
-  staying = stacks.filter(stays).map(stack => stack.letter)
-  after.stacks().size == stacks.size
-    and stacks.all(was => after.stack(was.letter) is some(now) and keeps(was, now))
-    and staying.all(one => staying.all(other => {
-      comes_before(before, one, other) == comes_before(after, one, other)
-    }))
+  claim if result { meaning.is_regrouped(before, after) }
+
+  (were, are) = (before.stacks(), after.stacks())
+  shares_the_box(after.sittings[0], before.sittings[0])
+    and are.size == were.size
+    and were.all(was => are.any(now => keeps(was, now)))
+    and were.all(one => were.all(other => keep_their_places(before, after, one, other)))
 }
 
 fn keeps(was: Stack, now: Stack) -> Bool {
-  now.length == was.length and now.pins == was.pins and (now.is_built() or not was.is_built())
+  now.letter == was.letter
+    and now.length == was.length
+    and now.pins == was.pins
+    and (now.is_built() or not was.is_built())
+}
+
+fn keep_their_places(before: Job, after: Job, one: Stack, other: Stack) -> Bool {
+  not (stays(one) and stays(other))
+    or comes_before(before, one.letter, other.letter)
+      == comes_before(after, one.letter, other.letter)
 }
 
 fn comes_before(job: Job, one: Letter, other: Letter) -> Bool {
+  claim result == meaning.is_earlier(job, one, other)
+
   job.sitting_of(one) is some(i) and job.sitting_of(other) is some(j) and i < j
 }
 

@@ -86,8 +86,46 @@ pub fn choose(edit job: Job, request: Request) -> Outcome {
   }
 
   outcome = outcome_of(job, request)
+  prove every bench in outcome.after.sittings { has_taken_effect(outcome, bench) } by {
+    a_sitting_has_taken_effect(outcome, bench)
+  }
+
   if not outcome.is_refused() { job = outcome.after }
   outcome
+}
+
+// What `choose` claims of one sitting, whether or not the choice was aimed at it.
+spec fn has_taken_effect(outcome: Outcome, bench: Bench) -> Bool {
+  was_struck = outcome.before.sittings[0].struck
+  match outcome.request {
+    :move(_) => every block in was_struck { bench.struck.has(block) }
+    :choice(choice, _) => outcome.is_refused()
+      or ((every block in was_struck { bench.struck.has(block) or restores(choice, block) })
+        and match choice {
+          :strike(block) => bench.struck.has(block)
+          :limit(limit) => bench.limit == limit
+          :accept(offer) => every stack in bench.stacks {
+            stack.letter != offer.stack.letter or stack.blocks.size > 0
+          }
+          else => true
+        })
+  }
+}
+
+proof fn a_sitting_has_taken_effect(outcome: Outcome, bench: Bench) {
+  require outcome.after.sittings.has(bench)
+  claim has_taken_effect(outcome, bench)
+
+  prove every at in 0..outcome.effects.size {
+    has_taken_effect(outcome, outcome.effects[at].bench)
+  } by {
+    an_effect_has_taken_effect(outcome, at)
+  }
+}
+
+proof fn an_effect_has_taken_effect(outcome: Outcome, at: Int) {
+  require 0 <= at < outcome.effects.size
+  claim has_taken_effect(outcome, outcome.effects[at].bench)
 }
 
 // Goes ahead with a refused choice, and then takes the offer if there is one.

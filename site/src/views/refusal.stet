@@ -3,7 +3,6 @@ import widgets/dialog
 import ../length { show }
 import ../losses { offers_after }
 import ../obstacles { diagnose }
-import ../offers { offers_for }
 import ../request { Outcome }
 import ../session
 import ../stack { Stack }
@@ -56,10 +55,7 @@ pub view RefusalDialog(refusal: Outcome) {
 view LostStack(refusal: Outcome, sitting: Int, stack: Stack) {
   live bench = refusal.effects[sitting].bench
   live obstacles = diagnose(@bench, stack)
-  live offers = match refusal.request {
-    :choice(choice, _) => offers_after(choice, @bench, stack)
-    :move(_) => offers_for(@bench, stack)
-  }
+  live offers = offers_after(refusal, sitting, stack)
 
   <strong>
     "{stack_in(refusal.before, sitting, stack)} "
