@@ -6,15 +6,18 @@ import ./budget { Budget }
 import ./helpers { box_of, forced, is_accepted }
 import ./job { Job }
 import ./obstacles { diagnose }
-import ./request { Outcome, choose, insist }
+import ./moves { Move }
+import ./offers { offer_elsewhere }
+import ./plan { plan }
+import ./request { Outcome, Request, choose, insist }
 import ./stack { Letter }
 import ./supply { Supply }
 
-fn any_choice(bench: Bench, edit rng: random.Rng) -> Choice {
+fn any_choice(bench: Bench, edit rng: random.Rng, wanted: Int = 8) -> Choice {
   var blocks = bench.box.blocks()
   rng.shuffle(edit blocks)
   length = Length(blocks[..1 + rng.below(4)].sum())
-  if bench.stacks.size < 8 { return :add([length]) }
+  if bench.stacks.size < wanted { return :add([length]) }
 
   stack = bench.stacks[rng.below(bench.stacks.size)]
   match rng.below(9) {
@@ -55,16 +58,19 @@ fn on_the_sheet(bench: Bench) -> List<Text> {
   })
 }
 
+fn in_words(loss: Loss, bench: Bench) -> List<Text> {
+  match loss {
+    :strikes(blocks) => blocks.map(block => "{block} is struck")
+    :whole_sheet => on_the_sheet(bench)
+    :pins(stack, pins) => pins.map(pin => "{stack.name()} pins {pin}")
+    :stack(stack) => ["{stack.name()} stands"]
+  }
+}
+
 fn check_losses(refusal: Outcome) {
   for at, bench in refusal.before.sittings {
     effect = refusal.effects[at]
-    listed = effect.losses.flat_map(loss => match loss {
-      :strikes(blocks) => blocks.map(block => "{block} is struck")
-      :whole_sheet => on_the_sheet(bench)
-      :pins(stack, pins) => pins.map(pin => "{stack.name()} pins {pin}")
-      :stack(stack) => ["{stack.name()} stands"]
-    })
-
+    listed = effect.losses.flat_map(loss => in_words(loss, bench))
     left = belongings(effect.bench)
     expect listed == belongings(bench).filter(it => not left.has(it))
     lengths_left = if effect.losses.has(:whole_sheet) { 0 } else { bench.stacks.size }
@@ -78,6 +84,13 @@ fn check_offers(refusal: Outcome) {
     :stack(lost) = cost.loss else continue
     left = refusal.after.sittings.flat_map(on_the_sheet)
     others = left.filter(it => not it.starts_with(lost.name()))
+    if offer_elsewhere(refusal.after, lost) is some(move) {
+      var after = copy refusal.before
+      _ = insist(edit after, refusal, some(:move(move)))
+      expect after.stack(lost.letter) is some(made) and made.is_built() and made.pins == lost.pins
+      expect others.all(it => after.sittings.flat_map(on_the_sheet).has(it))
+    }
+
     for offer in offers_after(refusal, cost.sitting, lost) {
       var after = copy refusal.before
       _ = insist(edit after, refusal, some(:choice(:accept(offer), 0)))
@@ -158,4 +171,54 @@ test "any sheet that can be loaded can be worked on, and saved again" {
   }
 
   expect 20 < refused < 180
+}
+
+fn any_move(job: Job, edit rng: random.Rng) -> Move {
+  letter = job.stacks()[rng.below(job.stacks().size)].letter
+  to = rng.below(job.sittings.size)
+  Move { letter, to: if job.sittings[to].has(letter) { job.sittings.size } else { to } }
+}
+
+// A move's refusal lists just what the job would lose, all of which belongs to the moved length.
+fn check_move(outcome: Outcome, move: Move) {
+  left = outcome.after.sittings.flat_map(on_the_sheet)
+  lost = outcome.before.sittings.flat_map(on_the_sheet).filter(it => not left.has(it))
+  expect lost.sorted()
+    == outcome.costs().flat_map(cost => in_words(cost.loss, outcome.before.sittings[0])).sorted()
+  expect lost.all(it => it.starts_with(stack.letter_name(move.letter)))
+}
+
+test "over several sittings, every move, plan and choice works, and each refusal is exact" {
+  set_time_limit(3m)
+  var rng = random.new(10), refused = 0, with_several = 0
+  for _ in 0..80 {
+    var job = Job(odd_bench(edit rng))
+    for _ in 0..15 {
+      if job.stacks().is_empty() { break }
+      if job.sittings.size > 1 { with_several += 1 }
+      if rng.below(8) == 0 {
+        _ = plan(edit job, steps: 500_000)
+        expect job.stacks().all(it => it.is_built() or offer_elsewhere(job, it) is none)
+        continue
+      }
+
+      shown = rng.below(job.sittings.size)
+      request: Request = match rng.below(2) {
+        0 => :move(any_move(job, edit rng))
+        else => :choice(any_choice(job.sittings[shown], edit rng, wanted: 1), shown)
+      }
+
+      outcome = choose(edit job, request)
+      if request is :move(move) { check_move(outcome, move) }
+      if not outcome.is_refused() { continue }
+      if request is :choice(_, _) { check_losses(outcome) }
+      check_offers(outcome)
+      if rng.below(2) == 0 { _ = insist(edit job, outcome) }
+      refused += 1
+    }
+
+    expect json.decode<Job>(json.encode(job)) == job
+  }
+
+  expect refused > 60 and with_several > 300
 }

@@ -3,9 +3,9 @@ import ./bench { Bench }
 import ./choice { Choice, carried_out }
 import ./job { Job }
 import ./losses { Loss, losses_from }
-import ./meaning { is_carried_out, keeps_the_sittings, restores }
+import ./meaning { is_carried_out, is_in, keeps_the_sittings, restores }
 import ./moves { Move, new_sitting, received }
-import ./stack { Stack }
+import ./stack { Letter, Stack }
 
 // A choice is made with one sitting shown, which any new lengths join.
 pub type Request = choice(Choice, shown: Int) | move(Move)
@@ -126,6 +126,18 @@ proof fn a_sitting_has_taken_effect(outcome: Outcome, bench: Bench) {
 proof fn an_effect_has_taken_effect(outcome: Outcome, at: Int) {
   require 0 <= at < outcome.effects.size
   claim has_taken_effect(outcome, outcome.effects[at].bench)
+}
+
+// Even if she goes ahead anyway, a length leaves its sitting only if she moves it, removes it or
+// clears the sheet. A job has each letter once, so it's in no other sitting either.
+pub proof fn a_length_stays_in_its_sitting(outcome: Outcome, sitting: Int, letter: Letter) {
+  require 0 <= sitting < outcome.before.sittings.size
+  require is_in(outcome.before.sittings[sitting], letter)
+
+  claim is_in(outcome.effects[sitting].bench, letter) or match outcome.request {
+    :move(move) => move.letter == letter
+    :choice(choice, _) => meaning.removes(choice, letter) or outcome.effects[sitting].losses.has(:whole_sheet)
+  }
 }
 
 // Goes ahead with a refused choice, and then takes the offer if there is one.
