@@ -79,38 +79,56 @@ one, and the rest keep their order, numbered from 1.
 
 ### Proved
 
-**Of every bench that the page can hold,** including one that's loaded
-([bench.stet](site/src/bench.stet), [block_set.stet](site/src/block_set.stet)):
+**Of every sitting that the page can hold,** including one that's loaded
+([bench.stet](site/src/bench.stet), [block_set.stet](site/src/block_set.stet),
+[job.stet](site/src/job.stet)):
 
 - Every built stack adds up exactly to its length, is within the limit, and has all its pinned blocks.
-- No block is in the sums twice, and none there is struck out or missing from the box. That includes a
+- No block is in its sums twice, and none there is struck out or missing from the box. That includes a
   waiting length's pins.
 - The box has from 1 to 200 blocks, and one of each size.
+- It has the same box, strikes and limit as the others, and no letter that another has. It's only empty
+  if it's the only one.
 
-**Of making a choice** ([choice.stet](site/src/choice.stet), in the terms of
+**Of making a choice or a move** ([request.stet](site/src/request.stet), in the terms of
 [meaning.stet](site/src/meaning.stet)):
 
-- A refused choice changes nothing.
+- A refused choice changes nothing, in any sitting.
 - An accepted choice of any kind leaves the lengths, pins, strikes, limit and box just as asked. An
   added length may have to wait, and a struck block is never pinned.
-- It loses no length, standing stack, pin or strike, except one that it removes, resizes, unpins or puts
-  back. An accepted offer's stack is built, though it may then be given other blocks.
+- Strikes, the limit, the box and clearing reach every sitting, even through an offer. A sitting that a
+  choice doesn't involve is exactly as it was. An emptied one goes, and the rest keep their order.
+- A length leaves its sitting only if it's moved or removed, or the sheet is cleared. A moved length
+  arrives with its letter, and with any pin that isn't listed as lost. Even if you go ahead anyway, the
+  stacks and pins that were there are all kept.
+- An accepted choice loses no length, standing stack, pin or strike, except one that it removes,
+  resizes, unpins or puts back. An accepted offer's stack is built, though it may then be given other
+  blocks.
 - A refusal lists every stack and pin that going ahead would cost, or says that the sheet would be
   cleared, and lists every strike that would be forgotten. It lists at least one loss, and none that
   wouldn't happen.
 - "Go ahead anyway" does what was asked, and costs just what was listed. An offer that's taken with it
   changes only what that offer says, and is never one that undoes the refused strike, limit or pin.
-- Each new step in the page's history is given a bench that one of those two routes returned, and only
-  such a step, Undo or Redo writes to storage ([app.stet](site/src/app.stet)). This rests on Stet's model
-  of a page, which is experimental.
+- Each new step in the page's history is given a job that one of those two routes or planning returned,
+  and only such a step, Undo or Redo writes to storage ([app.stet](site/src/app.stet)). This rests on
+  Stet's model of a page, which is experimental.
+
+**Of planning** ([plan.stet](site/src/plan.stet)), though not that it finds anything:
+
+- It keeps every length with its letter and pins, and every standing stack is still built. The box, the
+  strikes and the limit don't change.
+- Built stacks with pins are together just if they were before, and their sittings keep their order.
+- Nothing changes unless fewer lengths then wait, or as many wait in fewer sittings, or those are both
+  the same and there are fewer blocks.
 
 **Of advice** ([offers.stet](site/src/offers.stet), [obstacles.stet](site/src/obstacles.stet)), though
 not that there is any:
 
 - Only an offer of another length changes the length. An offer to put blocks back or to allow more of
   them keeps the pins too.
-- A stack that's blamed is another one on the sheet, and holds the blocks that are named. A block that's
-  said to be struck out is.
+- An offer of another sitting is for that length, and never names the sitting that it's in.
+- A stack that's blamed is another one in its sitting, and holds the blocks that are named. A block
+  that's said to be struck out is.
 
 **Of figures** ([length.stet](site/src/length.stet)):
 
@@ -132,6 +150,10 @@ refused. "Go ahead anyway" would stop with an error if the bench had changed sin
 its offer didn't work. The proofs say nothing of an action that stops, and that none does is only
 tested.
 
+In the same way, these are checked on every call, and an action that broke one would stop: that the
+sittings share a box and no letter, that a move leaves standing the stacks that were there, and that a
+plan loses nothing and leaves pinned stacks where they were.
+
 A saved sheet is checked as it's loaded. If it breaks a rule, the page says that it couldn't be read,
 and shows the examples.
 
@@ -140,20 +162,26 @@ and shows the examples.
 - The search finds an arrangement whenever there is one, and uses the fewest blocks, so a choice is
   refused, or a length waits, only when it has to. That's compared with trying every arrangement, on
   small boxes.
+- A plan builds every length that can be made alone, in the fewest sittings and then the fewest blocks.
+  That's compared with trying every grouping, for six lengths on a small box with strikes and pins.
+- A move is refused only when no arrangement has room for the stack and its pins, and the sitting that's
+  offered is the earliest whose free blocks make the length. Both are compared with trying every stack.
 - A waiting length gets a reason and an offer, every offer works, and no free blocks come closer than
-  the first offer.
+  the first length that's offered.
 - There's no way to make a length without a block that "It needs", and the blocks that a reason names
   are all the held or struck ones of one way. That's compared with trying every stack, on a small box.
 - An offer puts back no struck block that it could do without, unless that search runs out.
 - A well-formed list or box is accepted, with every comma that the rule allows. A mistake gets the right
   message, and a box's listing in the editor reads back as that box.
-- Each control makes the choice that it names, on the bench that's shown.
+- Each control makes the choice that it names, in the sitting that's shown.
+- Which sitting is shown, the number that a sitting is given, and what the page says has changed.
 - All that the page draws, such as which figure goes where, and the words of a refusal or an offer.
-- Saving, Undo, two tabs at once, and keeping what's typed in the box's editor.
-- With its print styles, the page has the unit, sums, reasons and box, has no controls, and fits the
-  width of A4. The Print button is tested as far as the call to the browser.
+- Saving, opening an older sheet, Undo, two tabs at once, and keeping what's typed in the box's editor.
+- With its print styles, the page has each sitting's unit, sums, reasons and box, has no controls, and
+  fits the width of A4. The Print button is tested as far as the call to the browser.
 
-No test sees a printout's colours, or where its pages break.
+No test sees a printout's colours, or where its pages break. That each sitting starts a page was checked
+by hand, in Chromium's PDF.
 
 ## Limits, and what the brief left open
 
@@ -161,10 +189,22 @@ No test sees a printout's colours, or where its pages break.
   that a box has, it can run out. The length is then marked "No stack found" and not "Can't be made".
   On a crowded sheet, the stacks may also have more blocks than they need, or a possible choice be
   refused. There's no "Search longer" button.
+- Planning has a budget too, of a second or two on a desktop. A large job may be given a few more blocks
+  than it needs, which the page doesn't mention, and planning again may then save some. It may also be
+  given a sitting too many, and the page then says that fewer might do. A length whose search runs out
+  even alone goes on waiting, marked "No stack found".
 - Blocks are listed at their nominal sizes. With measured ones, such as 1.00505, the page may be slow,
   or find no stack.
 - A box has one block of each size, so a pair of wear blocks can't be listed.
-- When lengths compete, a stack that's standing comes first, and then the one that was typed first.
+- When lengths compete, a stack that's standing comes first, and then the one that was typed first. A
+  length that's moved goes after those that are already there.
+- A moved length takes a pinned block from a stack that's already there only if that stack can be built
+  without it, and hasn't pinned it. Otherwise it's the moved length that loses the pin.
+- When the sitting that's shown goes, the page shows the one that its length moved to, or else its
+  neighbour. A reload shows sitting 1.
+- A refusal gives sittings the numbers that they have now, though going ahead may empty one. A refused
+  move may offer the sitting that the length came from.
+- A release from before there were sittings can't read a sheet that this one has saved.
 - An offer uses only the free blocks, though moving other stacks might allow a nearer length.
 - A sheet holds 26 lengths, a stack 10 blocks, and a box 200.
 - A length is under 10000, with up to six decimal places. A point is always a decimal point, and never
@@ -179,15 +219,18 @@ It's all in site/src, with each file's tests beside it.
 
 | Files | What they have |
 |-|-|
-| length, block_set, stack, bench | The values, and the rules that they keep |
+| length, block_set, stack, bench, job | The values, and the rules that they keep. A bench is one sitting |
 | supply, sharing, shortage, budget | The search for one stack, and for several at once |
-| choice, arrange, losses | Making a choice, or refusing it |
-| meaning | What each choice has to do, which only the proofs use |
+| choice, moves, arrange, losses | What a choice or a move makes of one sitting |
+| request | Making it in all of them, or refusing it |
+| plan, grouping | Planning the sittings, and the search for them |
+| meaning | What each choice, move and plan has to do, which only the proofs use |
 | obstacles, offers, news, wording | What the page has to say |
-| session | The state, saving and Undo |
+| session, place | The state, the sitting that's shown, saving and Undo |
 | app, views/ | What's drawn, with each view's styles |
 
-The page uses Stet's look, icons, dialog, menus, toasts, tooltips, shortcuts and extra/undo. It leaves
-extra/data_table, since neither a sum nor the box is a table of records to sort or filter. It leaves
-combobox's MultiSelect, since the sums already show the lengths, and one length may be wanted twice.
-It leaves extra/sortable, since the stacks are built together and have no order to choose.
+The page uses Stet's look, icons, dialog, menus, tabs, toasts, tooltips, shortcuts and extra/undo. It
+leaves extra/data_table, since neither a sum nor the box is a table of records to sort or filter. It
+leaves combobox's MultiSelect, since the sums already show the lengths, and one length may be wanted
+twice. It leaves extra/sortable, since a sitting's stacks have no order to choose, and with one sitting
+in sight there's no second list to drag a length to.
