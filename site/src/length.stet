@@ -166,6 +166,7 @@ pub fn refuse_unclear_commas(text: Str, unit: Unit) {
   for at, c in text.bytes {
     invariant figure_start <= at
       and every i in figure_start + 1..=at { not starts_a_figure(text, i) }
+
     // Each comma that it has passed is a gap between lengths.
     invariant every i in 0..at { not is_decimal_comma(text, i) }
 

@@ -136,7 +136,8 @@ pub proof fn a_length_stays_in_its_sitting(outcome: Outcome, sitting: Int, lette
 
   claim is_in(outcome.effects[sitting].bench, letter) or match outcome.request {
     :move(move) => move.letter == letter
-    :choice(choice, _) => meaning.removes(choice, letter) or outcome.effects[sitting].losses.has(:whole_sheet)
+    :choice(choice, _) =>
+      meaning.removes(choice, letter) or outcome.effects[sitting].losses.has(:whole_sheet)
   }
 }
 
