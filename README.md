@@ -21,6 +21,7 @@ It's written in Stet, whose pages are experimental, and has been tried only in C
 - **Change the box** to one of seven standard metric and inch sets, or list your own sizes. Unless you
   press Cancel, the editor asks before it discards what you've typed.
 - **Plan the sittings** when the lengths don't fit one box, or move a length by the arrows above it.
+- **Repeat a stack in every sitting,** to see whether the micrometer drifts between them.
 
 **Commas.** A comma with a digit straight after it could be a decimal mark. So it's refused, unless the
 figure straight before it, with no space between, already has a decimal point or ends in its unit. Any
@@ -58,7 +59,8 @@ one, and the rest keep their order, numbered from 1.
   a pin stays in its sitting. A length that can't be made even alone still waits, and adds no sitting
   unless its pins force one. The page then shows sitting 1, and says how many there are. If the search
   runs out, it takes the best plan that it found, and says so when fewer sittings might do. If it finds
-  nothing better than your sheet, nothing changes, and it says that.
+  nothing better than your sheet, nothing changes, and it says that. Either way, it takes away the
+  messages about earlier choices.
 - **A length moves with its pins,** to another sitting or a new one, and both are then arranged. The
   stacks and pins that are already there come first, so a move that would cost its own stack or a pin is
   refused. The page stays on the sitting that's shown, unless that has gone.
@@ -66,6 +68,16 @@ one, and the rest keep their order, numbered from 1.
   free blocks make it with its pins. Failing that it's "Build it in a new sitting", if it can be made
   alone. A refusal has this offer too, for a stack that would be lost. The reason and the other offers
   are about the length's own sitting.
+- **"Repeat in every sitting"** is on each built stack when there are several. It adds that length at
+  the end of each other sitting, in the very same blocks, and pins them all, in the original too. The
+  repeats take the first free letters, in the order of the sittings, and the page stays where it is and
+  names them. If too few letters are left, nothing changes, and it says why. A repeat is one step of
+  Undo, moves no length and changes no total. Afterwards they're ordinary lengths, and a sitting that's
+  made later gets none.
+- **A repeat takes its blocks as a pin does.** Where they're free, no other stack changes. Otherwise that
+  sitting is arranged around them, and if that would cost a stack or a pin in any sitting, the whole
+  repeat is refused. Going ahead anyway makes it in every sitting. The refusal has the usual offers,
+  except "Build it in a new sitting", since that sitting would lack the repeat.
 - **Strikes, the limit and the box reach every sitting.** Such a choice is refused if it would cost a
   stack or a pin in any, and the refusal lists them all with their sittings. When stacks change in a
   sitting that isn't shown, the page says which. Any other choice but planning and clearing leaves the
