@@ -46,6 +46,9 @@ html, body { background: var(--desk) }
   p { margin: 0 }
 }
 
+/* src/messages.stet says why a toast has a blank button, which comes with a hint of its key. */
+.toast :is(button:empty, kbd) { display: none }
+
 @media print {
   /* Paper is white even in dark mode, whose pale ink wouldn't show on it. */
   :root { color-scheme: light }

@@ -1,10 +1,10 @@
 import icons { Icon }
 import widgets/dialog
 import widgets/shortcuts
-import widgets/toasts
 import widgets/tooltips
 import ./bench { Bench }
 import ./job { Job }
+import ./messages { Messages }
 import ./plan { plan }
 import ./request { choose, insist }
 import ./session
@@ -65,7 +65,7 @@ view Page() {
     <Printout><Sheet/><OpenBox/></Printout>
     if session.refusal is some(refusal) { <RefusalDialog refusal={refusal}/> }
     <dialog.ConfirmDialog/>
-    <toasts.ToastList/>
+    <Messages/>
     <tooltips.Tooltips/>
   </main>
 }

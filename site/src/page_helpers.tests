@@ -60,6 +60,11 @@ pub fn reasons(tab: BrowserTab) -> List<Text> { tab.texts(css(".reasons")) }
 
 pub fn offers(tab: BrowserTab) -> List<Text> { tab.texts(css(".offers button")) }
 
+// The newest comes first.
+pub fn messages(tab: BrowserTab) -> List<Text> {
+  tab.texts(css(".toast")).map(text => text.replace(" ×", ""))
+}
+
 pub fn press_block(tab: BrowserTab, block: Str) { tab.click(css(".slot .size", text: block)) }
 
 pub fn strike(tab: BrowserTab, block: Str) {

@@ -1,13 +1,13 @@
 // The page's state: the job, and what has been done to it.
 import storage
 import extra/undo { History }
-import widgets/toasts
 import ./news { news, news_of_plan }
 import ./bench { Bench }
 import ./block_set { Standard }
 import ./choice { Choice }
 import ./job { Job }
 import ./length { Length }
+import ./messages
 import ./place { Place }
 import ./plan { plan }
 import ./request { Outcome, Request, choose, insist }
@@ -58,7 +58,8 @@ pub fn ask(request: Request) {
 pub fn plan_the_sittings() {
   var next = copy @job
   is_fewest = plan(edit next)
-  toasts.show(news_of_plan(@job, next, is_fewest), duration: 10s)
+  messages.clear()
+  messages.say(news_of_plan(@job, next, is_fewest), duration: 10s)
   if next == @job { return }
   step_to(next)
   switch_to(0)
@@ -112,7 +113,7 @@ fn save(next: Job) {
 fn announce(next: Job, moved: [Letter] = []) {
   if next == @job { return }
   sentences = news(@job, next, shown_in(next), moved)
-  if not sentences.is_empty() { toasts.show(sentences.join(" ")) }
+  if not sentences.is_empty() { messages.say(sentences.join(" ")) }
 }
 
 fn shown_in(next: Job) -> Size { Place(@job, @shown).find_in(next) }

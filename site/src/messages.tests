@@ -1,0 +1,35 @@
+import test_tabs { css, wait }
+import ./page_helpers { add, messages, open_with, open_with_small_box }
+
+with test_tabs
+
+test "planning takes the earlier messages away" {
+  set_time_limit(3m)
+  tab = open_with("27.5 30.1 32.7 35.3 37.9 40 42.6 45.2 47.8 50")
+  expect messages(tab) == ["Stacks E, G, H and I have to wait."]
+  tab.click("Plan the sittings")
+  expect messages(tab) == ["The job is planned in 2 sittings."]
+}
+
+test "a plan that changes nothing takes them away too, and its own stays for ten seconds" {
+  tab = open_with_small_box("7 7")
+  for _ in 0..2 { tab.click("Plan the sittings") }
+  wait(9s)
+  expect messages(tab)
+    == ["No better plan was found, so nothing has changed. The job takes 2 sittings."]
+  wait(2s)
+  expect messages(tab) == []
+}
+
+test "the latest three messages show, each until it's dismissed or five seconds have passed" {
+  tab = open_with_small_box("9")
+  for _ in 0..3 { add(tab, "9") }
+  expect messages(tab) == ["Stack D has to wait.", "Stack C has to wait.", "Stack B has to wait."]
+  expect tab.texts(css(".toast button")) == ["×", "×", "×"]
+  wait(3s)
+  add(tab, "9")
+  wait(3s)
+  expect messages(tab) == ["Stack E has to wait."]
+  tab.click("Dismiss")
+  expect messages(tab) == []
+}
