@@ -21,6 +21,7 @@ pub spec fn is_carried_out(before: Job, request: Request, effects: [Effect]) -> 
       }
     }
     :move(move) => is_moved(before, move, effects)
+    :repeat(letter) => is_repeated(before, letter, effects)
   }
 }
 
@@ -99,6 +100,56 @@ pub spec fn loses_nothing(was: Stack, now: Stack) -> Bool {
     and now.length == was.length
     and now.pins == was.pins
     and (now.blocks.size > 0 or was.blocks.size == 0)
+}
+
+// A built stack is pinned whole, and each other sitting gains one that differs only in its letter.
+spec fn is_repeated(before: Job, letter: Letter, effects: [Effect]) -> Bool {
+  effects.size == before.sittings.size and any home in 0..effects.size {
+    any seen in before.sittings[home].stacks {
+      pinned = Stack { letter, length: seen.length, blocks: seen.blocks, pins: seen.blocks }
+      seen.letter == letter and seen.blocks.size > 0 and every at in 0..effects.size {
+        if at == home {
+          has_only_replaced(before.sittings[at], pinned, effects[at])
+        } else {
+          any other: Letter {
+            has_made_way(before.sittings[at], Stack { ..pinned, letter: other }, effects[at])
+          }
+        }
+      }
+    }
+  }
+}
+
+pub spec fn has_only_replaced(was: Bench, stack: Stack, effect: Effect) -> Bool {
+  has_the_same_box(effect.bench, was)
+    and effect.losses.size == 0
+    and effect.bench.stacks.size == was.stacks.size
+    and every i in 0..was.stacks.size {
+      effect.bench.stacks[i]
+        == if was.stacks[i].letter == stack.letter { stack } else { was.stacks[i] }
+    }
+}
+
+// The repeat comes last, and takes its blocks as a pin would. If they were free, nothing else
+// changes. Whatever the others lose is listed, and nothing else is.
+pub spec fn has_made_way(was: Bench, repeat: Stack, effect: Effect) -> Bool {
+  (stacks, listed) = (effect.bench.stacks, effect.losses)
+  if stacks.size != was.stacks.size + 1 { return false }
+
+  pinning = Choice.pin(repeat.letter, repeat.blocks)
+  were_free = every stack in was.stacks {
+    every block in repeat.blocks { not stack.holds(block) }
+  }
+
+  has_the_same_box(effect.bench, was)
+    and stacks[was.stacks.size] == repeat
+    and (every i in 0..was.stacks.size {
+      survives(was.stacks[i], pinning, stacks[i], listed)
+        and (every pin in stacks[i].pins { was.stacks[i].pins.has(pin) })
+        and (every pin in was.stacks[i].pins { stacks[i].pins.has(pin) or repeat.holds(pin) })
+        and (stacks[i] == was.stacks[i] or not were_free)
+    })
+    and every loss in listed { is_real(loss, was, pinning, effect.bench) }
 }
 
 // The job has the same lengths and pins, and every stack that stood still stands. Built stacks with

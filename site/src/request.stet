@@ -5,10 +5,11 @@ import ./job { Job }
 import ./losses { Loss, losses_from }
 import ./meaning { is_carried_out, is_in, keeps_the_sittings, restores }
 import ./moves { Move, new_sitting, received }
+import ./repeats { effects_of_repeat }
 import ./stack { Letter, Stack }
 
 // A choice is made with one sitting shown, which any new lengths join.
-pub type Request = choice(Choice, shown: Int) | move(Move)
+pub type Request = choice(Choice, shown: Int) | move(Move) | repeat(Letter)
 
 // What one sitting would become, and what it would lose that she didn't ask to give up.
 pub data Effect { bench: Bench, losses: List<Loss> = [] }
@@ -98,7 +99,7 @@ pub fn choose(edit job: Job, request: Request) -> Outcome {
 spec fn has_taken_effect(outcome: Outcome, bench: Bench) -> Bool {
   was_struck = outcome.before.sittings[0].struck
   match outcome.request {
-    :move(_) => every block in was_struck { bench.struck.has(block) }
+    :move(_) | :repeat(_) => every block in was_struck { bench.struck.has(block) }
     :choice(choice, _) => outcome.is_refused()
       or ((every block in was_struck { bench.struck.has(block) or restores(choice, block) })
         and match choice {
@@ -136,6 +137,7 @@ pub proof fn a_length_stays_in_its_sitting(outcome: Outcome, sitting: Int, lette
 
   claim is_in(outcome.effects[sitting].bench, letter) or match outcome.request {
     :move(move) => move.letter == letter
+    :repeat(_) => false
     :choice(choice, _) =>
       meaning.removes(choice, letter) or outcome.effects[sitting].losses.has(:whole_sheet)
   }
@@ -168,6 +170,7 @@ fn outcome_of(job: Job, request: Request) -> Outcome {
   effects = match request {
     :choice(choice, shown) => effects_of_choice(job, choice, shown)
     :move(move) => effects_of_move(job, move)
+    :repeat(letter) => effects_of_repeat(job, letter)
   }
 
   benches = effects.map(effect => effect.bench)

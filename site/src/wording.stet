@@ -93,6 +93,7 @@ pub fn refusal_title(request: Request) -> Text {
   match request {
     :choice(choice, _) => what_was_not_done(choice)
     :move(move) => "Stack {letter_name(move.letter)} wasn’t moved to sitting {move.to + 1}"
+    :repeat(letter) => "Stack {letter_name(letter)} wasn’t repeated"
   }
 }
 
