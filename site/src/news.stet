@@ -1,8 +1,8 @@
 // What a choice did to the stacks, since she may have built some of them already.
 import ./job { Job }
 import ./length { Length }
-import ./stack { Letter, Stack }
-import ./wording { listed }
+import ./stack { Letter, Stack, letter_name }
+import ./wording { listed, repeats_in }
 
 // The blocks that have joined a stack which was already on the sheet.
 pub fn new_blocks(before: Job, stack: Stack) -> List<Length> {
@@ -60,6 +60,10 @@ fn news_of(before: Job, stacks: [Stack], elsewhere: Int?) -> List<Text> {
     built = if is_one { "was built" } else { "were built" }
     "{subject} {if change == :freed { built } else { verb }} in sitting {sitting + 1}."
   })
+}
+
+pub fn news_of_repeat(before: Job, after: Job, letter: Letter) -> Text {
+  "Stack {letter_name(letter)} was repeated as {repeats_in(before, after)}."
 }
 
 pub fn news_of_plan(before: Job, after: Job, is_fewest: Bool) -> Text {

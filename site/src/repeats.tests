@@ -1,7 +1,12 @@
 import random
+import test_tabs { BrowserTab, css }
 import ./bench { Limit }
 import ./helpers { box_of, fewest_by_trial, job_of, mms, sketch, small_box }
 import ./length { Length }
+import ./page_helpers {
+  add, all_sums, holders, messages, move, open_job, open_with, pins, press_block, press_repeat,
+  shown, sittings, sums, switch_to,
+}
 import ./request { Outcome, choose, insist }
 
 fn repeat(edit job: Job, letter: Letter) -> Outcome { choose(edit job, :repeat(letter)) }
@@ -55,4 +60,130 @@ test "a repeat is refused only if a pin is in its way, or no arrangement has roo
   }
 
   expect 60 < refused < 240 and rearranged > 30
+}
+
+// Adds the lengths, of which B has to wait, and takes its offer.
+fn open_in_two_sittings(lengths: Str) -> BrowserTab {
+  tab = open_with(lengths)
+  tab.click(css("[aria-label='Stack B'] button", text: "Build it in a new sitting"))
+  tab
+}
+
+fn open_with_c_repeated() -> BrowserTab {
+  tab = open_in_two_sittings("2.125 2.375 25")
+  press_repeat(tab, "C")
+  tab
+}
+
+// Sitting 2 is shown, and has B and D.
+fn open_in_three_sittings() -> BrowserTab {
+  tab = open_in_two_sittings("2.125 2.375 2.495 40")
+  tab.click("Build it in a new sitting")
+  move(tab, "D", "sitting 2")
+  switch_to(tab, 2)
+  tab
+}
+
+test "a repeat has the same blocks, pinned in both, and the page stays and names it"
+    with test_tabs {
+  set_time_limit(120s)
+  tab = open_with_c_repeated()
+  expect shown(tab) == "Sitting 1"
+  expect messages(tab)[0] == "Stack C was repeated as D in sitting 2."
+  expect sums(tab) == ["A: 1.005 + 1.120 = 2.125", "C: 5 + 20 = 25"] and pins(tab) == ["5", "20"]
+  switch_to(tab, 2)
+  expect sums(tab) == ["B: 1.005 + 1.370 = 2.375", "D: 5 + 20 = 25"] and pins(tab) == ["5", "20"]
+  expect holders(tab) == "1.005 B 1.37 B 5 D 20 D"
+}
+
+test "a repeat is one step, and is saved and printed" with test_tabs {
+  set_time_limit(3m)
+  tab = open_with_c_repeated()
+  tab.click("Undo")
+  expect sittings(tab) == ["Sitting 1 A C", "Sitting 2 B"] and pins(tab) == []
+  tab.click("Redo")
+  tab.reload()
+  expect sittings(tab) == ["Sitting 1 A C", "Sitting 2 B D"] and pins(tab) == ["5", "20"]
+  switch_to(tab, 2)
+  expect pins(tab) == ["5", "20"] and tab.texts(css(".repeat")).size == 2
+  tab.set_printing(true)
+  expect tab.texts(css(".sitting > h2, .total .figure, .repeat"))
+    == ["Sitting 1 of 2", "2.125", "25", "Sitting 2 of 2", "2.375", "25"]
+}
+
+test "afterwards they're ordinary lengths, and a later sitting gets no repeat" with test_tabs {
+  set_time_limit(120s)
+  tab = open_with_c_repeated()
+  tab.click("Change the length of stack C (25)")
+  tab.type("Length of stack C", "26")
+  tab.click("Change")
+  expect all_sums(tab).map(it => it[1]) == ["C: 1 + 5 + 20 = 26", "D: 5 + 20 = 25"]
+  switch_to(tab, 1)
+  for button in ["Pin 5 in stack C", "Remove stack C"] { tab.click(button) }
+  switch_to(tab, 2)
+  expect sums(tab)[1] == "D: 5 + 20 = 25" and pins(tab) == ["5", "20"]
+  move(tab, "B", "a new sitting")
+  expect sittings(tab) == ["Sitting 1 A", "Sitting 2 D", "Sitting 3 B"]
+}
+
+test "a stack is repeated in the sittings before and after its own" with test_tabs {
+  set_time_limit(120s)
+  tab = open_in_three_sittings()
+  press_repeat(tab, "D")
+  expect shown(tab) == "Sitting 2"
+  expect messages(tab)[0] == "Stack D was repeated as E in sitting 1 and F in sitting 3."
+  for at, letter in ["E", "D", "F"] {
+    switch_to(tab, at + 1)
+    expect sums(tab)[1..] == ["{letter}: 40 = 40"] and pins(tab) == ["40"]
+  }
+}
+
+test "with a letter too few nothing changes, and just enough will do" with test_tabs {
+  set_time_limit(3m)
+  tab = open_in_three_sittings()
+  add(tab, "0.1 ".repeat(21))
+  saved = tab.stored(:local, "bench")
+  press_repeat(tab, "D")
+  expect messages(tab)[0]
+    == "Stack D wasn’t repeated. The sheet holds 26 lengths, and has no room for 2 more."
+  expect tab.stored(:local, "bench") == saved and pins(tab) == []
+  tab.click("Remove stack G")
+  press_repeat(tab, "D")
+  expect messages(tab)[0] == "Stack D was repeated as G in sitting 1 and Z in sitting 3."
+}
+
+test "a repeat has the blocks that she saw, though fewer would do" with test_tabs {
+  set_time_limit(120s)
+  tab = open_in_two_sittings("2.125 2.375 10")
+  press_block(tab, "4")
+  tab.click("Pin in stack C (10)")
+  press_repeat(tab, "C")
+  expect all_sums(tab).map(it => it[1]) == ["C: 4 + 6 = 10", "D: 4 + 6 = 10"]
+}
+
+test "only a built stack can be repeated, and only with several sittings" with test_tabs {
+  set_time_limit(120s)
+  tab = open_with("2.125 2.375 0.1")
+  expect tab.count(css(".repeat")) == 0
+  tab.click("Build it in a new sitting")
+  expect tab.texts(css(".repeat")) == ["Repeat in every sitting"]
+  expect tab.is_visible("Repeat in every sitting: stack A")
+}
+
+test "a stack is repeated by the keyboard, which keeps its focus" with test_tabs {
+  tab = open_job(job_of(small_box(), 2, ["3", "3"]))
+  tab.focus("Change the length of stack A (3)")
+  for key in ["tab", "enter"] { tab.press(key) }
+  expect messages(tab)
+    == ["Stack A was repeated as C in sitting 2. Stack B was rearranged in sitting 2."]
+  expect tab.is_focused("Repeat in every sitting: stack A")
+}
+
+test "a stack is repeated by a tap on a phone" with test_tabs {
+  set_time_limit(120s)
+  tab = open_job(job_of(small_box(), 2, ["1 2 3", "4"]))
+  tab.resize(320, 640)
+  tab.tap("Repeat in every sitting: stack C")
+  expect sittings(tab) == ["Sitting 1 A B C", "Sitting 2 D E"]
+  expect not tab.overflows_horizontally(css("html"))
 }

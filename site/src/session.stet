@@ -1,7 +1,7 @@
 // The page's state: the job, and what has been done to it.
 import storage
 import extra/undo { History }
-import ./news { news, news_of_plan }
+import ./news { news, news_of_plan, news_of_repeat }
 import ./bench { Bench }
 import ./block_set { Standard }
 import ./choice { Choice }
@@ -10,8 +10,10 @@ import ./length { Length }
 import ./messages
 import ./place { Place }
 import ./plan { plan }
+import ./repeats { free_letters }
 import ./request { Outcome, Request, choose, insist }
 import ./stack { Letter }
+import ./wording { no_room_to_repeat }
 
 // The last two lengths both need the 1.005 block, so a first visit shows one of them waiting.
 const example_lengths: List<Length> = [7_700_000, 25_000_000, 41_125_000, 2_125_000, 2_375_000]
@@ -51,8 +53,14 @@ pub fn ask(request: Request) {
   var next = copy @job
   outcome = choose(edit next, request)
   @refusal = if outcome.is_refused() { outcome } else { none }
-  announce(next, moved_by(request))
+  announce(next, [request])
   step_to(next)
+}
+
+pub fn repeat(letter: Letter) {
+  needed = @job.sittings.size - 1
+  if free_letters(@job).size < needed { return messages.say(no_room_to_repeat(letter, needed)) }
+  ask(:repeat(letter))
 }
 
 pub fn plan_the_sittings() {
@@ -74,7 +82,7 @@ pub fn go_ahead(offer: Request? = none) {
   refused = @refusal.take() else return
   var next = copy @job
   outcome = insist(edit next, refused, offer)
-  announce(next, moved_by(refused.request) + moved_by(outcome.request))
+  announce(next, [refused.request, outcome.request])
   step_to(next)
 }
 
@@ -110,10 +118,14 @@ fn save(next: Job) {
   @saved.set(next)
 }
 
-fn announce(next: Job, moved: [Letter] = []) {
+fn announce(next: Job, requests: [Request] = []) {
   if next == @job { return }
-  sentences = news(@job, next, shown_in(next), moved)
-  if not sentences.is_empty() { messages.say(sentences.join(" ")) }
+  sentences = news(@job, next, shown_in(next), requests.flat_map(moved_by))
+  if requests is [:repeat(letter), ..] {
+    messages.say(([news_of_repeat(@job, next, letter)] + sentences).join(" "), duration: 10s)
+  } else if not sentences.is_empty() {
+    messages.say(sentences.join(" "))
+  }
 }
 
 fn shown_in(next: Job) -> Size { Place(@job, @shown).find_in(next) }

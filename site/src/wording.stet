@@ -7,7 +7,7 @@ import ./length { Length, show }
 import ./moves { Move }
 import ./obstacles { Obstacle, Unavailable }
 import ./request { Request }
-import ./stack { Stack, letter_name }
+import ./stack { Letter, Stack, letter_name, max_stacks }
 
 // Joins words as in "A, B and C".
 pub fn listed(words: [Text]) -> Text {
@@ -93,8 +93,26 @@ pub fn refusal_title(request: Request) -> Text {
   match request {
     :choice(choice, _) => what_was_not_done(choice)
     :move(move) => "Stack {letter_name(move.letter)} wasn’t moved to sitting {move.to + 1}"
-    :repeat(letter) => "Stack {letter_name(letter)} wasn’t repeated"
+    :repeat(letter) => not_repeated(letter)
   }
+}
+
+fn not_repeated(letter: Letter) -> Text { "Stack {letter_name(letter)} wasn’t repeated" }
+
+pub fn no_room_to_repeat(letter: Letter, needed: Int) -> Text {
+  "{not_repeated(letter)}. The sheet holds {max_stacks} lengths, and has no room for {needed} more."
+}
+
+// The lengths that a repeat adds, as in "E in sitting 1 and F in sitting 3".
+pub fn repeats_in(before: Job, after: Job) -> Text {
+  var places = List<Text>()
+  for at, bench in after.sittings {
+    for stack in bench.stacks.filter(stack => before.stack(stack.letter) is none) {
+      places.push("{stack.name()} in sitting {at + 1}")
+    }
+  }
+
+  listed(places)
 }
 
 fn what_was_not_done(choice: Choice) -> Text {

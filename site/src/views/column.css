@@ -72,6 +72,23 @@ button.line:is(:hover, :focus-visible):enabled {
   :global(svg) { fill: currentColor }
 }
 
+/* It takes its width from the sum, and adds none. */
+.repeat {
+  display: block;
+  width: 0;
+  min-width: 100%;
+  height: calc(2 * var(--square));
+  padding: 0 0.5rem;
+  border-radius: 4px;
+  color: var(--primary-text);
+  font-size: 0.75rem;
+  line-height: 1.25;
+  text-align: center;
+  white-space: normal;
+
+  &:hover { background: var(--ruling) }
+}
+
 .waiting {
   .unknown, :global(.total) { color: var(--red-ink) }
   .unknown { justify-content: center; font: 1.125rem/var(--square) var(--font-figures) }
@@ -88,5 +105,5 @@ button.line:is(:hover, :focus-visible):enabled {
 
 @media print {
   .column { break-inside: avoid }
-  header :global(.tool), .note :global(.offers) { display: none }
+  header :global(.tool), .repeat, .note :global(.offers) { display: none }
 }

@@ -54,6 +54,15 @@ view Sum(stack: Stack) {
       if not stack.is_built() { <li class="line unknown">"?"</li> }
     </ol>
     <Total stack={stack} places={@places}/>
+    if stack.is_built() and session.job.sittings.size > 1 {
+      <button
+        class="plain repeat"
+        aria-label="Repeat in every sitting: stack {stack.name()}"
+        on.click={session.repeat(stack.letter)}
+      >
+        "Repeat in every sitting"
+      </button>
+    }
   </div>
 }
 
