@@ -3,7 +3,8 @@ import ./bench { Bench }
 import ./choice { Choice, Offer }
 import ./length { Length }
 import ./meaning { asked_limit, is_as_asked, is_real, is_to_be_struck, loses_only }
-import ./offers { offers_for }
+import ./moves { Move }
+import ./offers { offer_elsewhere, offers_for }
 import ./request { Outcome }
 import ./stack { Stack }
 
@@ -72,6 +73,18 @@ pub fn offers_after(refusal: Outcome, sitting: Int, stack: Stack) -> List<Offer>
   :choice(choice, _) = refusal.request else return offers_for(outcome, stack)
   wanted: List<Length> = if choice is :pin(_, blocks) { blocks } else { [] }
   offers_for(outcome, stack, wanted).filter(offer => not takes_back(offer, choice))
+}
+
+// The offer of another sitting for a stack that would be lost. A new one would lack a repeat, so
+// she'd have it in only some of them.
+pub fn elsewhere_after(refusal: Outcome, stack: Stack) -> Move? {
+  claim if result is some(move) and refusal.request is :repeat(_) {
+    move.to < refusal.after.sittings.size
+  }
+
+  move = try offer_elsewhere(refusal.after, stack)
+  if refusal.request is :repeat(_) and move.to == refusal.after.sittings.size { return none }
+  move
 }
 
 fn takes_back(offer: Offer, choice: Choice) -> Bool {

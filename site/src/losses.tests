@@ -84,7 +84,7 @@ fn check_offers(refusal: Outcome) {
     :stack(lost) = cost.loss else continue
     left = refusal.after.sittings.flat_map(on_the_sheet)
     others = left.filter(it => not it.starts_with(lost.name()))
-    if offer_elsewhere(refusal.after, lost) is some(move) {
+    if elsewhere_after(refusal, lost) is some(move) {
       var after = copy refusal.before
       _ = insist(edit after, refusal, some(:move(move)))
       expect after.stack(lost.letter) is some(made) and made.is_built() and made.pins == lost.pins
@@ -221,4 +221,47 @@ test "over several sittings, every move, plan and choice works, and each refusal
   }
 
   expect refused > 60 and with_several > 300
+}
+
+fn has_in_every_sitting(job: Job, seen: Stack) -> Bool {
+  job.sittings.all(bench => {
+    bench.stacks.any(it => it.blocks == seen.blocks and it.pins == seen.blocks)
+  })
+}
+
+test "a repeat's refusal is exact, and whichever offer she takes, every sitting has the stack" {
+  set_time_limit(3m)
+  var rng = random.new(11), refused = 0, moves = 0
+  for _ in 0..200 {
+    var job = Job(odd_bench(edit rng))
+    for _ in 0..6 { _ = choose(edit job, :move(any_move(job, edit rng))) }
+
+    seen = job.stacks().first_where(it => it.is_built()) else continue
+    outcome = choose(edit job, :repeat(seen.letter))
+    expect has_in_every_sitting(outcome.after, seen)
+    if not outcome.is_refused() { continue }
+    refused += 1
+    check_offers(outcome)
+    left = outcome.after.sittings.flat_map(on_the_sheet)
+    expect outcome.costs().flat_map(cost => in_words(cost.loss, job.sittings[0]))
+      == job.sittings.flat_map(on_the_sheet).filter(it => not left.has(it))
+
+    for cost in outcome.costs() {
+      :stack(lost) = cost.loss else continue
+      var offers =
+        offers_after(outcome, cost.sitting, lost).map(it => Request.choice(:accept(it), 0))
+      if elsewhere_after(outcome, lost) is some(move) {
+        offers.push(:move(move))
+        moves += 1
+      }
+
+      for offer in offers {
+        var after = copy job
+        _ = insist(edit after, outcome, some(offer))
+        expect has_in_every_sitting(after, seen)
+      }
+    }
+  }
+
+  expect refused > 20 and moves > 0
 }

@@ -4,8 +4,8 @@ import ./bench { Limit }
 import ./helpers { box_of, fewest_by_trial, job_of, mms, sketch, small_box }
 import ./length { Length }
 import ./page_helpers {
-  add, all_sums, holders, messages, move, open_job, open_with, pins, press_block, press_repeat,
-  shown, sittings, sums, switch_to,
+  add, all_sums, holders, messages, move, offers, open_job, open_with, pins, press_block,
+  press_repeat, reasons, shown, sittings, sums, switch_to,
 }
 import ./request { Outcome, choose, insist }
 
@@ -186,4 +186,47 @@ test "a stack is repeated by a tap on a phone" with test_tabs {
   tab.tap("Repeat in every sitting: stack C")
   expect sittings(tab) == ["Sitting 1 A B C", "Sitting 2 D E"]
   expect not tab.overflows_horizontally(css("html"))
+}
+
+test "a repeat that would cost a stack is refused, and she can go ahead with it" with test_tabs {
+  set_time_limit(3m)
+  tab = open_in_two_sittings("2.125 2.375")
+  press_repeat(tab, "A")
+  expect tab.texts(css("dialog :is(h2, h2 + p, strong)")) == [
+    "Stack A wasn’t repeated",
+    "It would be repeated as C in sitting 2.",
+    "In sitting 2, stack B (2.375) can’t be made.",
+  ]
+  expect reasons(tab) == ["It needs 1.005, which stack C (2.125) has pinned."]
+  expect offers(tab) == ["Use 2.374 (−0.001)", "Use 2.376 (+0.001)"]
+  tab.click("Leave it as it was")
+  expect sittings(tab) == ["Sitting 1 A", "Sitting 2 B"] and pins(tab) == []
+
+  press_repeat(tab, "A")
+  tab.click("Go ahead anyway")
+  expect messages(tab)[0]
+    == "Stack A was repeated as C in sitting 2. Stack B has to wait in sitting 2."
+  switch_to(tab, 2)
+  expect sums(tab) == ["B waits: ? = 2.375", "C: 1.005 + 1.120 = 2.125"]
+  expect offers(tab)[0] == "Build it in a new sitting"
+}
+
+test "a refused repeat can offer a sitting that has it, in the same step" with test_tabs {
+  set_time_limit(120s)
+  tab = open_job(job_of(small_box(), 2, ["4", "4 1"]))
+  press_repeat(tab, "A")
+  tab.click("Build it in sitting 1")
+  expect messages(tab)
+    == ["Stack A was repeated as D in sitting 2. Stack B was moved to sitting 1, and rearranged."]
+  expect all_sums(tab) == [["A: 4 = 4", "B: 1 + 3 = 4"], ["C: 1 = 1", "D: 4 = 4"]]
+  tab.click("Undo")
+  expect sittings(tab) == ["Sitting 1 A", "Sitting 2 B C"] and tab.is_disabled("Undo")
+}
+
+test "a second repeat is a length of its own, and asks before it takes the first's pins"
+    with test_tabs {
+  set_time_limit(120s)
+  tab = open_job(job_of(small_box(), 2, ["4", "2"]))
+  for _ in 0..2 { press_repeat(tab, "A") }
+  expect tab.texts(css("dialog strong")) == ["In sitting 2, stack C (4) loses its pin on 4."]
 }

@@ -2,8 +2,8 @@
 import ../bench { Bench }
 import ../choice { Offer }
 import ../job { Job }
+import ../moves { Move }
 import ../obstacles { Obstacle }
-import ../offers { offer_elsewhere }
 import ../request { Request }
 import ../session
 import ../stack { Stack }
@@ -16,17 +16,16 @@ pub view Advice(
   bench: Bench,
   stack: Stack,
   obstacles: List<Obstacle>,
+  elsewhere: Move?,
   offers: List<Offer>,
   on.accept: Request,
 ) {
-  live elsewhere = offer_elsewhere(job, stack)
-
   <p class="reasons">{explain(obstacles, bench, stack)}</p>
   if not offers.any(offer => offer.terms is :other_length) {
     <p>"The blocks that are left make no other length."</p>
   }
   <div class="offers">
-    if @elsewhere is some(move) {
+    if elsewhere is some(move) {
       <button class="small" on.click={on.accept(:move(move))}>{move_label(move, job, seen)}</button>
     }
     for i, offer in offers key i {

@@ -4,7 +4,7 @@ import ../bench { Bench }
 import ../length { Length, places_for, show }
 import ../news { new_blocks }
 import ../obstacles { diagnose }
-import ../offers { offers_for }
+import ../offers { offer_elsewhere, offers_for }
 import ../session
 import ../stack { Stack }
 import ./advice { Advice }
@@ -22,6 +22,7 @@ pub view Column(bench: Bench, stack: Stack) {
 // A length that can't be made is a sum with a number missing.
 view Waiting(bench: Bench, stack: Stack) {
   live obstacles = diagnose(bench, stack)
+  live elsewhere = offer_elsewhere(session.job, stack)
   live offers = offers_for(bench, stack)
 
   <Sum stack={stack}/>
@@ -35,6 +36,7 @@ view Waiting(bench: Bench, stack: Stack) {
       bench={bench}
       stack={stack}
       obstacles={@obstacles}
+      elsewhere={@elsewhere}
       offers={@offers}
       on.accept={session.ask(value)}
     />

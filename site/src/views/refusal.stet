@@ -1,12 +1,12 @@
 // Tells her that a choice was refused, what it would have cost, and how else she could have it.
 import widgets/dialog
 import ../length { show }
-import ../losses { offers_after }
+import ../losses { elsewhere_after, offers_after }
 import ../obstacles { diagnose }
 import ../request { Outcome }
 import ../session
 import ../stack { Stack }
-import ../wording { forgotten_strikes, listed, refusal_title, stack_in }
+import ../wording { forgotten_strikes, listed, refusal_title, repeats_in, stack_in }
 import ./advice { Advice }
 
 pub view RefusalDialog(refusal: Outcome) {
@@ -18,6 +18,9 @@ pub view RefusalDialog(refusal: Outcome) {
     on.close={session.dismiss_refusal()}
   >
     <h2 id="refusal-title">{refusal_title(refusal.request)}</h2>
+    if refusal.request is :repeat(_) {
+      <p>"It would be repeated as {repeats_in(refusal.before, refusal.after)}."</p>
+    }
     <p>
       "Your stacks and pins are as they were. If you go ahead"
       if @costs.size > 2 { ", all {@costs.size} of these happen:" } else { ":" }
@@ -55,6 +58,7 @@ pub view RefusalDialog(refusal: Outcome) {
 view LostStack(refusal: Outcome, sitting: Int, stack: Stack) {
   live bench = refusal.effects[sitting].bench
   live obstacles = diagnose(@bench, stack)
+  live elsewhere = elsewhere_after(refusal, stack)
   live offers = offers_after(refusal, sitting, stack)
 
   <strong>
@@ -67,6 +71,7 @@ view LostStack(refusal: Outcome, sitting: Int, stack: Stack) {
     bench={@bench}
     stack={stack}
     obstacles={@obstacles}
+    elsewhere={@elsewhere}
     offers={@offers}
     on.accept={session.go_ahead(offer: value)}
   />
