@@ -1,7 +1,7 @@
 // Repeating a stack in every sitting, in the very same blocks.
 import ./arrange { arranged }
 import ./bench { Bench, Draft }
-import ./choice { with_blocks_from }
+import ./choice { Choice, with_blocks_from }
 import ./job { Job }
 import ./losses { Loss }
 import ./meaning
@@ -55,7 +55,11 @@ fn with_repeat(bench: Bench, repeat: Stack) -> Effect {
     else panic("the search broke a rule")
 
   var losses = List<Loss>()
+  spec pinning = Choice.pin(repeat.letter, repeat.blocks)
   for at, was in bench.stacks {
+    invariant every i in 0..at { meaning.survives(bench.stacks[i], pinning, others[i], losses) }
+    invariant every loss in losses { meaning.is_real(loss, bench, pinning, after) }
+
     lost_pins = was.pins.filter(pin => repeat.holds(pin))
     if not lost_pins.is_empty() { losses.push(:pins(was, lost_pins)) }
     if was.is_built() and not others[at].is_built() { losses.push(:stack(others[at])) }

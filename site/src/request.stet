@@ -143,6 +143,31 @@ pub proof fn a_length_stays_in_its_sitting(outcome: Outcome, sitting: Int, lette
   }
 }
 
+// Even if she goes ahead anyway, no sitting is left without the stack that she repeated, or has it
+// in other blocks.
+pub proof fn every_sitting_has_the_repeat(outcome: Outcome, home: Bench, seen: Stack) {
+  require outcome.before.sittings.has(home) and home.stacks.has(seen)
+  require outcome.request == :repeat(seen.letter)
+
+  claim every bench in outcome.after.sittings {
+    any stack in bench.stacks {
+      stack.length == seen.length and stack.blocks == seen.blocks and stack.pins == seen.blocks
+    }
+  }
+}
+
+// Nor does a repeat add or remove a sitting, move a length or change a total.
+pub proof fn a_repeat_keeps_every_length_in_place(outcome: Outcome, sitting: Int, was: Stack) {
+  require outcome.request is :repeat(_)
+  require 0 <= sitting < outcome.before.sittings.size
+  require outcome.before.sittings[sitting].stacks.has(was)
+
+  claim outcome.after.sittings.size == outcome.before.sittings.size
+  claim any now in outcome.after.sittings[sitting].stacks {
+    now.letter == was.letter and now.length == was.length
+  }
+}
+
 // Goes ahead with a refused choice, and then takes the offer if there is one.
 pub fn insist(edit job: Job, refusal: Outcome, offer: Request? = none) -> Outcome {
   // What she was told is only true of the job that it was worked out for.
