@@ -102,7 +102,7 @@ one, and the rest keep their order, numbered from 1.
 - It has the same box, strikes and limit as the others, and no letter that another has. It's only empty
   if it's the only one.
 
-**Of making a choice or a move** ([request.stet](site/src/request.stet), in the terms of
+**Of making a choice, a move or a repeat** ([request.stet](site/src/request.stet), in the terms of
 [meaning.stet](site/src/meaning.stet)):
 
 - A refused choice changes nothing, in any sitting.
@@ -113,6 +113,9 @@ one, and the rest keep their order, numbered from 1.
 - A length leaves its sitting only if it's moved or removed, or the sheet is cleared. A moved length
   arrives with its letter, and with any pin that isn't listed as lost. Even if you go ahead anyway, the
   stacks and pins that were there are all kept.
+- After a repeat, even if you go ahead anyway, every sitting has that length in exactly the original's
+  blocks, all pinned. There are as many sittings as before, and each length has its sitting and its
+  total. In the original's sitting, and in any where the blocks were free, no other stack changes.
 - An accepted choice loses no length, standing stack, pin or strike, except one that it removes,
   resizes, unpins or puts back. An accepted offer's stack is built, though it may then be given other
   blocks.
@@ -178,6 +181,9 @@ and shows the examples.
   That's compared with trying every grouping, for six lengths on a small box with strikes and pins.
 - A move is refused only when no arrangement has room for the stack and its pins, and the sitting that's
   offered is the earliest whose free blocks make the length. Both are compared with trying every stack.
+- A repeat is refused only when a pin is in its way or no arrangement has room for it. That's compared
+  with trying every stack. Every sitting still has it after any offer in its refusal.
+- Which letters the repeats get, and that the page declines when there are too few.
 - A waiting length gets a reason and an offer, every offer works, and no free blocks come closer than
   the first length that's offered.
 - There's no way to make a length without a block that "It needs", and the blocks that a reason names
@@ -186,7 +192,8 @@ and shows the examples.
 - A well-formed list or box is accepted, with every comma that the rule allows. A mistake gets the right
   message, and a box's listing in the editor reads back as that box.
 - Each control makes the choice that it names, in the sitting that's shown.
-- Which sitting is shown, the number that a sitting is given, and what the page says has changed.
+- Which sitting is shown, the number that a sitting is given, what the page says has changed, and that
+  planning takes the earlier messages away.
 - All that the page draws, such as which figure goes where, and the words of a refusal or an offer.
 - Saving, opening an older sheet, Undo, two tabs at once, and keeping what's typed in the box's editor.
 - With its print styles, the page has each sitting's unit, sums, reasons and box, has no controls, and
@@ -216,6 +223,12 @@ by hand, in Chromium's PDF.
   neighbour. A reload shows sitting 1.
 - A refusal gives sittings the numbers that they have now, though going ahead may empty one. A refused
   move may offer the sitting that the length came from.
+- The page doesn't remember that a length is a repeat. So repeating a stack again adds it to each other
+  sitting again, and is refused while an earlier repeat has the blocks pinned. Remove that one first.
+- A repeat pins a stack in each sitting, so planning won't merge those sittings while the pins stay.
+- An offer that's taken with a refused repeat is your own choice, and moves or changes the one length
+  that it names. After going ahead, a length that waits is offered a new sitting as usual.
+- Planning leaves the message under a list that wasn't added, since that typing is still to be corrected.
 - A release from before there were sittings can't read a sheet that this one has saved.
 - An offer uses only the free blocks, though moving other stacks might allow a nearer length.
 - A sheet holds 26 lengths, a stack 10 blocks, and a box 200.
@@ -233,11 +246,12 @@ It's all in site/src, with each file's tests beside it.
 |-|-|
 | length, block_set, stack, bench, job | The values, and the rules that they keep. A bench is one sitting |
 | supply, sharing, shortage, budget | The search for one stack, and for several at once |
-| choice, moves, arrange, losses | What a choice or a move makes of one sitting |
+| choice, moves, repeats, arrange, losses | What a choice, a move or a repeat makes of one sitting |
 | request | Making it in all of them, or refusing it |
 | plan, grouping | Planning the sittings, and the search for them |
-| meaning | What each choice, move and plan has to do, which only the proofs use |
+| meaning | What each choice, move, repeat and plan has to do, which only the proofs use |
 | obstacles, offers, news, wording | What the page has to say |
+| messages | Showing it in toasts that can be taken away |
 | session, place | The state, the sitting that's shown, saving and Undo |
 | app, views/ | What's drawn, with each view's styles |
 
