@@ -92,7 +92,9 @@ pub fn move(tab: BrowserTab, letter: Str, to: Str) {
   tab.click("Move to {to}")
 }
 
-pub fn press_repeat(tab: BrowserTab, letter: Str) { tab.click("Repeat in every sitting: stack {letter}") }
+pub fn press_repeat(tab: BrowserTab, letter: Str) {
+  tab.click("Repeat in every sitting: stack {letter}")
+}
 
 // The sums of each sitting in turn. It leaves the last one shown.
 pub fn all_sums(tab: BrowserTab) -> List<List<Text>> {

@@ -57,7 +57,10 @@ fn with_repeat(bench: Bench, repeat: Stack) -> Effect {
   var losses = List<Loss>()
   spec pinning = Choice.pin(repeat.letter, repeat.blocks)
   for at, was in bench.stacks {
-    invariant every i in 0..at { meaning.survives(bench.stacks[i], pinning, others[i], losses) }
+    invariant every i in 0..at {
+      meaning.survives(bench.stacks[i], pinning, others[i], losses)
+    }
+
     invariant every loss in losses { meaning.is_real(loss, bench, pinning, after) }
 
     lost_pins = was.pins.filter(pin => repeat.holds(pin))
