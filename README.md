@@ -91,6 +91,15 @@ one, and the rest keep their order, numbered from 1.
 
 ### Proved
 
+Three things apply to all of these rules:
+
+- **Keeping a stack means that it's still built,** with its pinned blocks. Its other blocks may change,
+  so pin a stack once you've built it.
+- **The proofs don't say that the search finds anything.** That a stack, a plan or an offer is found
+  when there is one is only tested.
+- **They cover what's worked out, and not what's drawn.** That the page shows it rightly, and that each
+  control makes the choice that it names, is only tested.
+
 **Of every sitting that the page can hold,** including one that's loaded
 ([bench.stet](site/src/bench.stet), [block_set.stet](site/src/block_set.stet),
 [job.stet](site/src/job.stet)):
@@ -99,75 +108,83 @@ one, and the rest keep their order, numbered from 1.
 - No block is in its sums twice, and none there is struck out or missing from the box. That includes a
   waiting length's pins.
 - The box has from 1 to 200 blocks, and one of each size.
-- It has the same box, strikes and limit as the others, and no letter that another has. It's only empty
-  if it's the only one.
+- It has the same box, strikes and limit as the other sittings, and shares no letter with them. It's
+  only empty if it's the only one.
 
 **Of making a choice, a move or a repeat** ([request.stet](site/src/request.stet), in the terms of
 [meaning.stet](site/src/meaning.stet)):
 
-- A refused choice changes nothing, in any sitting.
-- An accepted choice of any kind leaves the lengths, pins, strikes, limit and box just as asked. An
-  added length may have to wait, and a struck block is never pinned.
+- An accepted choice leaves the lengths, pins, strikes, limit and box just as you asked, though an
+  added length may have to wait.
+- It keeps every length, built stack, pin and strike that you didn't ask to give up.
 - Strikes, the limit, the box and clearing reach every sitting, even through an offer. A sitting that a
   choice doesn't involve is exactly as it was. An emptied one goes, and the rest keep their order.
-- A length leaves its sitting only if it's moved or removed, or the sheet is cleared. A moved length
-  arrives with its letter, and with any pin that isn't listed as lost. Even if you go ahead anyway, the
-  stacks and pins that were there are all kept.
-- After a repeat, even if you go ahead anyway, every sitting has that length in exactly the original's
-  blocks, all pinned. There are as many sittings as before, and each length has its sitting and its
-  total. In the original's sitting, and in any where the blocks were free, no other stack changes.
-- An accepted choice loses no length, standing stack, pin or strike, except one that it removes,
-  resizes, unpins or puts back. An accepted offer's stack is built, though it may then be given other
-  blocks.
-- A refusal lists every stack and pin that going ahead would cost, or says that the sheet would be
-  cleared, and lists every strike that would be forgotten. It lists at least one loss, and none that
+- Planning aside, a length leaves its sitting only if you move it, remove it or clear the sheet.
+- A moved length keeps its letter, and every pin that a refusal didn't list as lost. The sitting that it
+  joins keeps its own stacks and pins, even if you go ahead anyway.
+- After a repeat, every sitting has that length in exactly the original's blocks, all pinned. No sitting
+  comes or goes, no length moves, and no total changes. That holds if you go ahead anyway, but an offer
+  that you take in the refusal may then move or change a length.
+- A repeat changes no other stack in the original's sitting, or in one where its blocks were free.
+
+**Of refusals** (the same files, and [losses.stet](site/src/losses.stet)):
+
+- A refused choice changes nothing, in any sitting.
+- A refusal lists every stack, pin and strike that going ahead would cost. If the sheet would be
+  cleared, it says that in place of the stacks and pins. It lists at least one loss, and none that
   wouldn't happen.
-- "Go ahead anyway" does what was asked, and costs just what was listed. An offer that's taken with it
-  changes only what that offer says, and is never one that undoes the refused strike, limit or pin.
-- Each new step in the page's history is given a job that one of those two routes or planning returned,
-  and only such a step, Undo or Redo writes to storage ([app.stet](site/src/app.stet)). This rests on
-  Stet's model of a page, which is experimental.
+- "Go ahead anyway" does what you asked, and costs just what was listed.
+- Taking an offer there costs nothing more, beyond what the offer itself gives up. No offer undoes the
+  strike, limit or pin that you asked for.
 
-**Of planning** ([plan.stet](site/src/plan.stet)), though not that it finds anything:
+**Of planning** ([plan.stet](site/src/plan.stet)):
 
-- It keeps every length with its letter and pins, and every standing stack is still built. The box, the
-  strikes and the limit don't change.
-- Built stacks with pins are together just if they were before, and their sittings keep their order.
-- Nothing changes unless fewer lengths then wait, or as many wait in fewer sittings, or those are both
-  the same and there are fewer blocks.
+- It keeps every length, letter, pin and built stack. The box, the strikes and the limit don't change.
+- Built stacks that have pins are never parted, or brought together from different sittings. Their
+  sittings keep their order.
+- Nothing changes unless the plan is better. Fewer waiting lengths count first, then fewer sittings,
+  and then fewer blocks.
 
-**Of advice** ([offers.stet](site/src/offers.stet), [obstacles.stet](site/src/obstacles.stet)), though
-not that there is any:
+**Of advice** ([offers.stet](site/src/offers.stet), [obstacles.stet](site/src/obstacles.stet)). In a
+refusal, it's about the sheet as going ahead would leave it.
 
 - Only an offer of another length changes the length. An offer to put blocks back or to allow more of
   them keeps the pins too.
-- An offer of another sitting is for that length, and never names the sitting that it's in.
-- A stack that's blamed is another one in its sitting, and holds the blocks that are named. A block
-  that's said to be struck out is.
+- An offer of another sitting is for that length, and never for the sitting where it waits.
+- Once an offer is accepted, its stack is built. For an offer of another sitting, that's only tested.
+- A stack that's blamed is another one in the same sitting, and holds the blocks that are named. A block
+  that's said to be struck out really is. That those blocks are in the way is only tested.
 
-**Of figures** ([length.stet](site/src/length.stet)):
+**Of figures** ([length.stet](site/src/length.stet), [block_set.stet](site/src/block_set.stet)):
 
-- A typed figure is read as exactly the number that its digits stand for. Any plain figure is accepted
-  if it's a whole number of millionths, above 0 and under 10000.
-- A list that's accepted gives all of its figures, in order. A box has just the rows that were typed,
-  and a series runs from its first figure to its last by its step.
-- No list or box is accepted if a comma in it could be a decimal mark: one that has a digit after it,
-  and nothing but digits before it in its figure.
+- If what you type is accepted, every figure in it is read exactly, and in order. That it's accepted
+  whenever it should be is only tested.
+- A box has just the rows that you typed, and a series runs from its first figure to its last by its
+  step.
+- A comma with a digit straight after it is refused when its figure has only digits before it, as in
+  "2,5" or ",5".
 - The figure that's written for a length stands for exactly that length, with or without the zeros that
   line it up.
 
+**Of saving** ([app.stet](site/src/app.stet)), which rests on Stet's experimental model of a page:
+
+- The page saves only when it makes a change by the rules above, or on Undo or Redo. That the change
+  starts from the sheet you see, and that what's saved is its result, is only tested.
+
 ### Checked as the page runs
 
-The search isn't proved. It only proposes blocks, and the bench's rules hold because its answer is
-**checked on every call**. An answer that broke one would stop that action with an error, and change
-nothing. Whether the stacks still stand is checked on every call too, and if one doesn't, the choice is
-refused. "Go ahead anyway" would stop with an error if the bench had changed since the refusal, or if
-its offer didn't work. The proofs say nothing of an action that stops, and that none does is only
-tested.
+The search isn't proved, and only proposes blocks and sittings. So these of the rules above hold because
+its answer is **checked on every call**:
 
-In the same way, these are checked on every call, and an action that broke one would stop: that the
-sittings share a box and no letter, that a move leaves standing the stacks that were there, and that a
-plan loses nothing and leaves pinned stacks where they were.
+- The rules of a sitting, apart from the box's own.
+- That a move keeps the stacks of the sitting that it joins.
+- That a plan loses nothing, and leaves pinned stacks where they were.
+- That an offer taken in a refusal costs nothing more, and that the sheet hasn't changed since the
+  refusal.
+
+If one of those checks failed, the action would stop with an error, and change nothing. That none ever
+does is only tested. Whether a choice leaves your stacks built is checked on every call too, and if it
+doesn't, the choice is refused.
 
 A saved sheet is checked as it's loaded. If it breaks a rule, the page says that it couldn't be read,
 and shows the examples.
@@ -176,7 +193,7 @@ and shows the examples.
 
 - The search finds an arrangement whenever there is one, and uses the fewest blocks, so a choice is
   refused, or a length waits, only when it has to. That's compared with trying every arrangement, on
-  small boxes.
+  small boxes. With a real box, this search and planning can both run out, as the limits below say.
 - A plan builds every length that can be made alone, in the fewest sittings and then the fewest blocks.
   That's compared with trying every grouping, for six lengths on a small box with strikes and pins.
 - A move is refused only when no arrangement has room for the stack and its pins, and the sitting that's
@@ -204,14 +221,15 @@ by hand, in Chromium's PDF.
 
 ## Limits, and what the brief left open
 
-- The search has a budget of steps, so that the page always answers. When the lengths need nearly all
-  that a box has, it can run out. The length is then marked "No stack found" and not "Can't be made".
-  On a crowded sheet, the stacks may also have more blocks than they need, or a possible choice be
-  refused. There's no "Search longer" button.
+- The search has a budget of steps, so that the page always answers. When the lengths compete for a
+  box's longer blocks, it can run out with as few as five of them. The length is then marked "No stack
+  found" and not "Can't be made", and "Plan the sittings" may still fit it in. On such a sheet, the stacks
+  may also have more blocks than they need, or a possible choice be refused. There's no "Search longer"
+  button.
 - Planning has a budget too, of a second or two on a desktop. A large job may be given a few more blocks
-  than it needs, which the page doesn't mention, and planning again may then save some. It may also be
-  given a sitting too many, and the page then says that fewer might do. A length whose search runs out
-  even alone goes on waiting, marked "No stack found".
+  than it needs, which the page doesn't mention, and planning again may then save some. Even six lengths
+  may be given a sitting too many, and the page then says that fewer might do. A length whose search
+  runs out even alone goes on waiting, marked "No stack found".
 - Blocks are listed at their nominal sizes. With measured ones, such as 1.00505, the page may be slow,
   or find no stack.
 - A box has one block of each size, so a pair of wear blocks can't be listed.
