@@ -83,6 +83,14 @@ test "the stacks, strikes, pins and limit outlast a reload" {
   expect tab.is_visible("Block 50, struck out") and tab.value("Blocks per stack") == "3"
 }
 
+test "whatever she does is saved in the one area that outlasts a crash" {
+  set_time_limit(3m)
+  tab = open_with("50")
+  tab.run_random_steps(30)
+  expect tab.stored_keys(:unsent).has("bench")
+  expect tab.stored_keys(:local) == [] and tab.stored_keys(:device) == []
+}
+
 test "a sheet that was saved before there were sittings opens as one" {
   saved = `{"box":{"unit":"millimetre","rows":[[1000000,2000000,4000000,8000000]]},`
     + `"struck":[8000000],"limit":2,"stacks":[`
