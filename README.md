@@ -8,7 +8,7 @@ It's written in Stet, whose pages are experimental, and has been tried only in C
 
     stet run --watch    # serves the page
     stet prove          # proves its claims
-    stet test           # runs its tests
+    stet test --scripts # runs its tests
     stet release        # writes the site to site/dist
 
 ## Using it
@@ -42,7 +42,8 @@ blocks come first. The other held or struck blocks of one way follow in one sent
 way needs", or "One way also needs" after an "It needs". A block goes there too if the page can't tell
 in time whether it's needed. A refusal uses the same words.
 
-The sheet is saved in the browser and can be printed. Ctrl+Z or ⌘Z undoes a choice.
+The sheet is saved in the browser and can be printed. A choice that's five seconds old outlasts a crash
+of the browser. Ctrl+Z or ⌘Z undoes a choice.
 
 ### Sittings
 
@@ -213,6 +214,8 @@ and shows the examples.
   planning takes the earlier messages away.
 - All that the page draws, such as which figure goes where, and the words of a refusal or an offer.
 - Saving, opening an older sheet, Undo, two tabs at once, and keeping what's typed in the box's editor.
+- A choice outlasts a crash. That's tried by killing Chromium five seconds later, and not by cutting the
+  power.
 - With its print styles, the page has each sitting's unit, sums, reasons and box, has no controls, and
   fits the width of A4. The Print button is tested as far as the call to the browser.
 
@@ -247,18 +250,23 @@ by hand, in Chromium's PDF.
 - An offer that's taken with a refused repeat is your own choice, and moves or changes the one length
   that it names. After going ahead, a length that waits is offered a new sitting as usual.
 - Planning leaves the message under a list that wasn't added, since that typing is still to be corrected.
-- A release from before there were sittings can't read a sheet that this one has saved.
+- A release from before saves outlasted a crash keeps its sheet in another place. This one opens that
+  sheet, but from your first choice on, the two go their own ways. So reload any tab that still has the
+  earlier release.
 - An offer uses only the free blocks, though moving other stacks might allow a nearer length.
 - A sheet holds 26 lengths, a stack 10 blocks, and a box 200.
 - A length is under 10000, with up to six decimal places. A point is always a decimal point, and never
   marks thousands, so "1.000,5" is the two lengths 1 and 5.
 - A struck size stays struck in a new box that has it, and is forgotten in one that doesn't. A box in
   the other unit clears the lengths and the strikes. The page asks before it loses any of them.
-- A crash of the browser may cost the latest choices, strikes included.
+- A crash may cost the choices of its last five seconds, strikes included. After one, the page may show
+  an older sheet for a moment as it opens, and a choice that's made in that moment is made on that sheet.
+  Nothing is saved if the browser's storage is full or blocked, and the page says so.
 
 ## The code
 
-It's all in site/src, with each file's tests beside it.
+It's all in site/src, with each file's tests beside it. The scripts in test/ drive the built page in
+Chromium, for what those tests can't do to a browser.
 
 | Files | What they have |
 |-|-|

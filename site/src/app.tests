@@ -1,5 +1,5 @@
 import test_tabs { BrowserTab, css, open_tab, role }
-import ./page_helpers { add, open_with, pins, reasons, strike, sums }
+import ./page_helpers { add, all_sums, open_with, pins, reasons, strike, sums }
 
 with test_tabs
 
@@ -106,11 +106,56 @@ test "a sheet that was saved before there were sittings opens as one" {
   expect sums(tab) == ["C: 1 + 2 = 3", "B waits: ? = 12", "A: 4 = 4"]
 }
 
+// Two sittings, a pin and a strike, as they were saved before saves outlasted a crash.
+fn open_earlier_sheet(length_of_a: Str = "3000000") -> BrowserTab {
+  shared = `"box":{"unit":"millimetre","rows":[[1000000,2000000,4000000,8000000]]},`
+    + `"struck":[8000000],"limit":2,`
+  saved = `{"stet_version":2,"sittings":[{`
+    + shared
+    + `"stacks":[{"letter":0,"length":`
+    + length_of_a
+    + `,"blocks":[1000000,2000000],"pins":[]}]},{`
+    + shared
+    + `"stacks":[{"letter":1,"length":6000000,"blocks":[2000000,4000000],"pins":[4000000]}]}]}`
+  tab = open_tab("/")
+  tab.store(:local, "bench", saved)
+  tab.reload()
+  tab
+}
+
+test "an earlier release's sheet opens as it was, and two tabs go on from it in step" {
+  set_time_limit(120s)
+  (tab, other) = (open_earlier_sheet(), open_tab("/"))
+  expect all_sums(tab) == [["A: 1 + 2 = 3"], ["B: 2 + 4 = 6"]] and pins(tab) == ["4"]
+  expect tab.is_visible("Block 8, struck out")
+  add(tab, "1")
+  add(other, "4")
+  tab.reload()
+  for it in [tab, other] {
+    expect all_sums(it) == [["A: 1 + 2 = 3", "D: 4 = 4"], ["B: 2 + 4 = 6", "C: 1 = 1"]]
+    expect pins(it) == ["4"] and it.is_visible("Block 8, struck out")
+  }
+}
+
+test "an earlier release's sheet that breaks a rule is never shown" {
+  tab = open_earlier_sheet(length_of_a: "3000001")
+  expect_unreadable(tab)
+  add(tab, "200")
+  expect tab.count(css(".alert")) == 0
+}
+
+test "an earlier release's sheet doesn't stand in for a newer one that can't be read" {
+  tab = open_earlier_sheet()
+  add(tab, "4")
+  tamper(tab, `"length":3000000`, `"length":3000001`)
+  expect_unreadable(tab)
+}
+
 // Changes the saved text, as a hand or another version of the page might.
 fn tamper(tab: BrowserTab, part: Str, replacement: Str) {
-  saved = tab.stored(:local, "bench") else panic("nothing was saved")
+  saved = tab.stored(:unsent, "bench") else panic("nothing was saved")
   expect saved.count(part) == 1
-  tab.store(:local, "bench", saved.replace(part, replacement))
+  tab.store(:unsent, "bench", saved.replace(part, replacement))
   tab.reload()
 }
 

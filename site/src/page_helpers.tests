@@ -33,7 +33,7 @@ pub fn open_with(lengths: Str) -> BrowserTab {
 // Opens the page as if this job had been saved.
 pub fn open_job(job: Job) -> BrowserTab {
   tab = open_tab("/")
-  tab.store(:local, "bench", json.encode(job))
+  tab.store(:unsent, "bench", json.encode(job))
   tab.reload()
   tab
 }

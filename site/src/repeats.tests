@@ -142,11 +142,11 @@ test "with a letter too few nothing changes, and just enough will do" with test_
   set_time_limit(3m)
   tab = open_in_three_sittings()
   add(tab, "0.1 ".repeat(21))
-  saved = tab.stored(:local, "bench")
+  saved = tab.stored(:unsent, "bench")
   press_repeat(tab, "D")
   expect messages(tab)[0]
     == "Stack D wasn’t repeated. The sheet holds 26 lengths, and has no room for 2 more."
-  expect tab.stored(:local, "bench") == saved and pins(tab) == []
+  expect tab.stored(:unsent, "bench") == saved and pins(tab) == []
   tab.click("Remove stack G")
   press_repeat(tab, "D")
   expect messages(tab)[0] == "Stack D was repeated as G in sitting 1 and Z in sitting 3."

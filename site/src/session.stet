@@ -24,9 +24,15 @@ fn example() -> Job {
   start
 }
 
-live saved = storage.slot("bench", example(), on.outside_change: forget_the_past())
-pub live job = @saved.value
-pub live is_unreadable = @saved.is_unreadable
+live saved = storage.slot("bench", example(), area: :unsent, on.outside_change: forget_the_past())
+
+// Earlier releases saved here. It isn't copied across as the page opens, since after a crash that
+// would overwrite the newer job that's about to come back.
+live inherited = storage.slot("bench", example(), on.outside_change: forget_the_past())
+live has_saved = @saved.found is not none or @saved.is_unreadable
+
+pub live job = if @has_saved { @saved.value } else { @inherited.value }
+pub live is_unreadable = if @has_saved { @saved.is_unreadable } else { @inherited.is_unreadable }
 
 pub live is_example =
   @job.sittings.size == 1 and @job.stacks().map(it => it.length) == example_lengths

@@ -73,7 +73,7 @@ test "saved sittings that share a letter, or not the limit, are never shown" {
     (`"letter":1`, `"letter":0`),
     (`"limit":2,"stacks":[{"letter":1`, `"limit":3,"stacks":[{"letter":1`),
   )
-  tab.store(:local, "bench", tab.stored(:local, "bench")?.replace(part, replacement))
+  tab.store(:unsent, "bench", tab.stored(:unsent, "bench")?.replace(part, replacement))
   tab.reload()
   expect tab.has_text(css(".alert"), "Your saved sheet couldn’t be read.")
 }
