@@ -230,3 +230,69 @@ test "a second repeat is a length of its own, and asks before it takes the first
   for _ in 0..2 { press_repeat(tab, "A") }
   expect tab.texts(css("dialog strong")) == ["In sitting 2, stack C (4) loses its pin on 4."]
 }
+
+// Sitting 2 has the repeat D, and sitting 3 came later.
+fn open_with_a_later_sitting() -> BrowserTab {
+  tab = open_with_c_repeated()
+  add(tab, "2.495")
+  tab.click("Plan the sittings")
+  tab
+}
+
+test "a later sitting gains a repeat, and one that has it gains nothing" with test_tabs {
+  set_time_limit(3m)
+  tab = open_with_a_later_sitting()
+  press_repeat(tab, "C")
+  expect tab.texts(css("dialog strong")) == []
+  expect messages(tab)[0]
+    == "Stack C was repeated as F in sitting 3. It’s already built as D in sitting 2."
+  expect all_sums(tab)[1..] == [
+    ["B: 1.005 + 1.370 = 2.375", "D: 5 + 20 = 25"],
+    ["E: 1.005 + 1.490 = 2.495", "F: 5 + 20 = 25"],
+  ]
+  expect pins(tab) == ["5", "20"]
+
+  switch_to(tab, 1)
+  saved = tab.stored(:unsent, "bench")
+  press_repeat(tab, "C")
+  expect messages(tab)[0] == "Every sitting already has stack C, so nothing has changed."
+  expect tab.stored(:unsent, "bench") == saved
+  tab.click("Undo")
+  switch_to(tab, 2)
+  expect sittings(tab) == ["Sitting 1 A C", "Sitting 2 B D", "Sitting 3 E"]
+  expect pins(tab) == ["5", "20"]
+}
+
+test "only the sittings that lack the stack need letters" with test_tabs {
+  set_time_limit(3m)
+  tab = open_with_a_later_sitting()
+  add(tab, "0.1 ".repeat(20))
+  press_repeat(tab, "C")
+  switch_to(tab, 3)
+  expect sums(tab) == ["E: 1.005 + 1.490 = 2.495", "Z: 5 + 20 = 25"]
+}
+
+test "a stack in the same blocks is pinned, and one in other blocks is left" with test_tabs {
+  set_time_limit(3m)
+  tab = open_in_two_sittings("2.125 2.375 25")
+  switch_to(tab, 2)
+  add(tab, "25")
+  switch_to(tab, 1)
+  press_repeat(tab, "C")
+  expect sittings(tab) == ["Sitting 1 A C", "Sitting 2 B D"] and pins(tab) == ["5", "20"]
+  expect messages(tab)[0]
+    == "Stack C is now pinned in every sitting. It’s already built as D in sitting 2."
+  switch_to(tab, 2)
+  expect sums(tab)[1] == "D: 5 + 20 = 25" and pins(tab) == ["5", "20"]
+  tab.click("Undo")
+  expect pins(tab) == []
+
+  press_block(tab, "7")
+  tab.click("Pin in stack D (25)")
+  switch_to(tab, 1)
+  expect pins(tab) == []
+  press_repeat(tab, "C")
+  switch_to(tab, 2)
+  expect sums(tab)[1..] == ["D: 7 + 8 + 10 = 25", "E: 5 + 20 = 25"]
+  expect pins(tab) == ["7", "5", "20"]
+}
