@@ -120,6 +120,13 @@ spec fn is_repeated(before: Job, letter: Letter, effects: [Effect]) -> Bool {
   }
 }
 
+// They're the same length in exactly the same blocks, in whatever order those are listed.
+pub spec fn is_alike(one: Stack, other: Stack) -> Bool {
+  one.length == other.length
+    and (every block in one.blocks { other.blocks.has(block) })
+    and every block in other.blocks { one.blocks.has(block) }
+}
+
 pub spec fn has_only_replaced(was: Bench, stack: Stack, effect: Effect) -> Bool {
   has_the_same_box(effect.bench, was)
     and effect.losses.size == 0

@@ -156,7 +156,35 @@ pub proof fn every_sitting_has_the_repeat(outcome: Outcome, home: Bench, seen: S
   }
 }
 
-// Nor does a repeat add or remove a sitting, move a length or change a total.
+// A sitting that has the stack already gains nothing and loses nothing, and no block in it moves.
+pub proof fn a_repeat_spares_a_sitting_that_has_it(
+  outcome: Outcome,
+  home: Bench,
+  seen: Stack,
+  at: Int,
+) {
+  require outcome.before.sittings.has(home) and home.stacks.has(seen)
+  require outcome.request == :repeat(seen.letter)
+  require 0 <= at < outcome.before.sittings.size
+  require any stack in outcome.before.sittings[at].stacks { meaning.is_alike(stack, seen) }
+
+  spec were = outcome.before.sittings[at].stacks
+  spec are = outcome.effects[at].bench.stacks
+  claim outcome.effects[at].losses.size == 0 and are.size == were.size
+  claim every i in 0..were.size {
+    are[i].letter == were[i].letter and are[i].blocks == were[i].blocks
+  }
+}
+
+// Repeating a stack again at once isn't refused, and changes nothing.
+pub proof fn a_second_repeat_changes_nothing(first: Outcome, second: Outcome) {
+  require first.request is :repeat(_)
+  require second.request == first.request and second.before == first.after
+
+  claim not second.is_refused() and second.after == second.before
+}
+
+// A repeat doesn't add or remove a sitting, move a length or change a total.
 pub proof fn a_repeat_keeps_every_length_in_place(outcome: Outcome, sitting: Int, was: Stack) {
   require outcome.request is :repeat(_)
   require 0 <= sitting < outcome.before.sittings.size
