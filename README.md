@@ -69,12 +69,14 @@ one, and the rest keep their order, numbered from 1.
   free blocks make it with its pins. Failing that it's "Build it in a new sitting", if it can be made
   alone. A refusal has this offer too, for a stack that would be lost. The reason and the other offers
   are about the length's own sitting.
-- **"Repeat in every sitting"** is on each built stack when there are several. It adds that length at
-  the end of each other sitting, in the very same blocks, and pins them all, in the original too. The
-  repeats take the first free letters, in the order of the sittings, and the page stays where it is and
-  names them. If too few letters are left, nothing changes, and it says why. A repeat is one step of
-  Undo, moves no length and changes no total. Afterwards they're ordinary lengths, and a sitting that's
-  made later gets none.
+- **"Repeat in every sitting"** is on each built stack when there are several. A sitting that already has
+  that length in exactly those blocks gains nothing, and its stack keeps its letter and place. Each other
+  sitting gains the length at its end, in the very same blocks, even if it has it in others. All of those
+  blocks are pinned, in the original too. The new repeats take the first free letters, in the order of
+  the sittings. The page stays where it is, and names them and the stacks that were already there. If
+  too few letters are left, or there's nothing to add or pin, nothing changes, and it says why. Otherwise
+  a repeat is one step of Undo, moves no length and changes no total. Afterwards they're ordinary
+  lengths, and a sitting that's made later gets none until you repeat the stack again.
 - **A repeat takes its blocks as a pin does.** Where they're free, no other stack changes. Otherwise that
   sitting is arranged around them, and if that would cost a stack or a pin in any sitting, the whole
   repeat is refused. Going ahead anyway makes it in every sitting. The refusal has the usual offers,
@@ -126,7 +128,10 @@ Three things apply to all of these rules:
 - After a repeat, every sitting has that length in exactly the original's blocks, all pinned. No sitting
   comes or goes, no length moves, and no total changes. That holds if you go ahead anyway, but an offer
   that you take in the refusal may then move or change a length.
-- A repeat changes no other stack in the original's sitting, or in one where its blocks were free.
+- A sitting that already has that stack, as the original's does, gains no length and loses nothing, and
+  only that stack's pins change. A repeat changes no other stack in a sitting where its blocks were free.
+- Repeating a stack again at once isn't refused, and changes nothing. If you took an offer in the first
+  one's refusal, that's only tested.
 
 **Of refusals** (the same files, and [losses.stet](site/src/losses.stet)):
 
@@ -201,7 +206,8 @@ and shows the examples.
   offered is the earliest whose free blocks make the length. Both are compared with trying every stack.
 - A repeat is refused only when a pin is in its way or no arrangement has room for it. That's compared
   with trying every stack. Every sitting still has it after any offer in its refusal.
-- Which letters the repeats get, and that the page declines when there are too few.
+- Which letters the repeats get, that the page declines when there are too few, and that it makes no
+  step of Undo when there's nothing to add or pin.
 - A waiting length gets a reason and an offer, every offer works, and no free blocks come closer than
   the first length that's offered.
 - There's no way to make a length without a block that "It needs", and the blocks that a reason names
@@ -244,8 +250,8 @@ by hand, in Chromium's PDF.
   neighbour. A reload shows sitting 1.
 - A refusal gives sittings the numbers that they have now, though going ahead may empty one. A refused
   move may offer the sitting that the length came from.
-- The page doesn't remember that a length is a repeat. So repeating a stack again adds it to each other
-  sitting again, and is refused while an earlier repeat has the blocks pinned. Remove that one first.
+- The page knows a repeat only by its length and blocks. So one that you've since rebuilt from other
+  blocks is an ordinary length, and its sitting gains another if you repeat the stack again.
 - A repeat pins a stack in each sitting, so planning won't merge those sittings while the pins stay.
 - An offer that's taken with a refused repeat is your own choice, and moves or changes the one length
   that it names. After going ahead, a length that waits is offered a new sitting as usual.

@@ -225,7 +225,8 @@ test "over several sittings, every move, plan and choice works, and each refusal
 
 fn has_in_every_sitting(job: Job, seen: Stack) -> Bool {
   job.sittings.all(bench => {
-    bench.stacks.any(it => it.blocks == seen.blocks and it.pins == seen.blocks)
+    blocks = seen.blocks.sorted()
+    bench.stacks.any(it => it.blocks.sorted() == blocks and it.pins.sorted() == blocks)
   })
 }
 
@@ -259,6 +260,8 @@ test "a repeat's refusal is exact, and whichever offer she takes, every sitting 
         var after = copy job
         _ = insist(edit after, outcome, some(offer))
         expect has_in_every_sitting(after, seen)
+        again = choose(edit after, :repeat(seen.letter))
+        expect not again.is_refused() and again.after == again.before
       }
     }
   }

@@ -102,21 +102,27 @@ pub spec fn loses_nothing(was: Stack, now: Stack) -> Bool {
     and (now.blocks.size > 0 or was.blocks.size == 0)
 }
 
-// A built stack is pinned whole, and each other sitting gains one that differs only in its letter.
+// A built stack is pinned whole wherever it stands already, which includes its own sitting. Each
+// other sitting gains one that differs only in its letter.
 spec fn is_repeated(before: Job, letter: Letter, effects: [Effect]) -> Bool {
   effects.size == before.sittings.size and any home in 0..effects.size {
     any seen in before.sittings[home].stacks {
-      pinned = Stack { letter, length: seen.length, blocks: seen.blocks, pins: seen.blocks }
       seen.letter == letter and seen.blocks.size > 0 and every at in 0..effects.size {
-        if at == home {
-          has_only_replaced(before.sittings[at], pinned, effects[at])
-        } else {
-          any other: Letter {
-            has_made_way(before.sittings[at], Stack { ..pinned, letter: other }, effects[at])
-          }
-        }
+        has_taken_the_repeat(before.sittings[at], seen, effects[at])
       }
     }
+  }
+}
+
+pub spec fn has_taken_the_repeat(was: Bench, seen: Stack, effect: Effect) -> Bool {
+  has_it = any stack in was.stacks { is_alike(stack, seen) }
+  if has_it { return has_only_pinned(was, seen, effect) }
+  any letter: Letter {
+    has_made_way(
+      was,
+      Stack { letter, length: seen.length, blocks: seen.blocks, pins: seen.blocks },
+      effect,
+    )
   }
 }
 
@@ -127,13 +133,19 @@ pub spec fn is_alike(one: Stack, other: Stack) -> Bool {
     and every block in other.blocks { one.blocks.has(block) }
 }
 
-pub spec fn has_only_replaced(was: Bench, stack: Stack, effect: Effect) -> Bool {
+pub spec fn is_pinned_whole(stack: Stack) -> Bool {
+  every block in stack.blocks { stack.pins.has(block) }
+}
+
+pub spec fn has_only_pinned(was: Bench, seen: Stack, effect: Effect) -> Bool {
   has_the_same_box(effect.bench, was)
     and effect.losses.size == 0
     and effect.bench.stacks.size == was.stacks.size
     and every i in 0..was.stacks.size {
+      stack = was.stacks[i]
+      is_to_pin = is_alike(stack, seen) and not is_pinned_whole(stack)
       effect.bench.stacks[i]
-        == if was.stacks[i].letter == stack.letter { stack } else { was.stacks[i] }
+        == if is_to_pin { Stack { ..stack, pins: stack.blocks } } else { stack }
     }
 }
 
@@ -218,7 +230,7 @@ pub spec fn is_in(sitting: Bench, letter: Letter) -> Bool {
   any stack in sitting.stacks { stack.letter == letter }
 }
 
-spec fn is_untouched(was: Bench, effect: Effect) -> Bool {
+pub spec fn is_untouched(was: Bench, effect: Effect) -> Bool {
   effect.bench == was and effect.losses.size == 0
 }
 

@@ -2,7 +2,7 @@
 import ./job { Job }
 import ./length { Length }
 import ./stack { Letter, Stack, letter_name }
-import ./wording { listed, repeats_in }
+import ./wording { already_built, listed, repeats_in }
 
 // The blocks that have joined a stack which was already on the sheet.
 pub fn new_blocks(before: Job, stack: Stack) -> List<Length> {
@@ -63,7 +63,10 @@ fn news_of(before: Job, stacks: [Stack], elsewhere: Int?) -> List<Text> {
 }
 
 pub fn news_of_repeat(before: Job, after: Job, letter: Letter) -> Text {
-  "Stack {letter_name(letter)} was repeated as {repeats_in(before, after)}."
+  added = repeats_in(before, after)
+  deed = if added.is_empty() { "is now pinned in every sitting" } else { "was repeated as {added}" }
+  sentence = "Stack {letter_name(letter)} {deed}."
+  if already_built(before, letter) is some(more) { "{sentence} {more}" } else { sentence }
 }
 
 pub fn news_of_plan(before: Job, after: Job, is_fewest: Bool) -> Text {

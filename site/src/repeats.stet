@@ -11,16 +11,27 @@ import ./stack { Letter, Stack, max_stacks }
 pub fn effects_of_repeat(job: Job, letter: Letter) -> List<Effect> {
   claim meaning.is_carried_out(job, :repeat(letter), result)
 
-  home = job.sitting_of(letter) else panic("no such stack")
-  original = job.sittings[home].stack(letter) else panic("no such stack")
+  original = job.stack(letter) else panic("no such stack")
   if not original.is_built() { panic("a waiting length has no blocks to repeat") }
   letters = free_letters(job)
   List.filled_by(job.sittings.size, at => {
-    bench = job.sittings[at]
-    if at == home { return with_original(bench, pinned_copy(original, letter)) }
-    next = letters.get(if at < home { at } else { at - 1 }) else panic("the sheet is full")
-    with_repeat(bench, pinned_copy(original, next))
+    effect_on(job.sittings[at], original, letters.get(letters_needed(job.sittings[..at], original)))
   })
+}
+
+fn effect_on(bench: Bench, original: Stack, next_letter: Letter?) -> Effect {
+  claim meaning.has_taken_the_repeat(bench, original, result)
+
+  if not lacks(bench, original) { return with_match_pinned(bench, original) }
+  with_repeat(bench, pinned_copy(original, next_letter else panic("the sheet is full")))
+}
+
+pub fn letters_needed(sittings: [Bench], original: Stack) -> Int {
+  sittings.count(bench => lacks(bench, original))
+}
+
+fn lacks(bench: Bench, original: Stack) -> Bool {
+  not bench.stacks.any(stack => stack.matches(original))
 }
 
 pub fn free_letters(job: Job) -> List<Letter> {
@@ -31,10 +42,15 @@ fn pinned_copy(stack: Stack, letter: Letter) -> Stack {
   Stack { letter, length: stack.length, blocks: stack.blocks, pins: stack.blocks }
 }
 
-fn with_original(bench: Bench, pinned: Stack) -> Effect {
-  claim meaning.has_only_replaced(bench, pinned, result)
+// Pins are listed in the order that she made them, so a stack that has them all is left alone.
+fn with_match_pinned(bench: Bench, original: Stack) -> Effect {
+  claim meaning.has_only_pinned(bench, original, result)
 
-  stacks = bench.stacks.map(stack => if stack.letter == pinned.letter { pinned } else { stack })
+  stacks = bench.stacks.map(stack => {
+    is_to_pin = stack.matches(original) and not stack.is_all_pinned()
+    if is_to_pin { Stack { ..stack, pins: stack.blocks } } else { stack }
+  })
+
   after = Bench.from_draft(Draft { ..bench.draft(), stacks }) else panic("a pin broke a rule")
   Effect { bench: after }
 }

@@ -24,10 +24,26 @@ test "the repeats take the first free letters, in the order of the sittings" {
     == ["A = 1, B = 3* + 4*", "C = 3* + 4*", "E = 2, D = 3* + 4*", "F waits, G = 3* + 4*"]
 }
 
+test "a sitting that has the stack takes no letter, and keeps it in its place" {
+  var job = job_of(small_box(), 2, ["1", "7 2", "7", "2"])
+  pin(edit job, 1, mms("4"))
+  expect not repeat(edit job, 3).is_refused()
+  expect sketch(job)
+    == ["A = 1, F = 3* + 4*", "B = 3* + 4*, C = 2", "D = 3* + 4*", "E = 2, G = 3* + 4*"]
+}
+
+test "there's nothing to repeat if she has pinned it everywhere, in whatever order" {
+  var job = job_of(small_box(), 2, ["7", "7"])
+  pin(edit job, 0, mms("4 3"))
+  pin(edit job, 1, mms(each("3 4", "4 3")))
+  before = copy job
+  expect not repeat(edit job, 0).is_refused() and job == before
+}
+
 test "a stack gives up its block for a repeat, if it can do without it" {
-  var job = job_of(small_box(), 2, ["3", "3"])
-  expect not repeat(edit job, 0).is_refused()
-  expect sketch(job) == ["A = 3*", "B = 1 + 2, C = 3*"]
+  var job = job_of(small_box(), 2, ["3", "5"])
+  expect sketch(job)[1] == "B = 2 + 3" and not repeat(edit job, 0).is_refused()
+  expect sketch(job) == ["A = 3*", "B = 1 + 4, C = 3*"]
 }
 
 test "a repeat that would cost a stack or a pin in one sitting is made in none, or in all" {
@@ -41,7 +57,7 @@ test "a repeat that would cost a stack or a pin in one sitting is made in none, 
 }
 
 test "a repeat is refused only if a pin is in its way, or no arrangement has room for it" {
-  var rng = random.new(3), refused = 0, rearranged = 0
+  var rng = random.new(3), refused = 0, rearranged = 0, spared = 0
   box = box_of("0.5 1 1.5 2 2.5 3 4 5")
   for _ in 0..300 {
     lengths = List.filled_by(4, _ => length.show(Length((1 + rng.below(14)) * 500_000)))
@@ -53,13 +69,18 @@ test "a repeat is refused only if a pin is in its way, or no arrangement has roo
     (blocks, there) = (job.sittings[0].stacks[0].blocks, job.sittings[1])
     left = box.blocks().filter(block => not blocks.has(block))
     standing = there.stacks.filter(stack => stack.is_built())
-    is_possible = fewest_by_trial(standing, left, there.limit) is not none
+    has_it = standing.any(stack => stack.blocks == blocks)
+    is_possible = has_it or fewest_by_trial(standing, left, there.limit) is not none
     expect repeat(edit job, 0).is_refused() == not is_possible
     if not is_possible { refused += 1 }
-    if job.sittings[1].stacks[..3] != there.stacks { rearranged += 1 }
+    if has_it {
+      spared += 1
+    } else if job.sittings[1].stacks[..3] != there.stacks {
+      rearranged += 1
+    }
   }
 
-  expect 60 < refused < 240 and rearranged > 30
+  expect 60 < refused < 240 and rearranged > 30 and spared > 10
 }
 
 // Adds the lengths, of which B has to wait, and takes its offer.
@@ -171,7 +192,7 @@ test "only a built stack can be repeated, and only with several sittings" with t
 }
 
 test "a stack is repeated by the keyboard, which keeps its focus" with test_tabs {
-  tab = open_job(job_of(small_box(), 2, ["3", "3"]))
+  tab = open_job(job_of(small_box(), 2, ["3", "5"]))
   tab.focus("Change the length of stack A (3)")
   for key in ["tab", "enter"] { tab.press(key) }
   expect messages(tab)
@@ -213,22 +234,29 @@ test "a repeat that would cost a stack is refused, and she can go ahead with it"
 
 test "a refused repeat can offer a sitting that has it, in the same step" with test_tabs {
   set_time_limit(120s)
-  tab = open_job(job_of(small_box(), 2, ["4", "4 1"]))
+  tab = open_job(job_of(small_box(), 2, ["4", "5 2"]))
   press_repeat(tab, "A")
   tab.click("Build it in sitting 1")
   expect messages(tab)
     == ["Stack A was repeated as D in sitting 2. Stack B was moved to sitting 1, and rearranged."]
-  expect all_sums(tab) == [["A: 4 = 4", "B: 1 + 3 = 4"], ["C: 1 = 1", "D: 4 = 4"]]
+  expect all_sums(tab) == [["A: 4 = 4", "B: 2 + 3 = 5"], ["C: 2 = 2", "D: 4 = 4"]]
   tab.click("Undo")
   expect sittings(tab) == ["Sitting 1 A", "Sitting 2 B C"] and tab.is_disabled("Undo")
 }
 
-test "a second repeat is a length of its own, and asks before it takes the first's pins"
+test "a repeat asks before it takes another stack's pins, and names those that it finds in place"
     with test_tabs {
   set_time_limit(120s)
-  tab = open_job(job_of(small_box(), 2, ["4", "2"]))
-  for _ in 0..2 { press_repeat(tab, "A") }
-  expect tab.texts(css("dialog strong")) == ["In sitting 2, stack C (4) loses its pin on 4."]
+  var job = job_of(small_box(), 2, ["4", "4", "5"])
+  pin(edit job, 2, mms("4"))
+  tab = open_job(job)
+  press_repeat(tab, "A")
+  expect tab.texts(css("dialog :is(h2 + p, strong)")) == [
+    "It would be repeated as D in sitting 3. It’s already built as B in sitting 2.",
+    "In sitting 3, stack C (5) loses its pin on 4.",
+  ]
+  tab.click("Leave it as it was")
+  expect messages(tab) == [] and pins(tab) == []
 }
 
 // Sitting 2 has the repeat D, and sitting 3 came later.

@@ -149,11 +149,25 @@ pub proof fn every_sitting_has_the_repeat(outcome: Outcome, home: Bench, seen: S
   require outcome.before.sittings.has(home) and home.stacks.has(seen)
   require outcome.request == :repeat(seen.letter)
 
-  claim every bench in outcome.after.sittings {
-    any stack in bench.stacks {
-      stack.length == seen.length and stack.blocks == seen.blocks and stack.pins == seen.blocks
-    }
+  claim every bench in outcome.after.sittings { has_it_pinned(bench, seen) }
+
+  prove every at in 0..outcome.effects.size { has_it_pinned(outcome.effects[at].bench, seen) } by {
+    a_sitting_has_the_repeat(outcome, home, seen, at)
   }
+}
+
+spec fn has_it_pinned(bench: Bench, seen: Stack) -> Bool {
+  any stack in bench.stacks {
+    meaning.is_alike(stack, seen) and meaning.is_pinned_whole(stack)
+  }
+}
+
+proof fn a_sitting_has_the_repeat(outcome: Outcome, home: Bench, seen: Stack, at: Int) {
+  require outcome.before.sittings.has(home) and home.stacks.has(seen)
+  require outcome.request == :repeat(seen.letter) and 0 <= at < outcome.effects.size
+  claim has_it_pinned(outcome.effects[at].bench, seen)
+
+  prove meaning.has_taken_the_repeat(outcome.before.sittings[at], seen, outcome.effects[at])
 }
 
 // A sitting that has the stack already gains nothing and loses nothing, and no block in it moves.
@@ -182,6 +196,38 @@ pub proof fn a_second_repeat_changes_nothing(first: Outcome, second: Outcome) {
   require second.request == first.request and second.before == first.after
 
   claim not second.is_refused() and second.after == second.before
+
+  prove every at in 0..second.effects.size {
+    meaning.is_untouched(second.before.sittings[at], second.effects[at])
+  } by {
+    a_second_repeat_leaves_a_sitting(first, second, at)
+  }
+}
+
+proof fn a_second_repeat_leaves_a_sitting(first: Outcome, second: Outcome, at: Int) {
+  require first.request is :repeat(_) and 0 <= at < second.effects.size
+  require second.request == first.request and second.before == first.after
+  claim meaning.is_untouched(second.before.sittings[at], second.effects[at])
+
+  :repeat(letter) = first.request else return
+  home = first.before.sitting_of(letter) else return
+  seen = first.before.sittings[home].stack(letter) else return
+  every_sitting_has_the_repeat(first, first.before.sittings[home], seen)
+  a_repeat_keeps_every_length_in_place(first, home, seen)
+
+  // The original still has the same blocks, so the second repeat finds the first one's stacks.
+  a_repeat_spares_a_sitting_that_has_it(first, first.before.sittings[home], seen, home)
+  prove second.before.sittings[home] == first.effects[home].bench
+  seen_again = second.before.sittings[home].stack(letter) else return
+  prove meaning.is_alike(seen_again, seen) and seen_again.blocks.size > 0
+
+  // No block is in a sitting twice, so only one of its stacks has those.
+  bench = second.before.sittings[at]
+  prove meaning.has_taken_the_repeat(bench, seen_again, second.effects[at])
+  prove has_it_pinned(bench, seen_again)
+  prove every stack in bench.stacks {
+    not meaning.is_alike(stack, seen_again) or meaning.is_pinned_whole(stack)
+  }
 }
 
 // A repeat doesn't add or remove a sitting, move a length or change a total.
@@ -194,6 +240,9 @@ pub proof fn a_repeat_keeps_every_length_in_place(outcome: Outcome, sitting: Int
   claim any now in outcome.after.sittings[sitting].stacks {
     now.letter == was.letter and now.length == was.length
   }
+
+  prove every at in 0..outcome.effects.size { outcome.effects[at].bench.stacks.size > 0 }
+  prove outcome.after.sittings == outcome.effects.map(effect => effect.bench)
 }
 
 // Goes ahead with a refused choice, and then takes the offer if there is one.

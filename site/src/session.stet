@@ -10,10 +10,10 @@ import ./length { Length }
 import ./messages
 import ./place { Place }
 import ./plan { plan }
-import ./repeats { free_letters }
+import ./repeats { free_letters, letters_needed }
 import ./request { Outcome, Request, choose, insist }
 import ./stack { Letter }
-import ./wording { no_room_to_repeat }
+import ./wording { no_room_to_repeat, nothing_to_repeat }
 
 // The last two lengths both need the 1.005 block, so a first visit shows one of them waiting.
 const example_lengths: List<Length> = [7_700_000, 25_000_000, 41_125_000, 2_125_000, 2_375_000]
@@ -64,9 +64,11 @@ pub fn ask(request: Request) {
 }
 
 pub fn repeat(letter: Letter) {
-  needed = @job.sittings.size - 1
-  if free_letters(@job).size < needed { return messages.say(no_room_to_repeat(letter, needed)) }
+  before = copy @job
+  needed = letters_needed(before.sittings, before.stack(letter) else panic("no such stack"))
+  if free_letters(before).size < needed { return messages.say(no_room_to_repeat(letter, needed)) }
   ask(:repeat(letter))
+  if @refusal is none and @job == before { messages.say(nothing_to_repeat(letter)) }
 }
 
 pub fn plan_the_sittings() {

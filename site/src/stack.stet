@@ -26,6 +26,15 @@ pub fn Stack.title(self) -> Text { "{@name()} ({show(@length)})" }
 
 pub fn Stack.is_built(self) -> Bool { not @blocks.is_empty() }
 
+pub fn Stack.is_all_pinned(self) -> Bool { @blocks.all(block => @pins.has(block)) }
+
+// Whether they're the same length, in exactly the same blocks.
+pub fn Stack.matches(self, other: Stack) -> Bool {
+  @length == other.length
+    and @blocks.all(block => other.blocks.has(block))
+    and other.blocks.all(block => @blocks.has(block))
+}
+
 // The blocks that are written in its sum. A waiting length has only its pinned ones.
 pub fn Stack.figures(self) -> List<Length> {
   if @is_built() { @blocks } else { @pins.sorted() }

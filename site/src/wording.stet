@@ -103,11 +103,26 @@ pub fn no_room_to_repeat(letter: Letter, needed: Int) -> Text {
   "{not_repeated(letter)}. The sheet holds {max_stacks} lengths, and has no room for {needed} more."
 }
 
+pub fn nothing_to_repeat(letter: Letter) -> Text {
+  "Every sitting already has stack {letter_name(letter)}, so nothing has changed."
+}
+
 // The lengths that a repeat adds, as in "E in sitting 1 and F in sitting 3".
 pub fn repeats_in(before: Job, after: Job) -> Text {
+  places_of(after, stack => before.stack(stack.letter) is none)
+}
+
+// A sentence about the stacks that a repeat finds in place, if there are any.
+pub fn already_built(job: Job, letter: Letter) -> Text? {
+  original = job.stack(letter) else panic("no such stack")
+  places = places_of(job, stack => stack.letter != letter and stack.matches(original))
+  if places.is_empty() { none } else { "It’s already built as {places}." }
+}
+
+fn places_of(job: Job, is_wanted: fn(Stack) -> Bool) -> Text {
   var places = List<Text>()
-  for at, bench in after.sittings {
-    for stack in bench.stacks.filter(stack => before.stack(stack.letter) is none) {
+  for at, bench in job.sittings {
+    for stack in bench.stacks.filter(is_wanted) {
       places.push("{stack.name()} in sitting {at + 1}")
     }
   }

@@ -69,7 +69,7 @@ view Sum(stack: Stack) {
 }
 
 view Heading(stack: Stack) {
-  live is_all_pinned = stack.blocks.all(block => stack.pins.has(block))
+  live is_all_pinned = stack.is_all_pinned()
 
   <header>
     <Tag letter={stack.letter}/>

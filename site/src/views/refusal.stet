@@ -6,7 +6,7 @@ import ../obstacles { diagnose }
 import ../request { Outcome }
 import ../session
 import ../stack { Stack }
-import ../wording { forgotten_strikes, listed, refusal_title, repeats_in, stack_in }
+import ../wording { already_built, forgotten_strikes, listed, refusal_title, repeats_in, stack_in }
 import ./advice { Advice }
 
 pub view RefusalDialog(refusal: Outcome) {
@@ -18,8 +18,11 @@ pub view RefusalDialog(refusal: Outcome) {
     on.close={session.dismiss_refusal()}
   >
     <h2 id="refusal-title">{refusal_title(refusal.request)}</h2>
-    if refusal.request is :repeat(_) {
-      <p>"It would be repeated as {repeats_in(refusal.before, refusal.after)}."</p>
+    if refusal.request is :repeat(letter) {
+      <p>
+        "It would be repeated as {repeats_in(refusal.before, refusal.after)}."
+        if already_built(refusal.before, letter) is some(more) { " {more}" }
+      </p>
     }
     <p>
       "Your stacks and pins are as they were. If you go ahead"
