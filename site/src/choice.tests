@@ -2,7 +2,7 @@ import random
 import sim
 import tasks
 import ./block_set { Standard }
-import ./helpers { bench_of, box_of, fewest_by_trial, is_accepted, mm, mms }
+import ./helpers { bench_of, box_of, fewest_by_trial, is_accepted, long_metric_box, mm, mms }
 
 fn blocks_of(bench: Bench) -> List<List<Length>> { bench.stacks.map(stack => stack.blocks) }
 
@@ -105,4 +105,15 @@ test "on a crowded bench, nothing moves for a choice that the stacks already mee
     expect is_accepted(edit bench, :pin(stack.letter, stack.blocks))
     expect blocks_of(bench) == before
   }
+}
+
+test "on a crowded bench, a length is built if the free blocks make it" {
+  set_time_limit(120s)
+  var bench = Bench(long_metric_box(), 8)
+  for block in mms("1.07 1.15 1.36") { expect is_accepted(edit bench, :strike(block)) }
+  lengths = "87.72 102.03 106.23 87.69 89.17 51.47 94.3 86.29 113.28 107.14 83.8 62.97 15.55 "
+    + "28.9 8.13 17.94 63.59 101.99 29.23 20.74 50.99 1.52 89.59 40.59 35.69 85.46"
+  expect is_accepted(edit bench, :add(mms(lengths)))
+  built = bench.stacks.filter(stack => stack.is_built()).map(stack => stack.name())
+  expect built.join("") == "ABCDEFGMOPV"
 }

@@ -1,6 +1,6 @@
 // Short ways to write lengths and boxes in tests.
 import ./bench { Bench, Limit }
-import ./block_set { BlockSet }
+import ./block_set { BlockSet, Standard }
 import ./choice { Choice, carried_out }
 import ./job { Job }
 import ./length { Length, show }
@@ -17,6 +17,14 @@ pub fn mms(text: Str) -> List<Length> {
 
 pub fn box_of(text: Str) -> BlockSet {
   block_set.parse(text, :millimetre) catch _ { panic("not a box") }
+}
+
+pub fn box_with(standard: Standard, rows: Str) -> BlockSet {
+  block_set.parse("{standard.contents().listing()}\n{rows}", standard.unit) catch _ { panic("not a box") }
+}
+
+pub fn long_metric_box() -> BlockSet {
+  box_with(:metric_87, "0.991 to 0.999 by 0.001\n125 150 175 200 250 300 400 500")
 }
 
 // Generated tests draw their blocks from these, which are few enough to try every stack.
