@@ -32,7 +32,8 @@ change one, or list a box's sizes.
 
 A length that can't be made waits on the sheet. The page says what's in its way, and offers the
 nearest shorter and longer lengths that the free blocks make, leaving out any that its sitting already
-has. It's built as soon as there's room. A choice that would cost a stack, a pin or a strike is refused,
+has. It's built as soon as there's room. With nominal sizes, no choice leaves a length waiting that its
+pins and its sitting's free blocks make within the limit, however crowded the sheet. A choice that would cost a stack, a pin or a strike is refused,
 and you can then leave it, take an offer, or go ahead anyway.
 
 **"It needs"** is said of a held or struck block only when every way to make the length uses it. A way
@@ -199,7 +200,9 @@ and shows the examples.
 
 - The search finds an arrangement whenever there is one, and uses the fewest blocks, so a choice is
   refused, or a length waits, only when it has to. That's compared with trying every arrangement, on
-  small boxes. With a real box, this search and planning can both run out, as the limits below say.
+  small boxes. With a real box, rearranging and planning can both run out, as the limits below say.
+- No choice, move, repeat or plan leaves a length waiting that the free blocks make. That's compared with
+  a search that has no budget, on crowded sheets from a metric box of 104 and an inch box of 157.
 - A plan builds every length that can be made alone, in the fewest sittings and then the fewest blocks.
   That's compared with trying every grouping, for six lengths on a small box with strikes and pins.
 - A move is refused only when no arrangement has room for the stack and its pins, and the sitting that's
@@ -230,17 +233,22 @@ by hand, in Chromium's PDF.
 
 ## Limits, and what the brief left open
 
-- The search has a budget of steps, so that the page always answers. When the lengths compete for a
-  box's longer blocks, it can run out with as few as five of them. The length is then marked "No stack
-  found" and not "Can't be made", and "Plan the sittings" may still fit it in. On such a sheet, the stacks
-  may also have more blocks than they need, or a possible choice be refused. There's no "Search longer"
-  button.
+- The search for ways to rearrange the stacks has a budget of steps, so that the page always answers.
+  When the lengths compete for a box's longer blocks, it can run out with as few as five of them. A length
+  that the free blocks don't make is then marked "No stack found" and not "Can't be made", and "Plan the
+  sittings" may still fit it in. On such a sheet, the stacks may also have more blocks than they need, or
+  a possible choice be refused. There's no "Search longer" button.
 - Planning has a budget too, of a second or two on a desktop. A large job may be given a few more blocks
   than it needs, which the page doesn't mention, and planning again may then save some. Even six lengths
-  may be given a sitting too many, and the page then says that fewer might do. A length whose search
-  runs out even alone goes on waiting, marked "No stack found".
-- Blocks are listed at their nominal sizes. With measured ones, such as 1.00505, the page may be slow,
-  or find no stack.
+  may be given a sitting too many, and the page then says that fewer might do.
+- Blocks are listed at their nominal sizes. With measured ones, such as 1.00505, the page may be slow, or
+  find no stack though the free blocks make one, even after planning. A size counts as measured if it has
+  over five significant figures, unless they end in 25 or 75, as a sixty-fourth's do. A box of many
+  irregular sizes, in no series, may have the same trouble. The search of the free blocks has over three
+  times the steps that it needed to find a stack in any nominal box that was tried.
+- An earlier release may have left a length waiting that the free blocks make. Its sheet opens as it was,
+  and that length is built at the next choice that involves its sitting. A repeat doesn't count unless it
+  has to rearrange that sitting.
 - A box has one block of each size, so a pair of wear blocks can't be listed.
 - When lengths compete, a stack that's standing comes first, and then the one that was typed first. A
   length that's moved goes after those that are already there.

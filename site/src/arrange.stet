@@ -1,7 +1,6 @@
 // Rearranges the stacks after a choice. This only proposes them, and Bench.from_draft decides.
 import ./bench { Draft }
 import ./budget { Budget, OutOfTime }
-import ./length { Length }
 import ./sharing
 import ./stack { Letter, Stack }
 import ./supply { Supply }
@@ -33,6 +32,23 @@ pub fn arranged(take draft: Draft, steps: Int = steps_to_fit) -> List<Stack> {
   shorten_each(edit draft)
   if economize(edit draft, built(draft), steps_to_economize) { shorten_each(edit draft) }
   retry_undecided(edit draft, min(steps, steps_for_one))
+  filled_in(draft, first: broken)
+}
+
+// Builds each waiting length that the free blocks make, and moves no stack. A search that also
+// rearranges the others can run out before it tries that. This frees nothing, so one pass will do.
+pub fn filled_in(take draft: Draft, first: [Letter] = []) -> List<Stack> {
+  waiting = draft.stacks.filter(stack => not stack.is_built())
+  for stack in waiting.sorted_by(it => not first.has(it.letter)) {
+    group = [Stack { ..stack, is_undecided: false }]
+    free = supply_for(draft, group)
+    var budget = free.ample_budget(steps_if_measured: steps_for_one)
+
+    // If that runs out, the sizes are irregular, and trying the rest could take minutes.
+    fitted = sharing.fit(group, free, draft.limit, edit budget) catch OutOfTime(_) { break }
+    if fitted is some([made]) { draft.put(made) }
+  }
+
   draft.stacks
 }
 

@@ -1,6 +1,7 @@
 import ./bench { Bench, Limit }
 import ./block_set { BlockSet, Standard }
 import ./helpers { box_of, mms }
+import ./length { Length }
 
 fn draft_of(box: BlockSet, limit: Limit, text: Str) -> Draft {
   lengths = mms(text)
@@ -48,8 +49,22 @@ test "a stack is rebuilt to save a block, but not for an equal one" {
 }
 
 test "a length is undecided, and not impossible, if the search runs out of time" {
-  draft = draft_of(box_of("1 2 3"), 2, "5")
-  expect arranged(draft, steps: 1).map(it => (it.is_built(), it.is_undecided)) == [(false, true)]
+  var draft = draft_of(box_of("1 2 3 4"), 2, "5 1")
+  draft.stacks[0].blocks = mms("1 4")
   undecided = Draft { ..draft, stacks: arranged(draft, steps: 1) }
-  expect arranged(undecided).map(it => (it.is_built(), it.is_undecided)) == [(true, false)]
+  expect states_of(undecided.stacks) == [(true, false), (false, true)]
+  expect states_of(arranged(undecided)) == [(true, false), (true, false)]
+}
+
+fn states_of(stacks: [Stack]) -> List<(Bool, Bool)> {
+  stacks.map(it => (it.is_built(), it.is_undecided))
+}
+
+test "if the search runs out, the free blocks go first to a stack that was standing" {
+  var draft = draft_of(box_of("1 4 5 9"), 2, "1 5 9")
+  draft.stacks[1].blocks = mms("5")
+  draft.struck = mms("5")
+  stacks = arranged(draft, steps: 1)
+  expect stacks.map(stack => stack.blocks) == [[], mms("1 4"), mms("9")]
+  expect states_of(stacks) == [(false, true), (true, false), (true, false)]
 }

@@ -1,5 +1,5 @@
 // What the technician can ask for, and what that makes of one sitting.
-import ./arrange { arranged }
+import ./arrange { arranged, filled_in }
 import ./bench { Bench, Draft, Limit }
 import ./block_set { BlockSet }
 import ./length { Length }
@@ -29,8 +29,9 @@ pub fn carried_out(bench: Bench, choice: Choice, taken: [Letter] = []) -> Bench 
   claim is_as_asked(bench, choice, result.draft())
 
   draft = amended(bench, choice, taken)
-  if only_restricts(bench, choice) and Bench.from_draft(draft) is some(unmoved) { return unmoved }
-  stacks = with_blocks_from(arranged(draft), draft.stacks)
+  is_met = only_restricts(bench, choice) and Bench.from_draft(draft) is not none
+  found = if is_met { filled_in(draft) } else { arranged(draft) }
+  stacks = with_blocks_from(found, draft.stacks)
   Bench.from_draft(Draft { ..draft, stacks }) else panic("the search broke a rule")
 }
 

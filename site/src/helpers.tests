@@ -20,7 +20,9 @@ pub fn box_of(text: Str) -> BlockSet {
 }
 
 pub fn box_with(standard: Standard, rows: Str) -> BlockSet {
-  block_set.parse("{standard.contents().listing()}\n{rows}", standard.unit) catch _ { panic("not a box") }
+  block_set.parse("{standard.contents().listing()}\n{rows}", standard.unit) catch _ {
+    panic("not a box")
+  }
 }
 
 pub fn long_metric_box() -> BlockSet {

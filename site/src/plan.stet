@@ -10,7 +10,8 @@ import ./supply { Supply }
 
 const steps_to_plan = 24_000_000
 
-// The waiting lengths share these steps, though each gets at least as many as an offer does.
+// With measured sizes, or once an ample budget has run out, the waiting lengths share these steps,
+// though each gets at least as many as an offer does.
 const steps_to_make_alone = 4_000_000
 const steps_for_one = 1_000_000
 const steps_to_shorten = 100_000
@@ -79,16 +80,14 @@ fn proposal(job: Job, steps: Int) -> (List<List<Stack>>, Bool) {
   supply = Supply(first.box.blocks()).without(first.struck)
   share = max(steps_to_make_alone / max(1, cost(job).0), steps_for_one)
   var problem = Problem { supply, limit: first.limit, fixed: [], loose: [] }
-  var start = List<Group>(), idle = List<Stack>()
+  var start = List<Group>(), idle = List<Stack>(), has_run_out = false
   for bench in job.sittings {
     var own = List<Stack>()
     for stack in bench.stacks {
-      alone = made_alone(
-        stack,
-        supply,
-        first.limit,
-        if stack.is_built() { steps_to_shorten } else { share },
-      )
+      var budget = if has_run_out { Budget(share) } else { supply.ample_budget(share) }
+      if stack.is_built() { budget = Budget(steps_to_shorten) }
+      alone = made_alone(stack, supply, first.limit, edit budget)
+      if alone.is_undecided { has_run_out = true }
       if not alone.is_built() and stack.pins.is_empty() {
         idle.push(alone)
         continue
@@ -113,8 +112,7 @@ fn proposal(job: Job, steps: Int) -> (List<List<Stack>>, Bool) {
 }
 
 // The stack in the fewest blocks, with the box to itself. It's left waiting if it can't be made.
-fn made_alone(stack: Stack, supply: Supply, limit: Int, steps: Int) -> Stack {
-  var budget = Budget(steps)
+fn made_alone(stack: Stack, supply: Supply, limit: Int, edit budget: Budget) -> Stack {
   (rest, room) = (stack.length - stack.pins.sum(), limit - stack.pins.size)
   found = supply.without(stack.pins).make(rest, room, edit budget) catch OutOfTime(_) {
     return Stack { ..stack, is_undecided: not stack.is_built() }

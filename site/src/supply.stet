@@ -13,6 +13,18 @@ pub fn grain_of(size: Length) -> Int {
   if size % (grain * 5) == 0 { grain * 5 } else { grain }
 }
 
+// A measured size, such as 1.00505, has over five significant figures. A nominal one only has that
+// many if it was got by halving, as 0.109375 and 0.100025 were.
+fn is_nominal(size: Length) -> Bool {
+  var figures: Int = size
+  while figures % 10 == 0 { figures /= 10 }
+  figures < 100_000 or figures % 25 == 0
+}
+
+// Nominal sizes come in even series, so they have few different part sums. In trials at ten blocks,
+// finding a stack took under 200,000 steps in a standard box, and under 6 million in any other.
+const steps_for_nominal_sizes = 20_000_000
+
 // The blocks that a stack may draw on.
 pub type Supply { finest_first: List<Block>, shortest_first: List<Length> }
 
@@ -31,6 +43,11 @@ pub fn Supply.without(self, sizes: [Length]) -> Supply {
 }
 
 pub fn Supply.sizes(self) -> [Length] { @shortest_first }
+
+// For a search that mustn't miss a stack. With measured sizes, that could take minutes.
+pub fn Supply.ample_budget(self, steps_if_measured: Int) -> Budget {
+  Budget(if @shortest_first.all(is_nominal) { steps_for_nominal_sizes } else { steps_if_measured })
+}
 
 // Finds the fewest blocks that add up to `total`, if `most` blocks or fewer can.
 pub fn Supply.make(self, total: Int, most: Int, edit budget: Budget) -> List<Length>? {

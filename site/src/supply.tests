@@ -21,6 +21,13 @@ test "a search stops when its budget is spent" {
   expect make_from(:metric_87, "41.125", 5, steps: 300) fails OutOfTime {}
 }
 
+test "only measured sizes keep a search to its usual steps" {
+  for standard in Standard.all { expect standard.contents().blocks().all(is_nominal) }
+  expect mms("1.0001 0.10001 0.100025 0.100075 0.984375 131.4 99.999 1000").all(is_nominal)
+  expect not mms("1.00505 0.100102 25.0001 49.99992").any(is_nominal)
+  expect Supply(mms("1 1.00505")).ample_budget(steps_if_measured: 7).steps_left == 7
+}
+
 test "the search agrees with trying every stack" (box: List<Pick>, parts: [Pick; 3], most: Most) {
   blocks = small_blocks(box)
   total = parts.map(small_block).sum()
