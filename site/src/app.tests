@@ -1,5 +1,8 @@
 import test_tabs { BrowserTab, css, open_tab, role }
-import ./page_helpers { add, all_sums, open_with, pins, reasons, strike, sums }
+import ./helpers { box_of, job_of }
+import ./page_helpers {
+  add, all_sums, move, open_job, open_with, pins, press_repeat, reasons, strike, sums, use_sizes,
+}
 
 with test_tabs
 
@@ -62,6 +65,71 @@ test "Undo and Redo step over choices, and a refused one isn't a step" {
   expect sums(tab)[0] == "A: 20 + 30 = 50" and tab.is_disabled("Redo")
   tab.press("ctrl+z")
   expect sums(tab)[0] == "A: 50 = 50"
+}
+
+type Way =
+  | add_by_enter
+  | add_by_button
+  | clear
+  | remove
+  | resize
+  | limit
+  | pin
+  | strike
+  | restore
+  | go_ahead
+  | offer
+  | box
+  | move
+  | repeat
+  | plan
+
+// These suit the job in the test below.
+fn choose_by(tab: BrowserTab, way: Way) {
+  match way {
+    :add_by_enter => enter(tab, "Lengths in millimetres", "1")
+    :add_by_button => add(tab, "1")
+    :clear => tab.click("Clear the sheet")
+    :remove => tab.click("Remove stack A")
+    :resize => {
+      tab.click("Change the length of stack A (3)")
+      enter(tab, "Length of stack A", "4")
+    }
+    :limit => tab.type("Blocks per stack", "Up to 3")
+    :pin => tab.click("Pin 3 in stack A")
+    :strike => strike(tab, "4")
+    :restore => tab.click("Put back all struck blocks")
+    :go_ahead => {
+      strike(tab, "2")
+      tab.click("Go ahead anyway")
+    }
+    :offer => tab.click("Allow 3 blocks")
+    :box => use_sizes(tab, "2 3 4 5 10 20 40 100")
+    :move => move(tab, "A", "sitting 2")
+    :repeat => press_repeat(tab, "A")
+    :plan => tab.click("Plan the sittings")
+  }
+}
+
+fn enter(tab: BrowserTab, field: Str, text: Str) {
+  tab.type(field, text)
+  tab.press("enter")
+}
+
+test "wherever a choice leaves the focus, the keys undo it and redo it" {
+  set_time_limit(3m)
+  tab = open_job(job_of(box_of("2 3 4 10 20 40 100"), 2, ["3 70", "2"]))
+  strike(tab, "100")
+  for way in Way.all {
+    before = tab.stored(:unsent, "bench")
+    choose_by(tab, way)
+    after = tab.stored(:unsent, "bench")
+    expect after != before
+    for (keys, wanted) in [("ctrl+z", before), ("ctrl+shift+z", after), ("ctrl+z", before)] {
+      tab.press(keys)
+      expect tab.stored(:unsent, "bench") == wanted
+    }
+  }
 }
 
 test "Undo can't change the bench behind a refusal" {
