@@ -44,7 +44,11 @@ way needs", or "One way also needs" after an "It needs". A block goes there too 
 in time whether it's needed. A refusal uses the same words.
 
 The sheet is saved in the browser and can be printed. A choice that's five seconds old outlasts a crash
-of the browser. Ctrl+Z or ⌘Z undoes a choice.
+of the browser.
+
+Ctrl+Z undoes a choice and Ctrl+Shift+Z redoes it, or ⌘ in place of Ctrl. They do that in the field for
+lengths too, while it's empty. When it has typing in it, or in any other text field, they edit only the
+text. They don't reach the sheet behind a dialog.
 
 ### Sittings
 
@@ -223,6 +227,7 @@ and shows the examples.
   planning takes the earlier messages away.
 - All that the page draws, such as which figure goes where, and the words of a refusal or an offer.
 - Saving, opening an older sheet, Undo, two tabs at once, and keeping what's typed in the box's editor.
+- The keys for Undo and Redo work after every way of making a choice.
 - A choice outlasts a crash. That's tried by killing Chromium five seconds later, and not by cutting the
   power.
 - With its print styles, the page has each sitting's unit, sums, reasons and box, has no controls, and
@@ -292,7 +297,7 @@ Chromium, for what those tests can't do to a browser.
 | meaning | What each choice, move, repeat and plan has to do, which only the proofs use |
 | obstacles, offers, news, wording | What the page has to say |
 | messages | Showing it in toasts that can be taken away |
-| session, place | The state, the sitting that's shown, saving and Undo |
+| session, place, keys | The state, the sitting that's shown, saving, and Undo with its keys |
 | app, views/ | What's drawn, with each view's styles |
 
 The page uses Stet's look, icons, dialog, menus, tabs, toasts, tooltips, shortcuts and extra/undo. It

@@ -1,9 +1,9 @@
 import icons { Icon }
 import widgets/dialog
-import widgets/shortcuts
 import widgets/tooltips
 import ./bench { Bench }
 import ./job { Job }
+import ./keys
 import ./messages { Messages }
 import ./plan { plan }
 import ./request { choose, insist }
@@ -39,23 +39,8 @@ BrowserPrinter is Printer {
 
 with Printer = BrowserPrinter {}
 
-type Command = undo | redo
-
-const commands = [
-  shortcuts.Command { id: Command.undo, label: "Undo", keys: "mod+z" },
-  shortcuts.Command { id: Command.redo, label: "Redo", keys: "mod+shift+z" },
-]
-
 view Page() {
-  var listener = shortcuts.Listener()
-
-  <main
-    class="page"
-    on.keydown={match @listener.press(event, commands) else return {
-      :undo => session.go_back()
-      :redo => session.go_forward()
-    }}
-  >
+  <main class="page" on.keydown={keys.press(event)}>
     <Masthead/>
     if session.is_unreadable {
       <p class="alert warning">

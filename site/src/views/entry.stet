@@ -1,4 +1,5 @@
 // The field where lengths are typed.
+import ../keys
 import ../length
 import ../session
 import ../stack { max_stacks }
@@ -21,6 +22,18 @@ pub view LengthEntry() {
     @text = ""
   }
 
+  // Adding and clearing leave the cursor here, so while there's no text to edit, it's like anywhere
+  // else on the page.
+  fn press(key: KeyEvent) {
+    if @text.is_empty() { keys.press(KeyEvent { ..key, in_text_field: false }) }
+  }
+
+  // The browser has one history for all fields. Ctrl+Z in another would reach back to what was
+  // typed here and bring the cursor with it, so that the next press undid a choice.
+  fn stay_empty(change: TextEvent) {
+    if @text.is_empty() and change.input_type == "historyUndo" { change.prevent_default() }
+  }
+
   <form on.submit={add_lengths()}>
     <label for="lengths">"Lengths in {@unit.plural}"</label>
     <input
@@ -30,6 +43,8 @@ pub view LengthEntry() {
       aria-invalid={@problem is not none}
       value={edit @text}
       on.input={@problem = none}
+      on.keydown={press(event)}
+      on.beforeinput={stay_empty(event)}
     />
     <button class="primary">"Add"</button>
     if @problem is some(problem) { <p role="alert">{problem}</p> }

@@ -47,6 +47,14 @@ test "while the field is empty, the keys for Undo and Redo work there" {
   expect sums(tab) == all and tab.value(css("#lengths")) == "" and tab.is_focused(css("#lengths"))
 }
 
+test "in a field with nothing to undo, Ctrl+Z doesn't find its way to the sheet" {
+  set_time_limit(120s)
+  tab = open_with("2.5")
+  tab.click("Change the length of stack A (2.5)")
+  for _ in 0..3 { tab.press("ctrl+z") }
+  expect sums(tab) == ["A: 2.5 = 2.5"] and tab.is_focused("Length of stack A")
+}
+
 test "with typing in the field, or in any other field, those keys leave the sheet alone" {
   set_time_limit(120s)
   tab = open_with("2.5")
