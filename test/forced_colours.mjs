@@ -58,7 +58,29 @@ async function checkTheBox(tab, theme) {
   await tab.click("Undo");
   await tab.add("50");
   pictures.held = await picture(tab, block);
+  await tab.click("Pin 50 in stack B");
+  pictures.pinned = await picture(tab, block);
   expectAllToDiffer(pictures, `${theme}, a block`);
+}
+
+async function checkTheSums(tab, theme) {
+  const figure = "[aria-label='Stack A'] .line";
+  const pictures = { plain: await picture(tab, figure) };
+  await tab.strike("5", ", in stack A");
+  await tab.click("Undo");
+  pictures.moved = await picture(tab, figure);
+  await tab.click("Pin 5 in stack A");
+  pictures.pinned = await picture(tab, figure);
+  expectAllToDiffer(pictures, `${theme}, a figure`);
+}
+
+async function checkTheSittings(tab, theme) {
+  await tab.click("Move stack B");
+  await tab.click("Move to a new sitting");
+  const pictures = { shown: await picture(tab, "[role=tab]") };
+  await tab.click("Sitting 2 B");
+  pictures.hidden = await picture(tab, "[role=tab]");
+  expectAllToDiffer(pictures, `${theme}, a sitting`);
 }
 
 for (const theme of ["light", "dark"]) {
@@ -72,6 +94,6 @@ for (const theme of ["light", "dark"]) {
     await tab.send("Emulation.setEmulatedMedia", { features });
     await tab.click("Clear the sheet");
     await tab.add("25");
-    await checkTheBox(tab, theme);
+    for (const check of [checkTheBox, checkTheSums, checkTheSittings]) await check(tab, theme);
   });
 }
