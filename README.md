@@ -18,6 +18,7 @@ It's written in Stet, whose pages are experimental, and has been tried only in C
 - **Press a figure in a sum** to pin that block, or the total to change the length. Once you've built
   a stack, the pin above it keeps the whole of it in place.
 - **Limit the blocks per stack.** After any choice, the blocks that moved are highlighted.
+- **With a high-contrast theme,** a struck block is crossed out, and one that moved has a dashed outline.
 - **Change the box** to one of seven standard metric and inch sets, or list your own sizes. Unless you
   press Cancel, the editor asks before it discards what you've typed.
 - **Plan the sittings** when the lengths don't fit one box, or move a length by the arrows above it.
@@ -230,6 +231,8 @@ and shows the examples.
 - The keys for Undo and Redo work after every way of making a choice.
 - A choice outlasts a crash. That's tried by killing Chromium five seconds later, and not by cutting the
   power.
+- In forced colours, light and dark, each state of a block, a figure and a sitting's tab looks different
+  in black and white, and a strike leaves the size clear. That's in Chromium's emulation of them.
 - With its print styles, the page has each sitting's unit, sums, reasons and box, has no controls, and
   fits the width of A4. The Print button is tested as far as the call to the browser.
 

@@ -86,6 +86,19 @@ ul {
   box-shadow: inset 0 0 0 1px #f2594b99;
 }
 
+/* A high-contrast theme drops gradients, so this draws a cross in its own colours, behind the size. */
+@media screen and (forced-colors: active) {
+  .struck {
+    --stroke: #0000 calc(50% - 1.5px), CanvasText 0 calc(50% + 1.5px), #0000 0;
+    forced-color-adjust: none;
+    background: linear-gradient(to top left, var(--stroke)), linear-gradient(to top right, var(--stroke)), Canvas;
+    color: CanvasText;
+    box-shadow: none;
+
+    .size { background: Canvas; outline: 2px solid Canvas }
+  }
+}
+
 @media print {
   .box, .lining, h2, .block { background: none; color: black; box-shadow: none }
   .box { break-inside: avoid }

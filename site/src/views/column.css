@@ -103,6 +103,11 @@ button.line:is(:hover, :focus-visible):enabled {
   strong { display: block; color: var(--red-ink); font: italic 700 1.0625rem/var(--square) var(--font-heading) }
 }
 
+/* A high-contrast theme drops the highlighter. */
+@media (forced-colors: active) {
+  .line.moved:not(:focus-visible) { outline: 2px dashed; outline-offset: -3px }
+}
+
 @media print {
   .column { break-inside: avoid }
   header :global(.tool), .repeat, .note :global(.offers) { display: none }
