@@ -281,9 +281,10 @@ by hand, in Chromium's PDF.
   marks thousands, so "1.000,5" is the two lengths 1 and 5.
 - A struck size stays struck in a new box that has it, and is forgotten in one that doesn't. A box in
   the other unit clears the lengths and the strikes. The page asks before it loses any of them.
-- A crash may cost the choices of its last five seconds, strikes included. After one, the page may show
-  an older sheet for a moment as it opens, and a choice that's made in that moment is made on that sheet.
-  Nothing is saved if the browser's storage is full or blocked, and the page says so.
+- A crash may cost the choices of its last five seconds, strikes included. On a sheet that takes seconds
+  to work out, count them from when the page shows the choice. After a crash, the page may show an older
+  sheet for a moment as it opens, and a choice that's made in that moment is made on that sheet. Nothing
+  is saved if the browser's storage is full or blocked, and the page says so.
 
 ## The code
 

@@ -61,13 +61,6 @@ class Browser {
     this.#process = undefined;
   }
 
-  // Closes it properly, so that all it has stored is on disk.
-  async quit() {
-    this.send("Browser.close").catch(() => {});
-    await once(this.#process, "exit");
-    this.#process = undefined;
-  }
-
   send(method, params = {}, sessionId) {
     const id = this.#nextId++;
     this.#process.stdio[3].write(JSON.stringify({ id, method, params, sessionId }) + "\0");
