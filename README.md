@@ -34,8 +34,9 @@ change one, or list a box's sizes.
 A length that can't be made waits on the sheet. The page says what's in its way, and offers the
 nearest shorter and longer lengths that the free blocks make, leaving out any that its sitting already
 has. It's built as soon as there's room. With nominal sizes, no choice leaves a length waiting that its
-pins and its sitting's free blocks make within the limit, however crowded the sheet. A choice that would cost a stack, a pin or a strike is refused,
-and you can then leave it, take an offer, or go ahead anyway.
+pins and its sitting's free blocks make within the limit, however crowded the sheet. A choice that
+would cost a stack, a pin or a strike is refused, and you can then leave it, take an offer, or go ahead
+anyway.
 
 **"It needs"** is said of a held or struck block only when every way to make the length uses it. A way
 is any stack from the whole box, held and struck blocks included, that has the length's pins and is
@@ -206,8 +207,9 @@ and shows the examples.
 - The search finds an arrangement whenever there is one, and uses the fewest blocks, so a choice is
   refused, or a length waits, only when it has to. That's compared with trying every arrangement, on
   small boxes. With a real box, rearranging and planning can both run out, as the limits below say.
-- No choice, move, repeat or plan leaves a length waiting that the free blocks make. That's compared with
-  a search that has no budget, on crowded sheets from a metric box of 104 and an inch box of 157.
+- With nominal sizes, no choice, move, repeat or plan leaves a length waiting that the free blocks make.
+  That's compared with a search that has no budget, on crowded sheets from a metric box of 104 and an
+  inch box of 157.
 - A plan builds every length that can be made alone, in the fewest sittings and then the fewest blocks.
   That's compared with trying every grouping, for six lengths on a small box with strikes and pins.
 - A move is refused only when no arrangement has room for the stack and its pins, and the sitting that's
