@@ -17,6 +17,11 @@ pub fn sums(tab: BrowserTab) -> List<Text> {
   })
 }
 
+// The totals on the page, without the zeros that line them up.
+pub fn totals(tab: BrowserTab) -> List<Text> {
+  tab.texts(css(".total .figure")).map(total => total.without_trailing_zeros())
+}
+
 pub fn add(tab: BrowserTab, lengths: Str) {
   tab.type(css("#lengths"), lengths)
   tab.click("Add")
@@ -27,6 +32,13 @@ pub fn open_with(lengths: Str) -> BrowserTab {
   tab = open_tab("/")
   tab.click("Clear the sheet")
   add(tab, lengths)
+  tab
+}
+
+// Adds the lengths, of which B has to wait, and takes its offer.
+pub fn open_in_two_sittings(lengths: Str) -> BrowserTab {
+  tab = open_with(lengths)
+  tab.click(css("[aria-label='Stack B'] button", text: "Build it in a new sitting"))
   tab
 }
 
@@ -55,6 +67,9 @@ pub fn comma_message(quoted: Str) -> Text {
   "“{quoted}” has a comma that could be a decimal mark. "
     + "Use a point for decimals, and a space between lengths."
 }
+
+// What the open refusal says that going ahead would cost.
+pub fn losses(tab: BrowserTab) -> List<Text> { tab.texts(css("dialog strong")) }
 
 pub fn reasons(tab: BrowserTab) -> List<Text> { tab.texts(css(".reasons")) }
 

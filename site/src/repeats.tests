@@ -4,8 +4,8 @@ import ./bench { Limit }
 import ./helpers { box_of, fewest_by_trial, job_of, mms, sketch, small_box }
 import ./length { Length }
 import ./page_helpers {
-  add, all_sums, holders, messages, move, offers, open_job, open_with, pins, press_block,
-  press_repeat, reasons, shown, sittings, sums, switch_to,
+  add, all_sums, holders, losses, messages, move, offers, open_in_two_sittings, open_job, open_with,
+  pins, press_block, press_repeat, reasons, shown, sittings, sums, switch_to,
 }
 import ./request { Outcome, choose, insist }
 
@@ -81,13 +81,6 @@ test "a repeat is refused only if a pin is in its way, or no arrangement has roo
   }
 
   expect 60 < refused < 240 and rearranged > 30 and spared > 10
-}
-
-// Adds the lengths, of which B has to wait, and takes its offer.
-fn open_in_two_sittings(lengths: Str) -> BrowserTab {
-  tab = open_with(lengths)
-  tab.click(css("[aria-label='Stack B'] button", text: "Build it in a new sitting"))
-  tab
 }
 
 fn open_with_c_repeated() -> BrowserTab {
@@ -230,6 +223,25 @@ test "a repeat that would cost a stack is refused, and she can go ahead with it"
   switch_to(tab, 2)
   expect sums(tab) == ["B waits: ? = 2.375", "C: 1.005 + 1.120 = 2.125"]
   expect offers(tab)[0] == "Build it in a new sitting"
+}
+
+test "a repeat that would cost a pin and its stack lists both, and leaves the other pin"
+    with test_tabs {
+  set_time_limit(120s)
+  tab = open_in_two_sittings("2.125 2.375")
+  switch_to(tab, 2)
+  tab.click("Pin all of stack B")
+  switch_to(tab, 1)
+  press_repeat(tab, "A")
+  expect losses(tab) == [
+    "In sitting 2, stack B (2.375) loses its pin on 1.005.",
+    "In sitting 2, stack B (2.375) can’t be made.",
+  ]
+
+  tab.click("Go ahead anyway")
+  switch_to(tab, 2)
+  expect sums(tab) == ["B waits: 1.370 + ? = 2.375", "C: 1.005 + 1.120 = 2.125"]
+  expect pins(tab) == ["1.370", "1.005", "1.120"]
 }
 
 test "a refused repeat can offer a sitting that has it, in the same step" with test_tabs {

@@ -75,6 +75,17 @@ test "a length that takes too many blocks can have the limit raised" {
   expect sums(tab) == ["A: 50 + 60 + 70 + 80 + 90 + 100 = 450"]
 }
 
+test "a pin that would take a stack over the limit is offered other lengths, and then the limit" {
+  set_time_limit(120s)
+  tab = open_with("100")
+  tab.type("Blocks per stack", "Up to 2")
+  press_block(tab, "1.5")
+  tab.click("Pin in stack A (100)")
+  expect tab.is_visible("1.5 wasn’t pinned in stack A")
+  expect reasons(tab) == ["With its pins it takes 3 blocks, and the limit is 2."]
+  expect offers(tab) == ["Use 101.5 (+1.5)", "Use 91.5 (−8.5)", "Allow 3 blocks"]
+}
+
 test "a length that the box can't make isn't rounded" {
   tab = open_with("0.2 10.0004 900")
   expect sums(tab) == ["A waits: ? = 0.2", "B waits: ? = 10.0004", "C waits: ? = 900"]

@@ -1,7 +1,8 @@
 import test_tabs { css }
 import ../helpers { job_of, small_box }
 import ../page_helpers {
-  move, open_job, open_with_small_box, pins, shown, sittings, strike, sums, switch_to,
+  losses, messages, move, open_in_two_sittings, open_job, open_with_small_box, pins, shown,
+  sittings, strike, sums, switch_to,
 }
 
 with test_tabs
@@ -26,6 +27,24 @@ test "a move that would cost its pin is refused, and the pin that's already ther
   move(tab, "B", "sitting 1")
   tab.click("Go ahead anyway")
   expect sittings(tab) == [] and sums(tab) == ["A: 3 = 3", "B: 1 + 2 = 3"] and pins(tab) == ["3"]
+}
+
+test "a move that would cost a pin and the stack lists both, and keeps the other pin" {
+  set_time_limit(120s)
+  tab = open_in_two_sittings("2.125 2.375")
+  tab.click("Pin all of stack A")
+  switch_to(tab, 2)
+  tab.click("Pin all of stack B")
+  move(tab, "B", "sitting 1")
+  expect losses(tab) == [
+    "In sitting 1, stack B (2.375) loses its pin on 1.005.",
+    "In sitting 1, stack B (2.375) can’t be made.",
+  ]
+
+  tab.click("Go ahead anyway")
+  expect sums(tab) == ["A: 1.005 + 1.120 = 2.125", "B waits: 1.370 + ? = 2.375"]
+  expect pins(tab) == ["1.005", "1.120", "1.370"]
+  expect messages(tab)[0] == "Stack B was moved to sitting 1, and has to wait."
 }
 
 test "a strike changes a stack that has moved to another sitting, and the page says so" {

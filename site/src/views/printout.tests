@@ -1,6 +1,6 @@
 import test_tabs { css }
 import ../helpers { job_of, small_box }
-import ../page_helpers { open_job, open_with, reasons, switch_to }
+import ../page_helpers { open_in_two_sittings, open_job, open_with, reasons, strike, switch_to }
 
 with test_tabs
 
@@ -19,6 +19,30 @@ test "each sitting is printed in order with its own sums and box, whichever is s
   expect reasons(tab) == ["It needs 4, which stack E (4) holds."]
   expect tab.texts(css(".unit")).size == 3 and tab.texts(css(".block")).size == 12
   expect tab.texts(css("[role=tab], .tool, .offers, .hint, .box header button")).size == 0
+}
+
+test "a sitting that isn't shown is printed with its tally, its pins and the strikes" {
+  set_time_limit(3m)
+  tab = open_in_two_sittings("2.125 2.375 50")
+  strike(tab, "50")
+  tab.click("Pin 20 in stack C")
+  switch_to(tab, 2)
+  tab.set_printing(true)
+  expect tab.texts(css("{titles}, .column :is(.tag, .figure), .tally, .summary, .box .struck")) == [
+    "Sitting 1 of 2",
+    "A", "1.005", "1.120", "2.125",
+    "C", "20", "30", "50",
+    "2 stacks to build.",
+    "4 in stacks · 82 free · 1 struck out",
+    "50",
+    "Sitting 2 of 2",
+    "B", "1.005", "1.370", "2.375",
+    "1 stack to build.",
+    "2 in stacks · 84 free · 1 struck out",
+    "50",
+  ]
+  expect tab.texts(css(".other .block:has(svg) :is(.size, .tag)")) == ["20", "C"]
+  expect tab.count(css(".block svg")) == 1
 }
 
 test "a micrometer's planned lengths are each printed once, within the width of the paper" {
