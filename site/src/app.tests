@@ -1,7 +1,8 @@
 import test_tabs { BrowserTab, css, open_tab, role }
-import ./helpers { box_of, job_of }
+import ./helpers { box_of, job_of, small_micrometer }
 import ./page_helpers {
-  add, all_sums, move, open_job, open_with, pins, press_repeat, reasons, strike, sums, use_sizes,
+  add, all_sums, move, open_job, open_with, pins, press_repeat, reasons, strike, sums, tamper,
+  totals, use_sizes,
 }
 
 with test_tabs
@@ -50,8 +51,7 @@ test "a blank sheet offers the micrometer check" {
   tab.click("Clear the sheet")
   expect tab.is_focused("Lengths in millimetres")
   tab.click("Use the ten lengths of a micrometer check")
-  totals = tab.texts(css(".total .figure")).map(total => total.without_trailing_zeros())
-  expect totals.join(" ") == "2.5 5.1 7.7 10.3 12.9 15 17.6 20.2 22.8 25"
+  expect totals(tab).join(" ") == small_micrometer
 }
 
 test "Undo and Redo step over choices, and a refused one isn't a step" {
@@ -217,14 +217,6 @@ test "an earlier release's sheet doesn't stand in for a newer one that can't be 
   add(tab, "4")
   tamper(tab, `"length":3000000`, `"length":3000001`)
   expect_unreadable(tab)
-}
-
-// Changes the saved text, as a hand or another version of the page might.
-fn tamper(tab: BrowserTab, part: Str, replacement: Str) {
-  saved = tab.stored(:unsent, "bench") else panic("nothing was saved")
-  expect saved.count(part) == 1
-  tab.store(:unsent, "bench", saved.replace(part, replacement))
-  tab.reload()
 }
 
 fn expect_unreadable(tab: BrowserTab) {

@@ -1,6 +1,6 @@
 import ./bench { Bench, Limit }
 import ./block_set { BlockSet, Standard }
-import ./helpers { box_of, mms }
+import ./helpers { box_of, mms, small_micrometer }
 import ./length { Length }
 
 fn draft_of(box: BlockSet, limit: Limit, text: Str) -> Draft {
@@ -12,8 +12,7 @@ fn draft_of(box: BlockSet, limit: Limit, text: Str) -> Draft {
 fn blocks_of(draft: Draft) -> List<List<Length>> { arranged(draft).map(stack => stack.blocks) }
 
 test "the ten micrometer lengths stand together, from the 87 blocks" {
-  lengths = "2.5 5.1 7.7 10.3 12.9 15 17.6 20.2 22.8 25"
-  draft = draft_of(Standard.metric_87.contents(), 4, lengths)
+  draft = draft_of(Standard.metric_87.contents(), 4, small_micrometer)
   stacks = arranged(draft)
   expect stacks.all(stack => stack.is_built())
   expect Bench.from_draft(Draft { ..draft, stacks }) is not none

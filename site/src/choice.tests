@@ -2,7 +2,9 @@ import random
 import sim
 import tasks
 import ./block_set { Standard }
-import ./helpers { bench_of, box_of, fewest_by_trial, is_accepted, long_metric_box, mm, mms }
+import ./helpers {
+  bench_of, box_of, fewest_by_trial, is_accepted, large_micrometer, long_metric_box, mm, mms,
+}
 
 fn blocks_of(bench: Bench) -> List<List<Length>> { bench.stacks.map(stack => stack.blocks) }
 
@@ -98,8 +100,8 @@ test "a strike, a pin or a limit is refused only if no arrangement allows it" {
 }
 
 test "on a crowded bench, nothing moves for a choice that the stacks already meet" {
-  lengths = "27.5 30.1 32.7 35.3 37.9 40 42.6 45.2 47.8 50"
-  var bench = bench_of(each(Standard.metric_47, Standard.metric_87).contents(), 10, lengths)
+  box = each(Standard.metric_47, Standard.metric_87).contents()
+  var bench = bench_of(box, 10, large_micrometer)
   before = blocks_of(bench)
   for stack in copy bench.stacks {
     expect is_accepted(edit bench, :pin(stack.letter, stack.blocks))

@@ -1,11 +1,20 @@
-// Short ways to write lengths and boxes in tests.
+// What the tests share: short ways to write lengths, boxes and jobs, and slow, plain searches.
+import random
 import ./bench { Bench, Limit }
 import ./block_set { BlockSet, Standard }
+import ./budget { Budget }
 import ./choice { Choice, carried_out }
 import ./job { Job }
 import ./length { Length, show }
 import ./request { choose, insist }
 import ./stack { Stack }
+import ./supply { Supply }
+
+// The usual lengths for checking a micrometer from 0 to 25 mm, which fit the 87 blocks at once.
+pub const small_micrometer = "2.5 5.1 7.7 10.3 12.9 15 17.6 20.2 22.8 25"
+
+// Those for one from 25 to 50 mm, which crowd that box and take two sittings.
+pub const large_micrometer = "27.5 30.1 32.7 35.3 37.9 40 42.6 45.2 47.8 50"
 
 pub fn mm(word: Str) -> Length {
   length.parse(word) catch _ { panic("not a length") }
@@ -64,6 +73,14 @@ pub fn fewest_by_trial(stacks: [Stack], blocks: [Length], limit: Int) -> Int? {
   counts.min()
 }
 
+// Whether the rest of the box makes the length with its pins, by a search that never runs out.
+pub fn can_be_made(bench: Bench, stack: Stack, held: [Length]) -> Bool {
+  free = Supply(bench.box.blocks()).without(held + bench.struck + stack.pins)
+  (rest, room) = (stack.length - stack.pins.sum(), bench.limit - stack.pins.size)
+  var budget = Budget(Int.max_value())
+  free.make(rest, room, edit budget) is not none
+}
+
 // Makes a choice on a sheet that has just this sitting.
 pub fn is_accepted(edit bench: Bench, choice: Choice) -> Bool {
   var job = Job(bench)
@@ -73,10 +90,15 @@ pub fn is_accepted(edit bench: Bench, choice: Choice) -> Bool {
 }
 
 // Makes a choice, and goes ahead with it if it's refused.
-pub fn forced(bench: Bench, choice: Choice) -> Bench {
-  var job = Job(bench)
+pub fn force(edit job: Job, choice: Choice) {
   outcome = choose(edit job, :choice(choice, 0))
   if outcome.is_refused() { _ = insist(edit job, outcome) }
+}
+
+// What `force` makes of a sheet that has just this sitting.
+pub fn forced(bench: Bench, choice: Choice) -> Bench {
+  var job = Job(bench)
+  force(edit job, choice)
   job.sittings[0]
 }
 
@@ -95,6 +117,19 @@ pub fn job_of(box: BlockSet, limit: Limit, sittings: [Str]) -> Job {
   }
 
   Job.from_sittings(benches) else panic("not a job")
+}
+
+// A is alone in sitting 1, and three lengths are in sitting 2, on a box of eight blocks. About one
+// of their blocks in `pin_one_in` is pinned.
+pub fn one_beside_three(edit rng: random.Rng, pin_one_in: Int) -> Job {
+  box = box_of("0.5 1 1.5 2 2.5 3 4 5")
+  lengths = List.filled_by(4, _ => show(Length((1 + rng.below(14)) * 500_000)))
+  var job = job_of(box, Limit(2 + rng.below(2)), [lengths[0], lengths[1..].join(" ")])
+  for stack in job.stacks() {
+    force(edit job, :pin(stack.letter, stack.blocks.filter(_ => rng.below(pin_one_in) == 0)))
+  }
+
+  job
 }
 
 // Each sitting in a line, such as "A = 1* + 2, B waits with 4*". A star marks a pin.

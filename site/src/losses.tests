@@ -2,8 +2,7 @@ import json
 import random
 import ./bench { Draft, Limit }
 import ./block_set { Standard }
-import ./budget { Budget }
-import ./helpers { box_of, forced, is_accepted }
+import ./helpers { box_of, can_be_made, forced, is_accepted }
 import ./job { Job }
 import ./obstacles { diagnose }
 import ./moves { Move }
@@ -11,7 +10,6 @@ import ./offers { offer_elsewhere }
 import ./plan { plan }
 import ./request { Outcome, Request, choose, insist }
 import ./stack { Letter }
-import ./supply { Supply }
 
 fn any_choice(bench: Bench, edit rng: random.Rng, wanted: Int = 8) -> Choice {
   var blocks = bench.box.blocks()
@@ -35,10 +33,7 @@ fn any_choice(bench: Bench, edit rng: random.Rng, wanted: Int = 8) -> Choice {
 
 // A length only waits if the free blocks can't make it, and it then has a reason and a way out.
 fn check_waiting(bench: Bench, stack: Stack) {
-  unavailable = bench.held_by_others(stack.letter) + bench.struck + stack.pins
-  (rest, room) = (stack.length - stack.pins.sum(), bench.limit - stack.pins.size)
-  var budget = Budget(100_000_000)
-  expect Supply(bench.box.blocks()).without(unavailable).make(rest, room, edit budget) is none
+  expect not can_be_made(bench, stack, bench.held_by_others(stack.letter))
   expect diagnose(bench, stack).any(obstacle => obstacle is not :undecided | :unexplained)
 
   offer = offers_for(bench, stack).first() else panic("no offer")

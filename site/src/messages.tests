@@ -1,11 +1,12 @@
 import test_tabs { css, wait }
+import ./helpers { large_micrometer }
 import ./page_helpers { add, messages, open_with, open_with_small_box }
 
 with test_tabs
 
 test "planning takes the earlier messages away" {
   set_time_limit(3m)
-  tab = open_with("27.5 30.1 32.7 35.3 37.9 40 42.6 45.2 47.8 50")
+  tab = open_with(large_micrometer)
   expect messages(tab) == ["Stacks E, G, H and I have to wait."]
   tab.click("Plan the sittings")
   expect messages(tab) == ["The job is planned in 2 sittings."]

@@ -1,15 +1,11 @@
 import random
-import ./bench { Limit }
-import ./helpers { box_of, fewest_by_trial, job_of, mms, sketch, small_box }
+import ./helpers {
+  box_of, fewest_by_trial, force, job_of, mms, one_beside_three, sketch, small_box,
+}
 import ./request { Outcome, choose, insist }
 
 fn move(edit job: Job, letter: Letter, to: Size) -> Outcome {
   choose(edit job, :move(Move { letter, to }))
-}
-
-fn pin(edit job: Job, letter: Letter, blocks: [Length]) {
-  outcome = choose(edit job, :choice(:pin(letter, blocks), 0))
-  if outcome.is_refused() { _ = insist(edit job, outcome) }
 }
 
 test "both sittings are arranged after a move, and a third is left alone" {
@@ -28,14 +24,14 @@ test "a stack that moves keeps its blocks if they're free" {
 
 test "a stack that's already there gives up a block for a pin, if it can do without it" {
   var job = job_of(small_box(), 2, ["3", "3"])
-  pin(edit job, 1, mms("3"))
+  force(edit job, :pin(1, mms("3")))
   expect not move(edit job, 1, 0).is_refused()
   expect sketch(job) == ["A = 1 + 2, B = 3*"]
 }
 
 test "a stack that can't do without the block keeps it, and only that pin is lost" {
   var job = job_of(box_of("1 2 3 4 9"), 3, ["1", "14"])
-  pin(edit job, 1, mms("1 9"))
+  force(edit job, :pin(1, mms("1 9")))
   refusal = move(edit job, 1, 0)
   expect refusal.costs().map(cost => cost.loss) == [:pins(job.sittings[1].stacks[0], mms("1"))]
   _ = insist(edit job, refusal)
@@ -44,24 +40,18 @@ test "a stack that can't do without the block keeps it, and only that pin is los
 
 test "a waiting length moves with its pins, and may go on waiting" {
   var job = job_of(small_box(), 2, ["9", "1"])
-  pin(edit job, 0, mms("4"))
+  force(edit job, :pin(0, mms("4")))
   expect not move(edit job, 0, 1).is_refused()
   expect sketch(job) == ["B = 1, A waits with 4*"]
 }
 
 test "a standing stack is refused a move only if no arrangement has room for it and its pins" {
   var rng = random.new(8), refused = 0
-  box = box_of("0.5 1 1.5 2 2.5 3 4 5")
   for _ in 0..300 {
-    lengths = List.filled_by(4, _ => length.show(Length((1 + rng.below(14)) * 500_000)))
-    var job = job_of(box, Limit(2 + rng.below(2)), [lengths[0], lengths[1..].join(" ")])
-    for stack in job.stacks() {
-      pin(edit job, stack.letter, stack.blocks.filter(_ => rng.below(3) == 0))
-    }
-
+    var job = one_beside_three(edit rng, pin_one_in: 3)
     (mover, there) = (job.sittings[0].stacks[0], job.sittings[1])
     standing = there.stacks.filter(stack => stack.is_built())
-    is_possible = fewest_by_trial(standing + [mover], box.blocks(), there.limit) is not none
+    is_possible = fewest_by_trial(standing + [mover], there.box.blocks(), there.limit) is not none
     outcome = move(edit job, 0, 1)
     expect outcome.is_refused() == not is_possible
     expect standing.all(was => {

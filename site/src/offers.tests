@@ -3,9 +3,9 @@ import ./bench { Draft }
 import ./block_set { Standard }
 import ./choice { Choice }
 import ./helpers {
-  bench_of, box_of, fewest_by_trial, forced, is_accepted, job_of, mm, mms, subsets,
+  bench_of, box_of, fewest_by_trial, force, forced, is_accepted, job_of, mm, mms, subsets,
 }
-import ./request { choose, insist }
+import ./request { choose }
 import ./stack { Letter }
 
 fn nearby_lengths(bench: Bench, at: Int) -> List<Length> {
@@ -125,8 +125,7 @@ test "the earliest sitting with room is offered, or else a new one, and the offe
     for turn in 0..5 {
       block = box.blocks()[rng.below(7)]
       choice: Choice = if turn == 0 { :strike(block) } else { :pin(Letter(rng.below(12)), [block]) }
-      outcome = choose(edit job, :choice(choice, 0))
-      if outcome.is_refused() { _ = insist(edit job, outcome) }
+      force(edit job, choice)
     }
 
     usable = box.blocks().filter(block => not job.sittings[0].struck.has(block))

@@ -1,15 +1,10 @@
 import random
 import ./bench { Limit }
 import ./block_set { Standard }
-import ./choice { Choice }
-import ./helpers { box_of, fewest_by_trial, job_of, mms, sketch, small_box }
-import ./length { Length }
-import ./request { choose, insist }
-
-fn force(edit job: Job, choice: Choice) {
-  outcome = choose(edit job, :choice(choice, 0))
-  if outcome.is_refused() { _ = insist(edit job, outcome) }
+import ./helpers {
+  box_of, fewest_by_trial, force, job_of, large_micrometer, mms, sketch, small_box,
 }
+import ./length { Length }
 
 fn planned(take job: Job) -> List<Text> {
   expect plan(edit job)
@@ -18,10 +13,8 @@ fn planned(take job: Job) -> List<Text> {
 
 test "the ten lengths for a larger micrometer take two sittings of the 87 blocks" {
   set_time_limit(120s)
-  (lengths, blocks) = each(
-    ("27.5 30.1 32.7 35.3 37.9 40 42.6 45.2 47.8 50", 34),
-    ("77.5 80.1 82.7 85.3 87.9 90 92.6 95.2 97.8 100", 28),
-  )
+  (lengths, blocks) =
+    each((large_micrometer, 34), ("77.5 80.1 82.7 85.3 87.9 90 92.6 95.2 97.8 100", 28))
   var job = job_of(Standard.metric_87.contents(), 5, [lengths])
   expect plan(edit job) and cost(job) == (0, 2, blocks)
 }

@@ -1,8 +1,6 @@
 import random
 import test_tabs { BrowserTab, css }
-import ./bench { Limit }
-import ./helpers { box_of, fewest_by_trial, job_of, mms, sketch, small_box }
-import ./length { Length }
+import ./helpers { fewest_by_trial, force, job_of, mms, one_beside_three, sketch, small_box }
 import ./page_helpers {
   add, all_sums, holders, losses, messages, move, offers, open_in_two_sittings, open_job, open_with,
   pins, press_block, press_repeat, reasons, shown, sittings, sums, switch_to,
@@ -10,11 +8,6 @@ import ./page_helpers {
 import ./request { Outcome, choose, insist }
 
 fn repeat(edit job: Job, letter: Letter) -> Outcome { choose(edit job, :repeat(letter)) }
-
-fn pin(edit job: Job, letter: Letter, blocks: [Length]) {
-  outcome = choose(edit job, :choice(:pin(letter, blocks), 0))
-  if outcome.is_refused() { _ = insist(edit job, outcome) }
-}
 
 test "the repeats take the first free letters, in the order of the sittings" {
   var job = job_of(small_box(), 2, ["1 9", "7", "9 2", "9"])
@@ -26,7 +19,7 @@ test "the repeats take the first free letters, in the order of the sittings" {
 
 test "a sitting that has the stack takes no letter, and keeps it in its place" {
   var job = job_of(small_box(), 2, ["1", "7 2", "7", "2"])
-  pin(edit job, 1, mms("4"))
+  force(edit job, :pin(1, mms("4")))
   expect not repeat(edit job, 3).is_refused()
   expect sketch(job)
     == ["A = 1, F = 3* + 4*", "B = 3* + 4*, C = 2", "D = 3* + 4*", "E = 2, G = 3* + 4*"]
@@ -34,8 +27,8 @@ test "a sitting that has the stack takes no letter, and keeps it in its place" {
 
 test "there's nothing to repeat if she has pinned it everywhere, in whatever order" {
   var job = job_of(small_box(), 2, ["7", "7"])
-  pin(edit job, 0, mms("4 3"))
-  pin(edit job, 1, mms(each("3 4", "4 3")))
+  force(edit job, :pin(0, mms("4 3")))
+  force(edit job, :pin(1, mms(each("3 4", "4 3"))))
   before = copy job
   expect not repeat(edit job, 0).is_refused() and job == before
 }
@@ -48,7 +41,7 @@ test "a stack gives up its block for a repeat, if it can do without it" {
 
 test "a repeat that would cost a stack or a pin in one sitting is made in none, or in all" {
   var job = job_of(small_box(), 2, ["4", "1", "7", "9"])
-  pin(edit job, 3, mms("2 4"))
+  force(edit job, :pin(3, mms("2 4")))
   before = copy job
   refusal = repeat(edit job, 0)
   expect job == before and refusal.costs().map(cost => cost.sitting) == [2, 3]
@@ -58,16 +51,10 @@ test "a repeat that would cost a stack or a pin in one sitting is made in none, 
 
 test "a repeat is refused only if a pin is in its way, or no arrangement has room for it" {
   var rng = random.new(3), refused = 0, rearranged = 0, spared = 0
-  box = box_of("0.5 1 1.5 2 2.5 3 4 5")
   for _ in 0..300 {
-    lengths = List.filled_by(4, _ => length.show(Length((1 + rng.below(14)) * 500_000)))
-    var job = job_of(box, Limit(2 + rng.below(2)), [lengths[0], lengths[1..].join(" ")])
-    for stack in job.stacks() {
-      pin(edit job, stack.letter, stack.blocks.filter(_ => rng.below(5) == 0))
-    }
-
+    var job = one_beside_three(edit rng, pin_one_in: 5)
     (blocks, there) = (job.sittings[0].stacks[0].blocks, job.sittings[1])
-    left = box.blocks().filter(block => not blocks.has(block))
+    left = there.box.blocks().filter(block => not blocks.has(block))
     standing = there.stacks.filter(stack => stack.is_built())
     has_it = standing.any(stack => stack.blocks == blocks)
     is_possible = has_it or fewest_by_trial(standing, left, there.limit) is not none
@@ -260,7 +247,7 @@ test "a repeat asks before it takes another stack's pins, and names those that i
     with test_tabs {
   set_time_limit(120s)
   var job = job_of(small_box(), 2, ["4", "4", "5"])
-  pin(edit job, 2, mms("4"))
+  force(edit job, :pin(2, mms("4")))
   tab = open_job(job)
   press_repeat(tab, "A")
   expect tab.texts(css("dialog :is(h2 + p, strong)")) == [
@@ -283,7 +270,7 @@ test "a later sitting gains a repeat, and one that has it gains nothing" with te
   set_time_limit(3m)
   tab = open_with_a_later_sitting()
   press_repeat(tab, "C")
-  expect tab.texts(css("dialog strong")) == []
+  expect losses(tab) == []
   expect messages(tab)[0]
     == "Stack C was repeated as F in sitting 3. It’s already built as D in sitting 2."
   expect all_sums(tab)[1..] == [

@@ -2,16 +2,14 @@
 import random
 import ./bench { Bench, Draft, Limit }
 import ./block_set { BlockSet }
-import ./budget { Budget }
 import ./choice { Choice }
-import ./helpers { box_with, long_metric_box }
+import ./helpers { box_with, can_be_made, long_metric_box }
 import ./job { Job }
 import ./length { Length }
 import ./moves { Move }
 import ./plan { plan }
 import ./request { Request, choose }
 import ./stack { Letter, Stack }
-import ./supply { Supply }
 
 // The more series of fine blocks a box has, the longer it takes to search.
 fn large_box(is_inch: Bool) -> BlockSet {
@@ -50,15 +48,10 @@ fn crowded_job(box: BlockSet, edit rng: random.Rng) -> Job {
   Job.from_sittings(benches) else panic("not a job")
 }
 
-// The waiting lengths that can be made without those blocks, by a search that never runs out.
+// The waiting lengths that can be made without those blocks.
 fn needlessly_waiting(bench: Bench, held: [Length]) -> List<Text> {
-  bench.stacks.filter_map(stack => {
-    if stack.is_built() { return none }
-    free = Supply(bench.box.blocks()).without(held + bench.struck + stack.pins)
-    var budget = Budget(Int.max_value())
-    (rest, room) = (stack.length - stack.pins.sum(), bench.limit - stack.pins.size)
-    free.make(rest, room, edit budget).map(_ => stack.title())
-  })
+  waiting = bench.stacks.filter(stack => not stack.is_built())
+  waiting.filter(stack => can_be_made(bench, stack, held)).map(stack => stack.title())
 }
 
 fn held_in(bench: Bench) -> List<Length> { bench.stacks.flat_map(stack => stack.figures()) }

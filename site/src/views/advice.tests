@@ -1,8 +1,8 @@
 import test_tabs { BrowserTab, css }
 import ../helpers { job_of, small_box }
 import ../page_helpers {
-  add, move, offers, open_job, open_with, press_block, reasons, shown, sittings, strike, sums,
-  switch_to, use_sizes,
+  add, losses, move, offers, open_job, open_with, press_block, reasons, shown, sittings, strike,
+  sums, switch_to, use_sizes,
 }
 
 with test_tabs
@@ -107,7 +107,7 @@ test "a length is built in a new sitting, and a strike then reaches both" {
   expect tab.is_visible("Stack B was moved to sitting 2, and built.")
 
   strike(tab, "1.005")
-  expect tab.texts(css("dialog strong")) == [
+  expect losses(tab) == [
     "In sitting 1, stack A (2.125) can’t be made.",
     "In sitting 2, stack B (2.375) can’t be made.",
   ]

@@ -1,5 +1,5 @@
 import test_tabs { BrowserTab, css, open_tab, role }
-import ../page_helpers { add, comma_message, open_with, strike, sums, use_sizes }
+import ../page_helpers { add, comma_message, losses, open_with, strike, sums, use_sizes }
 
 with test_tabs
 
@@ -124,7 +124,7 @@ test "a box that would forget a strike asks first, even when the sheet is empty"
   tab.click("Change the box")
   tab.click(each("Inch, 81 blocks", "Metric, 32 blocks"))
   tab.click("Use this box")
-  expect tab.texts(css("dialog strong")) == ["The page forgets that 50 is struck out."]
+  expect losses(tab) == ["The page forgets that 50 is struck out."]
   tab.click("Leave it as it was")
   tab.click("Cancel")
   expect tab.is_visible("Block 50, struck out")

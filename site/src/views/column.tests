@@ -1,5 +1,5 @@
 import test_tabs { css }
-import ../page_helpers { add, offers, open_with, pins, press_block, reasons, strike, sums }
+import ../page_helpers { add, losses, offers, open_with, pins, press_block, reasons, strike, sums }
 
 with test_tabs
 
@@ -32,7 +32,7 @@ test "a whole stack is pinned at once, and striking one of its blocks is refused
   tab = open_with("7.7")
   tab.click("Pin all of stack A")
   strike(tab, "6.5")
-  expect tab.texts(css("dialog strong")) == ["Stack A (7.7) loses its pin on 6.5."]
+  expect losses(tab) == ["Stack A (7.7) loses its pin on 6.5."]
   tab.click("Leave it as it was")
   expect pins(tab) == ["1.2", "6.5"]
   strike(tab, "6.5")

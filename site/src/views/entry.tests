@@ -1,5 +1,5 @@
 import test_tabs { css, role }
-import ../page_helpers { add, comma_message, open_with, sums }
+import ../page_helpers { add, comma_message, open_with, sums, totals }
 
 with test_tabs
 
@@ -23,8 +23,7 @@ test "any other comma separates lengths" {
   set_time_limit(120s)
   tab = open_with("2.5,5.1,7.7")
   for typed in ["10, 20, 30,", "17.6,15", "40mm,50mm"] { add(tab, typed) }
-  totals = tab.texts(css(".total .figure")).map(total => total.without_trailing_zeros())
-  expect totals.join(" ") == "2.5 5.1 7.7 10 20 30 17.6 15 40 50"
+  expect totals(tab).join(" ") == "2.5 5.1 7.7 10 20 30 17.6 15 40 50"
 }
 
 test "while the field is empty, the keys for Undo and Redo work there" {

@@ -1,6 +1,8 @@
 import test_tabs { css }
-import ../helpers { job_of, small_box }
-import ../page_helpers { open_in_two_sittings, open_job, open_with, reasons, strike, switch_to }
+import ../helpers { job_of, large_micrometer, small_box }
+import ../page_helpers {
+  open_in_two_sittings, open_job, open_with, reasons, strike, switch_to, totals,
+}
 
 with test_tabs
 
@@ -47,14 +49,12 @@ test "a sitting that isn't shown is printed with its tally, its pins and the str
 
 test "a micrometer's planned lengths are each printed once, within the width of the paper" {
   set_time_limit(3m)
-  lengths = "27.5 30.1 32.7 35.3 37.9 40 42.6 45.2 47.8 50"
-  tab = open_with(lengths)
+  tab = open_with(large_micrometer)
   tab.click("Plan the sittings")
   tab.resize(718, 1000)
   tab.set_printing(true)
   expect tab.texts(css(titles)) == ["Sitting 1 of 2", "Sitting 2 of 2"]
-  totals = tab.texts(css(".total .figure")).map(total => total.without_trailing_zeros())
-  expect totals.sorted().join(" ") == lengths
+  expect totals(tab).sorted().join(" ") == large_micrometer
   expect not tab.overflows_horizontally(css("html"))
 }
 

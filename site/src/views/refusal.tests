@@ -1,5 +1,6 @@
 import test_tabs { css }
-import ../page_helpers { offers, open_with, pins, reasons, sums }
+import ../helpers { small_micrometer }
+import ../page_helpers { losses, offers, open_with, pins, reasons, sums }
 
 with test_tabs
 
@@ -17,7 +18,7 @@ test "a limit that would cost a stack is refused, and nothing changes" {
   before = sums(tab)
   tab.type(limit, "Up to 1")
   expect tab.is_visible("The limit wasn’t lowered to 1")
-  expect tab.texts(css("dialog strong")) == ["Stack A (7.7) can’t be made."]
+  expect losses(tab) == ["Stack A (7.7) can’t be made."]
   expect reasons(tab) == ["It takes 2 blocks, and the limit is 1."]
   expect offers(tab) == ["Use 7.5 (−0.2)", "Use 8 (+0.3)"]
   if each(true, false) { tab.click("Leave it as it was") } else { tab.press("escape") }
@@ -56,7 +57,7 @@ test "several losses are all listed, and going ahead costs just those" {
   tab.click("Change the box")
   tab.type("Sizes", "2 20 30")
   tab.click("Use this box")
-  expect tab.texts(css("dialog strong")) == [
+  expect losses(tab) == [
     "Stack A (7.7) loses its pin on 1.2 and 6.5.",
     "Stack A (7.7) can’t be made.",
     "Stack B (50) loses its pin on 50.",
@@ -67,10 +68,8 @@ test "several losses are all listed, and going ahead costs just those" {
   expect pins(tab) == ["2"]
 }
 
-const micrometer_lengths = "2.5 5.1 7.7 10.3 12.9 15 17.6 20.2 22.8 25"
-
 test "a refusal with many losses opens at its title" {
-  tab = open_with(micrometer_lengths)
+  tab = open_with(small_micrometer)
   tab.resize(1280, 720)
   tab.type(limit, "Up to 1")
   expect tab.bounding_box(css("dialog h2")).y >= 0.0
@@ -79,7 +78,7 @@ test "a refusal with many losses opens at its title" {
 
 test "in any window, a refusal opens with its title, first loss and both answers in sight" {
   set_time_limit(3m)
-  tab = open_with(each("7.7", micrometer_lengths))
+  tab = open_with(each("7.7", small_micrometer))
   (width, height) = each((1280, 720), (360, 640), (740, 360))
   tab.resize(width, height)
   tab.type(limit, "Up to 1")

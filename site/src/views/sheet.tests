@@ -1,9 +1,9 @@
 import test_tabs { css, open_tab }
 import ../block_set { Standard }
-import ../helpers { job_of, small_box }
+import ../helpers { job_of, large_micrometer, small_box }
 import ../page_helpers {
-  all_sums, messages, move, offers, open_job, open_with, open_with_small_box, pins, reasons, shown,
-  sittings, sums, switch_to, totals,
+  all_sums, losses, messages, move, offers, open_job, open_with, open_with_small_box, pins, reasons,
+  shown, sittings, sums, switch_to, totals,
 }
 
 with test_tabs
@@ -35,7 +35,7 @@ test "with an inch box, the micrometer check is in inches" {
 
 test "a micrometer's ten lengths are planned in two sittings, in one step that's saved" {
   set_time_limit(3m)
-  tab = open_with("27.5 30.1 32.7 35.3 37.9 40 42.6 45.2 47.8 50")
+  tab = open_with(large_micrometer)
   single = sums(tab)
   tab.click(plan)
   expect tab.is_visible("The job is planned in 2 sittings.") and shown(tab) == "Sitting 1"
@@ -64,7 +64,7 @@ test "planning again changes nothing, and a length can then be moved out of the 
   expect shown(tab) == "Sitting 2" and all_sums(tab) == planned
 
   move(tab, "C", "sitting 1")
-  expect tab.texts(css("dialog strong")) == ["In sitting 1, stack C (5) can’t be made."]
+  expect losses(tab) == ["In sitting 1, stack C (5) can’t be made."]
   tab.click("Leave it as it was")
   expect all_sums(tab) == planned
   move(tab, "C", "sitting 1")

@@ -1,7 +1,7 @@
 import test_tabs { css, open_tab, role }
 import ../helpers { job_of, small_box }
 import ../page_helpers {
-  add, holders, open_job, open_with, shown, sittings, strike, sums, switch_to,
+  add, holders, losses, open_job, open_with, shown, sittings, strike, sums, switch_to, tamper,
 }
 
 with test_tabs
@@ -56,7 +56,7 @@ test "a refusal names the sitting of each loss, and its offers work there" {
   tab = open_job(job_of(small_box(), 2, ["7", "1", "6"]))
   tab.click("Pin 4 in stack A")
   strike(tab, "4")
-  expect tab.texts(css("dialog strong")) == [
+  expect losses(tab) == [
     "In sitting 1, stack A (7) loses its pin on 4.",
     "In sitting 1, stack A (7) can’t be made.",
     "In sitting 3, stack C (6) can’t be made.",
@@ -73,8 +73,7 @@ test "saved sittings that share a letter, or not the limit, are never shown" {
     (`"letter":1`, `"letter":0`),
     (`"limit":2,"stacks":[{"letter":1`, `"limit":3,"stacks":[{"letter":1`),
   )
-  tab.store(:unsent, "bench", tab.stored(:unsent, "bench")?.replace(part, replacement))
-  tab.reload()
+  tamper(tab, part, replacement)
   expect tab.has_text(css(".alert"), "Your saved sheet couldn’t be read.")
 }
 
