@@ -1,15 +1,20 @@
+// Random runs of choices, moves, repeats and plans. They check each refusal's losses and offers,
+// each waiting length's advice, and that the job can be saved.
 import json
 import random
-import ./bench { Draft, Limit }
+import ./bench { Bench, Draft, Limit }
 import ./block_set { Standard }
+import ./choice { Choice }
 import ./helpers { box_of, can_be_made, forced, is_accepted }
 import ./job { Job }
-import ./obstacles { diagnose }
+import ./length { Length }
+import ./losses { Loss, elsewhere_after, offers_after }
 import ./moves { Move }
-import ./offers { offer_elsewhere }
+import ./obstacles { diagnose }
+import ./offers { offer_elsewhere, offers_for }
 import ./plan { plan }
 import ./request { Outcome, Request, choose, insist }
-import ./stack { Letter }
+import ./stack { Letter, Stack }
 
 fn any_choice(bench: Bench, edit rng: random.Rng, wanted: Int = 8) -> Choice {
   var blocks = bench.box.blocks()
