@@ -9,7 +9,7 @@ import ./plan { plan }
 import ./request { choose, insist }
 import ./session
 import ./views/box { OpenBox }
-import ./views/printout { Printout }
+import ./views/printout { BrowserPrinter, Printer, Printout }
 import ./views/refusal { RefusalDialog }
 import ./views/sheet { Sheet }
 
@@ -25,17 +25,6 @@ claim before session.step_to(next) {
 
 claim never uses session.save except [session.step_to, session.go_back, session.go_forward]
 claim never uses Storage.set except [session.save]
-
-// A test can't see the browser's own print dialog, so it stands in here.
-port Printer {
-  print()
-}
-
-type BrowserPrinter {}
-
-BrowserPrinter is Printer {
-  fn print(self) { Window.print() }
-}
 
 with Printer = BrowserPrinter {}
 

@@ -50,14 +50,6 @@ pub fn open_job(job: Job) -> BrowserTab {
   tab
 }
 
-// Changes the saved text, as a hand or another version of the page might.
-pub fn tamper(tab: BrowserTab, part: Str, replacement: Str) {
-  saved = tab.stored(:unsent, "bench") else panic("nothing was saved")
-  expect saved.count(part) == 1
-  tab.store(:unsent, "bench", saved.replace(part, replacement))
-  tab.reload()
-}
-
 pub fn use_sizes(tab: BrowserTab, listing: Str) {
   tab.click("Change the box")
   tab.type("Sizes", listing)

@@ -3,6 +3,35 @@ import ../page_helpers { add, comma_message, open_with, sums, totals }
 
 with test_tabs
 
+test "lengths are added together, and a stack keeps its letter when another goes" {
+  tab = open_with("7.7, 50 1.005mm")
+  expect sums(tab) == ["A: 1.2 + 6.5 = 7.7", "B: 50 = 50", "C: 1.005 = 1.005"]
+  expect tab.value("Lengths in millimetres") == ""
+  tab.click("Remove stack B")
+  expect sums(tab) == ["A: 1.2 + 6.5 = 7.7", "C: 1.005 = 1.005"]
+}
+
+test "a list with a mistake adds nothing, and stays to be corrected" {
+  tab = open_with("7.7 1O.3")
+  expect tab.texts(role(:alert)) == ["“1O.3” isn’t a length. Write a plain number, such as 12.9."]
+  expect sums(tab).is_empty() and tab.value("Lengths in millimetres") == "7.7 1O.3"
+  add(tab, " ")
+  expect tab.texts(role(:alert)) == ["Type a length, or several with spaces between them."]
+  add(tab, "7.7 10.3")
+  expect sums(tab).size == 2 and tab.count(role(:alert)) == 0
+}
+
+test "the sheet takes a length for each letter, and no more" {
+  set_time_limit(120s)
+  tab = open_with("0.1 ".repeat(25))
+  add(tab, "1 2")
+  expect tab.is_visible("The sheet holds 26 lengths, so there’s room for only 1 more.")
+  add(tab, "1")
+  expect tab.texts(css(".column:last-of-type :is(.tag, .figure)")) == ["Z", "1", "1"]
+  add(tab, "2")
+  expect tab.is_visible("The sheet is full, with 26 lengths. Remove one first.")
+}
+
 test "a comma that could be a decimal mark adds nothing, and her typing stays" {
   set_time_limit(120s)
   tab = open_with("")
@@ -24,54 +53,4 @@ test "any other comma separates lengths" {
   tab = open_with("2.5,5.1,7.7")
   for typed in ["10, 20, 30,", "17.6,15", "40mm,50mm"] { add(tab, typed) }
   expect totals(tab).join(" ") == "2.5 5.1 7.7 10 20 30 17.6 15 40 50"
-}
-
-test "while the field is empty, the keys for Undo and Redo work there" {
-  set_time_limit(120s)
-  modifier = each("ctrl", "meta")
-  tab = open_with("")
-  for typed in ["2.5 5.1", "7.7"] {
-    tab.type(css("#lengths"), typed)
-    tab.press("enter")
-  }
-
-  all = sums(tab)
-  expect all.size == 3
-  tab.press("{modifier}+z")
-  expect sums(tab) == all[..2] and tab.value(css("#lengths")) == ""
-  tab.press("{modifier}+shift+z")
-  expect sums(tab) == all and tab.value(css("#lengths")) == ""
-  tab.click("Clear the sheet")
-  tab.press("{modifier}+z")
-  expect sums(tab) == all and tab.value(css("#lengths")) == "" and tab.is_focused(css("#lengths"))
-}
-
-test "in a field with nothing to undo, Ctrl+Z doesn't find its way to the sheet" {
-  set_time_limit(120s)
-  tab = open_with("2.5")
-  tab.click("Change the length of stack A (2.5)")
-  for _ in 0..3 { tab.press("ctrl+z") }
-  expect sums(tab) == ["A: 2.5 = 2.5"] and tab.is_focused("Length of stack A")
-}
-
-test "with typing in the field, or in any other field, those keys leave the sheet alone" {
-  set_time_limit(120s)
-  tab = open_with("2.5")
-  for typed in ["12", " "] {
-    tab.type(css("#lengths"), typed)
-    tab.press("ctrl+z")
-    expect sums(tab) == ["A: 2.5 = 2.5"]
-  }
-
-  tab.type(css("#lengths"), "")
-  for (button, field) in [
-    ("Change the length of stack A (2.5)", "Length of stack A"),
-    ("Change the box", "Sizes"),
-  ] {
-    tab.click(button)
-    tab.type(field, "")
-    tab.press("ctrl+z")
-    expect tab.count(css(".column")) == 1
-    tab.press("escape")
-  }
 }

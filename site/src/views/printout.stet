@@ -5,6 +5,17 @@ import ../session
 import ./box { PrintedBox }
 import ./sheet { PrintedSheet }
 
+// A test can't see the browser's own print dialog, so it stands in here.
+pub port Printer {
+  print()
+}
+
+pub data BrowserPrinter {}
+
+pub BrowserPrinter is Printer {
+  fn print(self) { Window.print() }
+}
+
 // The children are the sitting that's shown.
 pub view Printout(children: view()) {
   for at, bench in session.job.sittings key at {

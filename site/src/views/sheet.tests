@@ -1,6 +1,6 @@
 import test_tabs { css, open_tab }
 import ../block_set { Standard }
-import ../helpers { job_of, large_micrometer, small_box }
+import ../helpers { job_of, large_micrometer, small_box, small_micrometer }
 import ../page_helpers {
   all_sums, losses, messages, move, offers, open_job, open_with, open_with_small_box, pins, reasons,
   shown, sittings, sums, switch_to, totals,
@@ -18,6 +18,14 @@ test "the sheet says that its lengths are examples only while they are" {
   expect tab.texts(css(".tally")) == ["4 stacks to build."]
   tab.click("Undo")
   expect tab.texts(css(".tally")) == [note]
+}
+
+test "a blank sheet offers the micrometer check" {
+  tab = open_tab("/")
+  tab.click("Clear the sheet")
+  expect tab.is_focused("Lengths in millimetres")
+  tab.click("Use the ten lengths of a micrometer check")
+  expect totals(tab).join(" ") == small_micrometer
 }
 
 test "with an inch box, the micrometer check is in inches" {

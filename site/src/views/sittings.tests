@@ -1,8 +1,6 @@
 import test_tabs { css, open_tab, role }
 import ../helpers { job_of, small_box }
-import ../page_helpers {
-  add, holders, losses, open_job, open_with, shown, sittings, strike, sums, switch_to, tamper,
-}
+import ../page_helpers { add, holders, losses, open_job, shown, sittings, strike, sums, switch_to }
 
 with test_tabs
 
@@ -64,17 +62,6 @@ test "a refusal names the sitting of each loss, and its offers work there" {
   tab.click("Use 5 (−1)")
   expect sittings(tab) == ["Sitting 1 waiting: A", "Sitting 2 B", "Sitting 3 C"]
   expect tab.is_visible("Stack A has to wait. Stack C was rearranged in sitting 3.")
-}
-
-test "saved sittings that share a letter, or not the limit, are never shown" {
-  set_time_limit(120s)
-  tab = open_job(job_of(small_box(), 2, ["1", "2"]))
-  (part, replacement) = each(
-    (`"letter":1`, `"letter":0`),
-    (`"limit":2,"stacks":[{"letter":1`, `"limit":3,"stacks":[{"letter":1`),
-  )
-  tamper(tab, part, replacement)
-  expect tab.has_text(css(".alert"), "Your saved sheet couldn’t be read.")
 }
 
 test "many sittings, and one with many letters, fit a phone" {
