@@ -1,14 +1,14 @@
 // Rearranges the stacks after a choice. This only proposes them, and Bench.from_draft decides.
 import ./bench { Draft }
-import ./budget { Budget, OutOfTime }
+import ./budget { Budget, OutOfSteps }
 import ./sharing
 import ./stack { Letter, Stack }
 import ./supply { Supply }
 
-// The lengths that need building share these steps, though each gets at least `steps_for_one`.
+// The lengths that need building share these steps, though each gets at least a quick try.
 const steps_to_fit = 4_000_000
 const steps_to_economize = 600_000
-const steps_for_one = 100_000
+const steps_for_a_quick_try = 100_000
 
 pub fn arranged(take draft: Draft, steps: Int = steps_to_fit) -> List<Stack> {
   broken = draft.stacks.filter(stack => is_broken(draft, stack)).map(stack => stack.letter)
@@ -23,7 +23,7 @@ pub fn arranged(take draft: Draft, steps: Int = steps_to_fit) -> List<Stack> {
   // A stack that was standing comes before a length that was only waiting.
   var steps_left = steps
   for letter in broken + waiting {
-    allowance = max(steps_left / 2, min(steps, steps_for_one))
+    allowance = max(steps_left / 2, min(steps, steps_for_a_quick_try))
     var budget = Budget(allowance)
     build(edit draft, letter, edit budget)
     steps_left -= allowance - budget.steps_left
@@ -31,7 +31,7 @@ pub fn arranged(take draft: Draft, steps: Int = steps_to_fit) -> List<Stack> {
 
   shorten_each(edit draft)
   if economize(edit draft, built(draft), steps_to_economize) { shorten_each(edit draft) }
-  retry_undecided(edit draft, min(steps, steps_for_one))
+  retry_undecided(edit draft, min(steps, steps_for_a_quick_try))
   filled_in(draft, first: broken)
 }
 
@@ -42,10 +42,10 @@ pub fn filled_in(take draft: Draft, first: [Letter] = []) -> List<Stack> {
   for stack in waiting.sorted_by(it => not first.has(it.letter)) {
     group = [Stack { ..stack, is_undecided: false }]
     free = supply_for(draft, group)
-    var budget = free.ample_budget(steps_if_measured: steps_for_one)
+    var budget = free.ample_budget(steps_if_measured: steps_for_a_quick_try)
 
     // If that runs out, the sizes are irregular, and trying the rest could take minutes.
-    fitted = sharing.fit(group, free, draft.limit, edit budget) catch OutOfTime(_) { break }
+    fitted = sharing.fit(group, free, draft.limit, edit budget) catch OutOfSteps(_) { break }
     if fitted is some([made]) { draft.put(made) }
   }
 
@@ -58,7 +58,7 @@ pub fn arranged_with(take draft: Draft, arrival: Stack) -> List<Stack> {
   var guest = Stack { letter: arrival.letter, length: arrival.length }
   for pin in arrival.pins {
     pinned = Stack { ..guest, pins: guest.pins + [pin] }
-    var budget = Budget(max(steps_to_fit / arrival.pins.size, steps_for_one))
+    var budget = Budget(max(steps_to_fit / arrival.pins.size, steps_for_a_quick_try))
     draft.stacks = making_way(draft, pinned, edit budget) else continue
     guest = pinned
   }
@@ -113,7 +113,7 @@ fn build(edit draft: Draft, letter: Letter, edit budget: Budget) {
     supply_for(draft, group),
     draft.limit,
     edit budget,
-  ) catch OutOfTime(_) {
+  ) catch OutOfSteps(_) {
     return draft.put(Stack { ..stack, is_undecided: true })
   }
 
@@ -126,7 +126,7 @@ fn shorten_each(edit draft: Draft) {
   while has_shortened {
     has_shortened = false
     for stack in built(draft) {
-      if economize(edit draft, [stack], steps_for_one) { has_shortened = true }
+      if economize(edit draft, [stack], steps_for_a_quick_try) { has_shortened = true }
     }
   }
 }

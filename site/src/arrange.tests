@@ -47,7 +47,7 @@ test "a stack is rebuilt to save a block, but not for an equal one" {
   expect blocks_of(draft) == [mms("5")]
 }
 
-test "a length is undecided, and not impossible, if the search runs out of time" {
+test "a length is undecided, and not impossible, if the search runs out of steps" {
   var draft = draft_of(box_of("1 2 3 4"), 2, "5 1")
   draft.stacks[0].blocks = mms("1 4")
   undecided = Draft { ..draft, stacks: arranged(draft, steps: 1) }

@@ -1,6 +1,6 @@
 // The search for the sittings. It tries each length in each group in turn, and asks `sharing`
 // whether that group can stand together. It only proposes the groups, and plan.stet decides.
-import ./budget { Budget, OutOfTime }
+import ./budget { Budget, OutOfSteps }
 import ./length { Length }
 import ./sharing { block_count }
 import ./shortage { is_plainly_short }
@@ -51,14 +51,14 @@ pub fn regrouped(problem: Problem, start: [Group], steps: Int) -> Grouping {
   for round in rounds_to_fit {
     if is_fewest { break }
     var budget = search.begin(round, steps)
-    is_fewest = search.drop_groups(loose, fewest, edit budget) catch OutOfTime(_) { false }
+    is_fewest = search.drop_groups(loose, fewest, edit budget) catch OutOfSteps(_) { false }
   }
 
   search.is_counting_blocks = true
   search.known.clear()
   for round in rounds_to_economize {
     var budget = search.begin(round, steps)
-    search.drop_blocks(edit budget) catch OutOfTime(_) {}
+    search.drop_blocks(edit budget) catch OutOfSteps(_) {}
   }
 
   Grouping { groups: search.best, is_fewest: is_fewest or search.best.size <= fewest }
@@ -154,7 +154,7 @@ fn Search.hardest_first(self) -> List<Stack> {
     for other in loose[..i] {
       if not one.figures().any(block => other.holds(block)) { continue }
       var budget = Budget(@effort)
-      pair = @worked_out([other, copy one], edit budget) catch OutOfTime(_) { continue }
+      pair = @worked_out([other, copy one], edit budget) catch OutOfSteps(_) { continue }
       if pair is none {
         clashes[one.letter] += 1
         clashes[other.letter] += 1
@@ -202,7 +202,7 @@ fn Search.arranged(edit self, stacks: [Stack], edit budget: Budget) -> Group? {
   letters = stacks.sum(stack => 1 << stack.letter)
   if not @known.has(letters) {
     var own = Budget(@effort)
-    group = @worked_out(stacks, edit own) catch OutOfTime(_) { none }
+    group = @worked_out(stacks, edit own) catch OutOfSteps(_) { none }
     @known[letters] = Answer { group, is_final: own.steps_left >= 0 }
     budget.spend(steps_to_start + @effort - own.steps_left)
   }

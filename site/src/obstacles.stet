@@ -1,6 +1,6 @@
 // Why a length is waiting.
 import ./bench { Bench, max_limit }
-import ./budget { Budget, OutOfTime }
+import ./budget { Budget, OutOfSteps }
 import ./length { Length }
 import ./stack { Stack }
 import ./supply { Supply }
@@ -25,7 +25,7 @@ pub fn diagnose(bench: Bench, stack: Stack) -> List<Obstacle> {
   claim every obstacle in result { agrees_with_the_sheet(obstacle, bench, stack) }
 
   var budget = Budget(steps_to_explain)
-  diagnose_within(bench, stack, edit budget) catch OutOfTime(_) { [:unexplained] }
+  diagnose_within(bench, stack, edit budget) catch OutOfSteps(_) { [:unexplained] }
 }
 
 // A reason never contradicts what she can see. The other reasons rest on the search alone.
@@ -83,7 +83,7 @@ fn is_needed(block: Length, bench: Bench, stack: Stack, most: Int) -> Bool {
   var budget = Budget(steps_for_a_block)
   others = Supply(bench.box.blocks()).without(stack.pins + [block])
   (rest, room) = (stack.length - stack.pins.sum(), most - stack.pins.size)
-  way = others.make(rest, room, edit budget) catch OutOfTime(_) { return false }
+  way = others.make(rest, room, edit budget) catch OutOfSteps(_) { return false }
   way is none
 }
 

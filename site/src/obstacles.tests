@@ -26,7 +26,7 @@ test "no stack is blamed when none is in the way" {
   expect diagnose_last(forced(bench_of(box, 2, "3"), :pin(0, mms("4")))) == [:own_pins]
 }
 
-test "a search that ran out of time is owned up to" {
+test "a search that ran out of steps is owned up to" {
   bench = bench_of(box_of("1 4 9"), 2, "4 5")
   stack = Stack { ..bench.stacks[1], is_undecided: true }
   expect diagnose(bench, stack) == [:every_way_needs(:held(mms("4"), bench.stacks[0])), :undecided]
@@ -45,11 +45,11 @@ test "a length that's been ruled out isn't blamed on an unfinished search" {
   expect diagnose_last(bench) == [:unexplained]
 }
 
-test "a block that can't be settled in time isn't called needed, though the next one still is" {
+test "a block that can't be settled within its budget isn't called needed, though the next one still is" {
   sizes = measured_box().blocks()
   (measured, long) = (sizes[sizes.size - 1], mm("5000"))
   var budget = Budget(steps_for_a_block)
-  expect Supply(sizes).without([measured]).make(measured, 4, edit budget) fails OutOfTime {}
+  expect Supply(sizes).without([measured]).make(measured, 4, edit budget) fails OutOfSteps {}
 
   empty = Bench(box_of((sizes + [long]).map(show).join(" ")), 5)
   struck = forced(forced(empty, :strike(measured)), :strike(long))

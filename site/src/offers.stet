@@ -1,7 +1,7 @@
 // Ways out for a waiting length. Each uses only blocks that no other stack holds, so it's sure to
 // work.
 import ./bench { Bench, Limit, max_limit }
-import ./budget { Budget, OutOfTime }
+import ./budget { Budget, OutOfSteps }
 import ./choice { Offer }
 import ./job { Job }
 import ./length { Length, longest }
@@ -67,7 +67,7 @@ fn remedies(bench: Bench, stack: Stack, wanted: [Length] = []) -> List<Offer> {
   free = unheld.without(bench.struck)
   var found = List<Offer>()
   if completed(stack, unheld, bench.limit) is some(shortest) {
-    // Sparing the struck blocks takes more searching, which may run out of time.
+    // Sparing the struck blocks takes more searching, which may run out of steps.
     restored = completed(stack, unheld, bench.limit, spared: bench.struck) else shortest
     struck = restored.blocks.filter(block => bench.struck.has(block))
     if not struck.is_empty() {
@@ -107,10 +107,10 @@ type Side = shorter | longer
 fn nearest(bench: Bench, stack: Stack, side: Side) -> Stack? {
   claim if result is some(found) { found.letter == stack.letter and found.pins == stack.pins }
 
-  // If tall stacks take too long to search, a length that's a little further off will do.
+  // If tall stacks take too many steps to search, a length that's a little further off will do.
   for limit in reverse 1..=bench.limit {
     var budget = Budget(steps_for_an_offer)
-    return nearest_within(bench, stack, side, limit, edit budget) catch OutOfTime(_) { continue }
+    return nearest_within(bench, stack, side, limit, edit budget) catch OutOfSteps(_) { continue }
   }
 
   none
@@ -148,7 +148,7 @@ fn completed(stack: Stack, supply: Supply, limit: Int, spared: [Length] = []) ->
   var budget = Budget(steps_for_an_offer)
   (rest, room) = (stack.length - stack.pins.sum(), limit - stack.pins.size)
   others = supply.without(stack.pins)
-  found = others.make_sparing(spared, rest, room, edit budget) catch OutOfTime(_) { none }
+  found = others.make_sparing(spared, rest, room, edit budget) catch OutOfSteps(_) { none }
   Stack { ..stack, blocks: (stack.pins + try found).sorted() }
 }
 

@@ -1,6 +1,6 @@
 // Planning the sittings: what may move, and which plan is taken.
 import ./bench { Bench, Draft }
-import ./budget { Budget, OutOfTime }
+import ./budget { Budget, OutOfSteps }
 import ./grouping { Group, Problem, regrouped }
 import ./job { Job, shares_the_box }
 import ./meaning
@@ -13,7 +13,7 @@ const steps_to_plan = 24_000_000
 // With measured sizes, or once an ample budget has run out, the waiting lengths share these steps,
 // though each gets at least as many as an offer does.
 const steps_to_make_alone = 4_000_000
-const steps_for_one = 1_000_000
+const least_steps_to_make_alone = 1_000_000
 const steps_to_shorten = 100_000
 
 // Regroups the lengths, if it finds a better plan. Returns false if fewer sittings might do.
@@ -78,7 +78,7 @@ fn comes_before(job: Job, one: Letter, other: Letter) -> Bool {
 fn proposal(job: Job, steps: Int) -> (List<List<Stack>>, Bool) {
   first = job.sittings[0]
   supply = Supply(first.box.blocks()).without(first.struck)
-  share = max(steps_to_make_alone / max(1, cost(job).0), steps_for_one)
+  share = max(steps_to_make_alone / max(1, cost(job).0), least_steps_to_make_alone)
   var problem = Problem { supply, limit: first.limit, fixed: [], loose: [] }
   var start = List<Group>(), idle = List<Stack>(), has_run_out = false
   for bench in job.sittings {
@@ -114,7 +114,7 @@ fn proposal(job: Job, steps: Int) -> (List<List<Stack>>, Bool) {
 // The stack in the fewest blocks, with the box to itself. It's left waiting if it can't be made.
 fn made_alone(stack: Stack, supply: Supply, limit: Int, edit budget: Budget) -> Stack {
   (rest, room) = (stack.length - stack.pins.sum(), limit - stack.pins.size)
-  found = supply.without(stack.pins).make(rest, room, edit budget) catch OutOfTime(_) {
+  found = supply.without(stack.pins).make(rest, room, edit budget) catch OutOfSteps(_) {
     return Stack { ..stack, is_undecided: not stack.is_built() }
   }
 

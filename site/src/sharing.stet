@@ -1,7 +1,7 @@
 // The search for several stacks at once. Each length picks its blocks, and whenever two want the
 // same one, the search tries both giving it to one of them and denying it. That covers every
 // arrangement, and leaves alone the stacks that nothing competes with.
-import ./budget { Budget, OutOfTime }
+import ./budget { Budget, OutOfSteps }
 import ./length { Length }
 import ./shortage { is_plainly_short }
 import ./stack { Stack }
@@ -17,10 +17,10 @@ pub fn fit(stacks: [Stack], supply: Supply, limit: Int, edit budget: Budget) -> 
   search.best
 }
 
-// Rearranges built stacks to use the fewest blocks in all, or the fewest that it finds in time.
+// Rearranges built stacks to use the fewest blocks in all, or the fewest that it finds within its budget.
 pub fn economize(stacks: [Stack], supply: Supply, limit: Int, edit budget: Budget) -> List<Stack> {
   var search = Search { supply, limit, goal: :fewer_blocks_than(block_count(stacks)) }
-  search.run(stacks, edit budget) catch OutOfTime(_) {}
+  search.run(stacks, edit budget) catch OutOfSteps(_) {}
   search.best else stacks
 }
 

@@ -14,7 +14,7 @@ pub data Stack is Json {
   // This is empty while the length can't be made, and is waiting.
   blocks: List<Length> = [],
   pins: List<Length> = [],
-  // The length is waiting because the search ran out of time, so it may yet be possible.
+  // The length is waiting because the search ran out of steps, so it may yet be possible.
   is_undecided: Bool = false,
 }
 

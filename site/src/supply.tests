@@ -1,6 +1,6 @@
 import random
 import ./block_set { Standard }
-import ./budget { OutOfTime }
+import ./budget { OutOfSteps }
 import ./helpers { Pick, mm, mms, small_block, small_blocks, subsets }
 
 type Most = Int where 0 <= it <= 5
@@ -18,7 +18,7 @@ test "the handbooks' stacks are found" {
 }
 
 test "a search stops when its budget is spent" {
-  expect make_from(:metric_87, "41.125", 5, steps: 300) fails OutOfTime {}
+  expect make_from(:metric_87, "41.125", 5, steps: 300) fails OutOfSteps {}
 }
 
 test "only measured sizes keep a search to its usual steps" {
