@@ -10,6 +10,8 @@ const steps_to_fit = 4_000_000
 const steps_to_economize = 600_000
 const steps_for_a_quick_try = 100_000
 
+// Rebuilds the stacks that a choice broke, builds the waiting lengths, and then saves blocks. A
+// search that rearranges the others can run out, so the last two passes go back to what it left.
 pub fn arranged(take draft: Draft, steps: Int = steps_to_fit) -> List<Stack> {
   broken = draft.stacks.filter(stack => is_broken(draft, stack)).map(stack => stack.letter)
   waiting = draft.stacks.filter(stack => not stack.is_built()).map(stack => stack.letter)
@@ -21,22 +23,36 @@ pub fn arranged(take draft: Draft, steps: Int = steps_to_fit) -> List<Stack> {
   }
 
   // A stack that was standing comes before a length that was only waiting.
-  var steps_left = steps
-  for letter in broken + waiting {
-    allowance = max(steps_left / 2, min(steps, steps_for_a_quick_try))
-    var budget = Budget(allowance)
-    build(edit draft, letter, edit budget)
-    steps_left -= allowance - budget.steps_left
-  }
-
+  build_in_turn(edit draft, broken + waiting, steps)
   shorten_each(edit draft)
   if economize(edit draft, built(draft), steps_to_economize) { shorten_each(edit draft) }
   retry_undecided(edit draft, min(steps, steps_for_a_quick_try))
   filled_in(draft, first: broken)
 }
 
-// Builds each waiting length that the free blocks make, and moves no stack. A search that also
-// rearranges the others can run out before it tries that. This frees nothing, so one pass will do.
+// Each length may use half of the steps that are left.
+fn build_in_turn(edit draft: Draft, letters: [Letter], steps: Int) {
+  var steps_left = steps
+  for letter in letters {
+    allowance = max(steps_left / 2, min(steps, steps_for_a_quick_try))
+    var budget = Budget(allowance)
+    build(edit draft, letter, edit budget)
+    steps_left -= allowance - budget.steps_left
+  }
+}
+
+// The stacks have changed since the search gave up on these, so a quick try may now settle them.
+// Unlike `filled_in`, it can move other stacks to make room, or show that no arrangement has any,
+// which turns "No stack found" into "Can't be made".
+fn retry_undecided(edit draft: Draft, steps: Int) {
+  for stack in draft.stacks.filter(it => it.is_undecided) {
+    var budget = Budget(steps)
+    build(edit draft, stack.letter, edit budget)
+  }
+}
+
+// Builds each waiting length that the free blocks make, and moves no stack. That's a far smaller
+// search, so it can have the steps not to miss one. It frees nothing, so one pass will do.
 pub fn filled_in(take draft: Draft, first: [Letter] = []) -> List<Stack> {
   waiting = draft.stacks.filter(stack => not stack.is_built())
   for stack in waiting.sorted_by(it => not first.has(it.letter)) {
@@ -85,14 +101,6 @@ fn making_way(take draft: Draft, guest: Stack, edit budget: Budget) -> List<Stac
   build(edit draft, holder.letter, edit budget)
   _ = draft.stacks.pop()
   if built(draft).size == standing { draft.stacks } else { none }
-}
-
-// Shortening the stacks may have freed the very blocks that a search gave up on finding.
-fn retry_undecided(edit draft: Draft, steps: Int) {
-  for stack in draft.stacks.filter(it => it.is_undecided) {
-    var budget = Budget(steps)
-    build(edit draft, stack.letter, edit budget)
-  }
 }
 
 fn built(draft: Draft) -> List<Stack> { draft.stacks.filter(stack => stack.is_built()) }

@@ -67,3 +67,15 @@ test "if the search runs out, the free blocks go first to a stack that was stand
   expect stacks.map(stack => stack.blocks) == [[], mms("1 4"), mms("9")]
   expect states_of(stacks) == [(false, true), (true, false), (true, false)]
 }
+
+// In both of these the first search runs out, and the free blocks alone don't make that length.
+test "a second try makes room for a length that the search gave up on" {
+  draft = draft_of(Standard.metric_47.contents(), 5, "20.7 9.7 11.3 56.8 46.8 11.9 39.5 32.2")
+  expect arranged(draft).all(stack => stack.is_built())
+}
+
+test "a second try shows that there's no room for a length that the search gave up on" {
+  draft = draft_of(Standard.metric_32.contents(), 5, "23.6 13.7 11.9 14.8 37 61.4 25.9 18.8")
+  waiting = arranged(draft).filter(stack => not stack.is_built())
+  expect waiting.map(stack => (stack.name(), stack.is_undecided)) == [("G", false)]
+}
