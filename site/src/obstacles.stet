@@ -1,6 +1,7 @@
 // Why a length is waiting.
 import ./bench { Bench, max_limit }
 import ./budget { Budget, OutOfSteps }
+import ./completion { Completion }
 import ./length { Length }
 import ./stack { Stack }
 import ./supply { Supply }
@@ -81,9 +82,8 @@ fn obstacles_to(sketch: [Length], bench: Bench, stack: Stack) -> List<Obstacle> 
 // Each block has its own steps, so one that can't be settled doesn't cost any other reason.
 fn is_needed(block: Length, bench: Bench, stack: Stack, most: Int) -> Bool {
   var budget = Budget(steps_for_a_block)
-  others = Supply(bench.box.blocks()).without(stack.pins + [block])
-  (rest, room) = (stack.length - stack.pins.sum(), most - stack.pins.size)
-  way = others.make(rest, room, edit budget) catch OutOfSteps(_) { return false }
+  others = Supply(bench.box.blocks()).without([block])
+  way = Completion(stack, others, most).exact(edit budget) catch OutOfSteps(_) { return false }
   way is none
 }
 
@@ -105,16 +105,11 @@ fn unavailable_among(blocks: [Length], bench: Bench, stack: Stack) -> List<Unava
 // A sketch is a stack that would make the length if nothing were in the way. It goes over the limit
 // only if it has to, and likewise for using struck blocks.
 fn find_sketch(bench: Bench, stack: Stack, edit budget: Budget) -> List<Length>? {
-  whole_box = Supply(bench.box.blocks()).without(stack.pins)
-  rest = stack.length - stack.pins.sum()
-  fewest = try whole_box.make(rest, max_limit - stack.pins.size, edit budget)
-  room = max(fewest.size, bench.limit - stack.pins.size)
+  all = Supply(bench.box.blocks())
+  fewest = try Completion(stack, all, max_limit).exact(edit budget)
+  most = max(fewest.size, bench.limit)
 
   held = bench.held_by_others(stack.letter)
-  if whole_box.without(bench.struck).make_sparing(held, rest, room, edit budget) is some(blocks) {
-    return (stack.pins + blocks).sorted()
-  }
-
-  with_struck = try whole_box.make_sparing(held + bench.struck, rest, room, edit budget)
-  (stack.pins + with_struck).sorted()
+  Completion(stack, all.without(bench.struck), most).exact(edit budget, spared: held)
+    else Completion(stack, all, most).exact(edit budget, spared: held + bench.struck)
 }

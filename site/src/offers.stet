@@ -3,8 +3,9 @@
 import ./bench { Bench, Limit, max_limit }
 import ./budget { Budget, OutOfSteps }
 import ./choice { Offer }
+import ./completion { Completion }
 import ./job { Job }
-import ./length { Length, longest }
+import ./length { Length }
 import ./moves { Move }
 import ./stack { Stack }
 import ./supply { Supply }
@@ -127,29 +128,25 @@ fn nearest_within(
     found.letter == stack.letter and found.pins == stack.pins
   }
 
-  free = unheld_blocks(bench, stack).without(bench.struck + stack.pins)
-  (pinned, room) = (stack.pins.sum(), limit - stack.pins.size)
+  completion = Completion(stack, unheld_blocks(bench, stack).without(bench.struck), limit)
   var length = stack.length
   loop {
-    rest = length - pinned
     blocks = try match side {
-      :shorter => free.make_longest(1 - pinned, rest - 1, room, edit budget)
-      :longer => free.make_shortest(rest + 1, longest - pinned, room, edit budget)
+      :shorter => completion.below(length, edit budget)
+      :longer => completion.above(length, edit budget)
     }
 
-    length = Length(pinned + blocks.sum())
+    length = Length(blocks.sum())
     if not bench.stacks.any(other => other.length == length) {
-      return Stack { ..stack, length, blocks: (stack.pins + blocks).sorted() }
+      return Stack { ..stack, length, blocks }
     }
   }
 }
 
 fn completed(stack: Stack, supply: Supply, limit: Int, spared: [Length] = []) -> Stack? {
   var budget = Budget(steps_for_an_offer)
-  (rest, room) = (stack.length - stack.pins.sum(), limit - stack.pins.size)
-  others = supply.without(stack.pins)
-  found = others.make_sparing(spared, rest, room, edit budget) catch OutOfSteps(_) { none }
-  Stack { ..stack, blocks: (stack.pins + try found).sorted() }
+  found = Completion(stack, supply, limit).exact(edit budget, spared) catch OutOfSteps(_) { none }
+  Stack { ..stack, blocks: try found }
 }
 
 fn unheld_blocks(bench: Bench, stack: Stack) -> Supply {

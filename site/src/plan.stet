@@ -1,6 +1,7 @@
 // Planning the sittings: what may move, and which plan is taken.
 import ./bench { Bench, Draft }
 import ./budget { Budget, OutOfSteps }
+import ./completion { Completion }
 import ./grouping { Group, Problem, regrouped }
 import ./job { Job, shares_the_box }
 import ./meaning
@@ -113,14 +114,13 @@ fn proposal(job: Job, steps: Int) -> (List<List<Stack>>, Bool) {
 
 // The stack in the fewest blocks, with the box to itself. It's left waiting if it can't be made.
 fn made_alone(stack: Stack, supply: Supply, limit: Int, edit budget: Budget) -> Stack {
-  (rest, room) = (stack.length - stack.pins.sum(), limit - stack.pins.size)
-  found = supply.without(stack.pins).make(rest, room, edit budget) catch OutOfSteps(_) {
+  found = Completion(stack, supply, limit).exact(edit budget) catch OutOfSteps(_) {
     return Stack { ..stack, is_undecided: not stack.is_built() }
   }
 
   blocks = found else return Stack { ..stack, is_undecided: false }
-  if stack.blocks.size == stack.pins.size + blocks.size { return stack }
-  Stack { ..stack, blocks: (stack.pins + blocks).sorted(), is_undecided: false }
+  if stack.blocks.size == blocks.size { return stack }
+  Stack { ..stack, blocks, is_undecided: false }
 }
 
 // A group with a stack that stays has that stack's sitting, and the others fill the gaps. An idle
