@@ -3,7 +3,7 @@ import ./bench { Draft }
 import ./budget { Budget, OutOfSteps }
 import ./sharing
 import ./stack { Letter, Stack }
-import ./supply { Supply }
+import ./stock
 
 // The lengths that need building share these steps, though each gets at least a quick try.
 const steps_to_fit = 4_000_000
@@ -57,7 +57,7 @@ pub fn filled_in(take draft: Draft, first: [Letter] = []) -> List<Stack> {
   waiting = draft.stacks.filter(stack => not stack.is_built())
   for stack in waiting.sorted_by(it => not first.has(it.letter)) {
     group = [Stack { ..stack, is_undecided: false }]
-    free = supply_for(draft, group)
+    free = stock.free(draft, group)
     var budget = free.ample_budget(steps_if_measured: steps_for_a_quick_try)
 
     // If that runs out, the sizes are irregular, and trying the rest could take minutes.
@@ -118,7 +118,7 @@ fn build(edit draft: Draft, letter: Letter, edit budget: Budget) {
   group = built(draft) + [stack]
   fitted = sharing.fit(
     group,
-    supply_for(draft, group),
+    stock.free(draft, group),
     draft.limit,
     edit budget,
   ) catch OutOfSteps(_) {
@@ -142,14 +142,7 @@ fn shorten_each(edit draft: Draft) {
 // Returns whether the group now takes fewer blocks.
 fn economize(edit draft: Draft, group: [Stack], steps: Int) -> Bool {
   var budget = Budget(steps)
-  better = sharing.economize(group, supply_for(draft, group), draft.limit, edit budget)
+  better = sharing.economize(group, stock.free(draft, group), draft.limit, edit budget)
   for member in better { draft.put(member) }
   better != group
-}
-
-// The blocks that aren't struck out, or held by a stack outside the group.
-fn supply_for(draft: Draft, group: [Stack]) -> Supply {
-  outsiders = draft.stacks.filter(stack => not group.any(member => member.letter == stack.letter))
-  held = outsiders.flat_map(stack => stack.blocks + stack.pins)
-  Supply(draft.box.blocks()).without(draft.struck + held)
 }

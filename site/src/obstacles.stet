@@ -4,7 +4,7 @@ import ./budget { Budget, OutOfSteps }
 import ./completion { Completion }
 import ./length { Length }
 import ./stack { Stack }
-import ./supply { Supply }
+import ./stock
 
 const steps_to_explain = 2_000_000
 
@@ -56,7 +56,7 @@ fn diagnose_within(bench: Bench, stack: Stack, edit budget: Budget) -> List<Obst
     return obstacles_to(sketch, bench, stack)
   }
 
-  unpinned = Supply(bench.box.blocks()).make(stack.length, max_limit, edit budget)
+  unpinned = stock.whole(bench).make(stack.length, max_limit, edit budget)
   [if unpinned is none { :beyond_the_box } else { :own_pins }]
 }
 
@@ -82,7 +82,7 @@ fn obstacles_to(sketch: [Length], bench: Bench, stack: Stack) -> List<Obstacle> 
 // Each block has its own steps, so one that can't be settled doesn't cost any other reason.
 fn is_needed(block: Length, bench: Bench, stack: Stack, most: Int) -> Bool {
   var budget = Budget(steps_for_a_block)
-  others = Supply(bench.box.blocks()).without([block])
+  others = stock.whole(bench).without([block])
   way = Completion(stack, others, most).exact(edit budget) catch OutOfSteps(_) { return false }
   way is none
 }
@@ -105,11 +105,11 @@ fn unavailable_among(blocks: [Length], bench: Bench, stack: Stack) -> List<Unava
 // A sketch is a stack that would make the length if nothing were in the way. It goes over the limit
 // only if it has to, and likewise for using struck blocks.
 fn find_sketch(bench: Bench, stack: Stack, edit budget: Budget) -> List<Length>? {
-  all = Supply(bench.box.blocks())
-  fewest = try Completion(stack, all, max_limit).exact(edit budget)
+  whole = stock.whole(bench)
+  fewest = try Completion(stack, whole, max_limit).exact(edit budget)
   most = max(fewest.size, bench.limit)
 
   held = bench.held_by_others(stack.letter)
-  Completion(stack, all.without(bench.struck), most).exact(edit budget, spared: held)
-    else Completion(stack, all, most).exact(edit budget, spared: held + bench.struck)
+  Completion(stack, whole.without(bench.struck), most).exact(edit budget, spared: held)
+    else Completion(stack, whole, most).exact(edit budget, spared: held + bench.struck)
 }

@@ -2,6 +2,7 @@ import random
 import ./block_set { BlockSet, Standard }
 import ./helpers { bench_of, box_of, forced, mm, mms }
 import ./length { show }
+import ./supply { Supply }
 
 fn diagnose_last(bench: Bench) -> List<Obstacle> {
   diagnose(bench, bench.stacks[bench.stacks.size - 1])

@@ -8,6 +8,7 @@ import ./job { Job }
 import ./length { Length }
 import ./moves { Move }
 import ./stack { Stack }
+import ./stock
 import ./supply { Supply }
 
 const steps_for_an_offer = 1_000_000
@@ -21,7 +22,7 @@ pub fn offer_elsewhere(job: Job, stack: Stack) -> Move? {
   }
 
   first = job.sittings[0]
-  usable = Supply(first.box.blocks()).without(first.struck)
+  usable = stock.usable(first)
   alone = try completed(stack, usable, first.limit)
   for to, bench in job.sittings {
     held = bench.held_by_others(stack.letter)
@@ -64,7 +65,7 @@ fn remedies(bench: Bench, stack: Stack, wanted: [Length] = []) -> List<Offer> {
   claim every offer in result { keeps_pins(offer.stack, stack, wanted) }
   claim every offer in result { keeps_to_its_terms(offer, bench, stack) }
 
-  unheld = unheld_blocks(bench, stack)
+  unheld = stock.unheld(bench, stack)
   free = unheld.without(bench.struck)
   var found = List<Offer>()
   if completed(stack, unheld, bench.limit) is some(shortest) {
@@ -128,7 +129,7 @@ fn nearest_within(
     found.letter == stack.letter and found.pins == stack.pins
   }
 
-  completion = Completion(stack, unheld_blocks(bench, stack).without(bench.struck), limit)
+  completion = Completion(stack, stock.unheld(bench, stack).without(bench.struck), limit)
   var length = stack.length
   loop {
     blocks = try match side {
@@ -147,10 +148,6 @@ fn completed(stack: Stack, supply: Supply, limit: Int, spared: [Length] = []) ->
   var budget = Budget(steps_for_an_offer)
   found = Completion(stack, supply, limit).exact(edit budget, spared) catch OutOfSteps(_) { none }
   Stack { ..stack, blocks: try found }
-}
-
-fn unheld_blocks(bench: Bench, stack: Stack) -> Supply {
-  Supply(bench.box.blocks()).without(bench.held_by_others(stack.letter))
 }
 
 fn unpinned(stack: Stack, wanted: [Length]) -> Stack {

@@ -7,6 +7,7 @@ import ./job { Job, shares_the_box }
 import ./meaning
 import ./sharing { block_count }
 import ./stack { Letter, Stack }
+import ./stock
 import ./supply { Supply }
 
 const steps_to_plan = 24_000_000
@@ -78,7 +79,7 @@ fn comes_before(job: Job, one: Letter, other: Letter) -> Bool {
 // The search starts from her own sittings, and a new one for each waiting length that can be made.
 fn proposal(job: Job, steps: Int) -> (List<List<Stack>>, Bool) {
   first = job.sittings[0]
-  supply = Supply(first.box.blocks()).without(first.struck)
+  supply = stock.usable(first)
   share = max(steps_to_make_alone / max(1, cost(job).0), least_steps_to_make_alone)
   var problem = Problem { supply, limit: first.limit, fixed: [], loose: [] }
   var start = List<Group>(), idle = List<Stack>(), has_run_out = false
