@@ -1,8 +1,10 @@
-// What the technician can ask for, and what that makes of one sitting.
+// What the technician can ask for, and what that makes of each sitting.
 import ./arrange { arranged, filled_in }
 import ./bench { Bench, Draft, Limit }
 import ./block_set { BlockSet }
+import ./job { Job }
 import ./length { Length }
+import ./losses { Effect, losses_from }
 import ./meaning { is_as_asked }
 import ./stack { Letter, Stack }
 
@@ -23,6 +25,42 @@ pub type Choice =
 pub data Offer { stack: Stack, terms: Terms }
 
 pub type Terms = other_length | unpin | restore(List<Length>) | raise_limit(Limit)
+
+pub fn effects_of_choice(job: Job, choice: Choice, shown: Int) -> List<Effect> {
+  claim meaning.is_carried_out(job, :choice(choice, shown), result)
+
+  List.filled_by(job.sittings.size, at => {
+    bench = job.sittings[at]
+    part = part_of(choice, bench, at == shown) else return Effect { bench }
+    effect_of(part, bench, job)
+  })
+}
+
+// What a choice asks of one sitting, if anything.
+fn part_of(choice: Choice, bench: Bench, is_shown: Bool) -> Choice? {
+  claim result == meaning.asked_of(bench, is_shown, choice)
+
+  match choice {
+    :clear | :strike(_) | :restore(_) | :limit(_) | :use_box(_) => choice
+    :add(_) if is_shown => choice
+    :remove(letter) | :resize(letter, _) | :pin(letter, _) | :unpin(letter, _)
+      if bench.has(letter) => choice
+    :accept(offer) if bench.has(offer.stack.letter) => choice
+    :accept(offer) => match offer.terms {
+      :restore(blocks) => :restore(blocks)
+      :raise_limit(limit) => :limit(limit)
+      :other_length | :unpin => none
+    }
+    else => none
+  }
+}
+
+pub fn effect_of(choice: Choice, bench: Bench, job: Job) -> Effect {
+  claim meaning.follows(bench, choice, result)
+
+  after = carried_out(bench, choice, taken: job.stacks().map(stack => stack.letter))
+  Effect { bench: after, losses: losses_from(bench, choice, after) }
+}
 
 // The bench after a choice, whatever that costs. A new length gets none of the letters in `taken`.
 pub fn carried_out(bench: Bench, choice: Choice, taken: [Letter] = []) -> Bench {

@@ -1,14 +1,14 @@
 // What a refused choice would have cost.
 import ./bench { Bench }
-import ./choice { Choice, Offer }
+import ./choice { Choice }
 import ./length { Length }
-import ./meaning { asked_limit, is_as_asked, is_real, is_to_be_struck, loses_only }
-import ./moves { Move }
-import ./offers { offer_elsewhere, offers_for }
-import ./request { Outcome }
+import ./meaning { is_as_asked, is_real, loses_only }
 import ./stack { Stack }
 
 pub type Loss = whole_sheet | pins(Stack, List<Length>) | stack(Stack) | strikes(List<Length>)
+
+// What one sitting would become, and what it would lose that she didn't ask to give up.
+pub data Effect { bench: Bench, losses: List<Loss> = [] }
 
 pub fn losses_from(bench: Bench, choice: Choice, outcome: Bench) -> List<Loss> {
   proved require is_as_asked(bench, choice, outcome.draft())
@@ -45,52 +45,4 @@ pub fn losses_from(bench: Bench, choice: Choice, outcome: Bench) -> List<Loss> {
   }
 
   found
-}
-
-// The offers for a stack that would be lost, apart from any that would take the choice back.
-pub fn offers_after(refusal: Outcome, sitting: Int, stack: Stack) -> List<Offer> {
-  require 0 <= sitting < refusal.effects.size
-
-  claim if refusal.request is :choice(:strike(block), _) {
-    every offer in result {
-      is_to_be_struck(refusal.effects[sitting].bench, :accept(offer), block)
-    }
-  }
-
-  claim if refusal.request is :choice(:limit(limit), _) {
-    every offer in result {
-      asked_limit(refusal.effects[sitting].bench, :accept(offer)) == limit
-    }
-  }
-
-  claim if refusal.request is :choice(:pin(letter, blocks), _) and letter == stack.letter {
-    every offer in result {
-      every pin in stack.pins { offer.stack.pins.has(pin) or not blocks.has(pin) }
-    }
-  }
-
-  outcome = refusal.effects[sitting].bench
-  :choice(choice, _) = refusal.request else return offers_for(outcome, stack)
-  wanted: List<Length> = if choice is :pin(_, blocks) { blocks } else { [] }
-  offers_for(outcome, stack, wanted).filter(offer => not takes_back(offer, choice))
-}
-
-// The offer of another sitting for a stack that would be lost. A new one would lack a repeat, so
-// she'd have it in only some of them.
-pub fn elsewhere_after(refusal: Outcome, stack: Stack) -> Move? {
-  claim if result is some(move) and refusal.request is :repeat(_) {
-    move.to < refusal.after.sittings.size
-  }
-
-  move = try offer_elsewhere(refusal.after, stack)
-  if refusal.request is :repeat(_) and move.to == refusal.after.sittings.size { return none }
-  move
-}
-
-fn takes_back(offer: Offer, choice: Choice) -> Bool {
-  match offer.terms {
-    :restore(blocks) => choice is :strike(block) and blocks.has(block)
-    :raise_limit(_) => choice is :limit(_)
-    :other_length | :unpin => false
-  }
 }

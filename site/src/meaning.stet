@@ -5,9 +5,9 @@ import ./bench { Bench, Draft }
 import ./choice { Choice }
 import ./job { Job }
 import ./length { Length }
-import ./losses { Loss }
+import ./losses { Effect, Loss }
 import ./moves { Move }
-import ./request { Effect, Request }
+import ./request { Request }
 import ./stack { Letter, Stack }
 
 // Each sitting has had its part of the request, and one that has no part is exactly as it was.

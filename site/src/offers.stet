@@ -1,12 +1,14 @@
-// Ways out for a waiting length. Each uses only blocks that no other stack holds, so it's sure to
-// work.
+// Ways out for a waiting length, or for a stack that a refused choice would cost. Each uses only
+// blocks that no other stack holds, so it's sure to work.
 import ./bench { Bench, Limit, max_limit }
 import ./budget { Budget, OutOfSteps }
-import ./choice { Offer }
+import ./choice { Choice, Offer }
 import ./completion { Completion }
 import ./job { Job }
 import ./length { Length }
+import ./meaning { asked_limit, is_to_be_struck }
 import ./moves { Move }
+import ./request { Outcome }
 import ./stack { Stack }
 import ./stock
 import ./supply { Supply }
@@ -57,6 +59,54 @@ spec fn keeps_to_its_terms(offer: Offer, bench: Bench, waiting: Stack) -> Bool {
     :unpin => is_same_length
     :restore(blocks) => is_same_stack and every block in blocks { offer.stack.blocks.has(block) }
     :raise_limit(limit) => is_same_stack and limit > bench.limit
+  }
+}
+
+// The offers for a stack that would be lost, apart from any that would take the choice back.
+pub fn offers_after(refusal: Outcome, sitting: Int, stack: Stack) -> List<Offer> {
+  require 0 <= sitting < refusal.effects.size
+
+  claim if refusal.request is :choice(:strike(block), _) {
+    every offer in result {
+      is_to_be_struck(refusal.effects[sitting].bench, :accept(offer), block)
+    }
+  }
+
+  claim if refusal.request is :choice(:limit(limit), _) {
+    every offer in result {
+      asked_limit(refusal.effects[sitting].bench, :accept(offer)) == limit
+    }
+  }
+
+  claim if refusal.request is :choice(:pin(letter, blocks), _) and letter == stack.letter {
+    every offer in result {
+      every pin in stack.pins { offer.stack.pins.has(pin) or not blocks.has(pin) }
+    }
+  }
+
+  bench = refusal.effects[sitting].bench
+  :choice(choice, _) = refusal.request else return offers_for(bench, stack)
+  wanted: List<Length> = if choice is :pin(_, blocks) { blocks } else { [] }
+  offers_for(bench, stack, wanted).filter(offer => not takes_back(offer, choice))
+}
+
+// The offer of another sitting for a stack that would be lost. A new one would lack a repeat, so
+// she'd have it in only some of them.
+pub fn elsewhere_after(refusal: Outcome, stack: Stack) -> Move? {
+  claim if result is some(move) and refusal.request is :repeat(_) {
+    move.to < refusal.after.sittings.size
+  }
+
+  move = try offer_elsewhere(refusal.after, stack)
+  if refusal.request is :repeat(_) and move.to == refusal.after.sittings.size { return none }
+  move
+}
+
+fn takes_back(offer: Offer, choice: Choice) -> Bool {
+  match offer.terms {
+    :restore(blocks) => choice is :strike(block) and blocks.has(block)
+    :raise_limit(_) => choice is :limit(_)
+    :other_length | :unpin => false
   }
 }
 

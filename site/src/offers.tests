@@ -1,7 +1,6 @@
 import random
 import ./bench { Draft }
 import ./block_set { Standard }
-import ./choice { Choice }
 import ./helpers {
   bench_of, box_of, fewest_by_trial, force, forced, is_accepted, job_of, mm, mms, subsets,
 }

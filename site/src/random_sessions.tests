@@ -8,10 +8,10 @@ import ./choice { Choice }
 import ./helpers { box_of, can_be_made, forced, is_accepted }
 import ./job { Job }
 import ./length { Length }
-import ./losses { Loss, elsewhere_after, offers_after }
+import ./losses { Loss }
 import ./moves { Move }
 import ./obstacles { diagnose }
-import ./offers { offer_elsewhere, offers_for }
+import ./offers { elsewhere_after, offer_elsewhere, offers_after, offers_for }
 import ./plan { plan }
 import ./request { Outcome, Request, choose, insist }
 import ./stack { Letter, Stack }

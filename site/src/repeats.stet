@@ -3,9 +3,8 @@ import ./arrange { arranged }
 import ./bench { Bench, Draft }
 import ./choice { Choice, with_blocks_from }
 import ./job { Job }
-import ./losses { Loss }
+import ./losses { Effect, Loss }
 import ./meaning
-import ./request { Effect }
 import ./stack { Letter, Stack, max_stacks }
 
 pub fn effects_of_repeat(job: Job, letter: Letter) -> List<Effect> {

@@ -1,18 +1,15 @@
 // What a choice does to the whole job, and when she's refused.
 import ./bench { Bench }
-import ./choice { Choice, carried_out }
+import ./choice { Choice, effects_of_choice }
 import ./job { Job }
-import ./losses { Loss, losses_from }
+import ./losses { Effect, Loss }
 import ./meaning { is_carried_out, is_in, keeps_the_sittings, restores }
-import ./moves { Move, new_sitting, received }
+import ./moves { Move, effects_of_move }
 import ./repeats { effects_of_repeat }
 import ./stack { Letter, Stack }
 
 // A choice is made with one sitting shown, which any new lengths join.
 pub type Request = choice(Choice, shown: Int) | move(Move) | repeat(Letter)
-
-// What one sitting would become, and what it would lose that she didn't ask to give up.
-pub data Effect { bench: Bench, losses: List<Loss> = [] }
 
 // `effects` has one for each sitting of `before`, even if that's been emptied. After a move it
 // has one more, for a new sitting.
@@ -278,58 +275,4 @@ fn outcome_of(job: Job, request: Request) -> Outcome {
   benches = effects.map(effect => effect.bench)
   after = Job.from_sittings(benches) else panic("the sittings broke a rule")
   Outcome { before: job, request, effects, after }
-}
-
-fn effects_of_choice(job: Job, choice: Choice, shown: Int) -> List<Effect> {
-  claim is_carried_out(job, :choice(choice, shown), result)
-
-  List.filled_by(job.sittings.size, at => {
-    bench = job.sittings[at]
-    part = part_of(choice, bench, at == shown) else return Effect { bench }
-    effect_of(part, bench, job)
-  })
-}
-
-fn effects_of_move(job: Job, move: Move) -> List<Effect> {
-  claim is_carried_out(job, :move(move), result)
-
-  benches = job.sittings + [new_sitting(job)]
-  stack = job.stack(move.letter) else panic("no such stack")
-  if benches[move.to].has(move.letter) { panic("it's in that sitting already") }
-  arrival = if move.blocks.is_empty() { stack } else { Stack { ..stack, blocks: move.blocks } }
-  List.filled_by(benches.size, at => {
-    bench = benches[at]
-    if at == move.to { return received(bench, arrival) }
-    if bench.has(move.letter) {
-      effect_of(:remove(move.letter), bench, job)
-    } else {
-      Effect { bench }
-    }
-  })
-}
-
-// What a choice asks of one sitting, if anything.
-fn part_of(choice: Choice, bench: Bench, is_shown: Bool) -> Choice? {
-  claim result == meaning.asked_of(bench, is_shown, choice)
-
-  match choice {
-    :clear | :strike(_) | :restore(_) | :limit(_) | :use_box(_) => choice
-    :add(_) if is_shown => choice
-    :remove(letter) | :resize(letter, _) | :pin(letter, _) | :unpin(letter, _)
-      if bench.has(letter) => choice
-    :accept(offer) if bench.has(offer.stack.letter) => choice
-    :accept(offer) => match offer.terms {
-      :restore(blocks) => :restore(blocks)
-      :raise_limit(limit) => :limit(limit)
-      :other_length | :unpin => none
-    }
-    else => none
-  }
-}
-
-fn effect_of(choice: Choice, bench: Bench, job: Job) -> Effect {
-  claim meaning.follows(bench, choice, result)
-
-  after = carried_out(bench, choice, taken: job.stacks().map(stack => stack.letter))
-  Effect { bench: after, losses: losses_from(bench, choice, after) }
 }

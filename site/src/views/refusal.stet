@@ -1,8 +1,8 @@
 // Tells her that a choice was refused, what it would have cost, and how else she could have it.
 import widgets/dialog
 import ../length { show }
-import ../losses { elsewhere_after, offers_after }
 import ../obstacles { diagnose }
+import ../offers { elsewhere_after, offers_after }
 import ../request { Outcome }
 import ../session
 import ../stack { Stack }
