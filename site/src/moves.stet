@@ -4,7 +4,7 @@ import ./bench { Bench, Draft }
 import ./choice { effect_of, with_blocks_from }
 import ./job { Job }
 import ./length { Length }
-import ./losses { Effect, Loss }
+import ./losses { Effect, losses_of }
 import ./meaning { has_received }
 import ./stack { Letter, Stack }
 
@@ -51,10 +51,5 @@ fn received(bench: Bench, arrival: Stack) -> Effect {
     if was.is_built() and not stacks[at].is_built() { panic("a move cost another stack") }
   }
 
-  var losses = List<Loss>()
-  lost_pins = arrival.pins.filter(pin => not pins.has(pin))
-  if not lost_pins.is_empty() { losses.push(:pins(arrival, lost_pins)) }
-  now = stacks[bench.stacks.size]
-  if arrival.is_built() and not now.is_built() { losses.push(:stack(now)) }
-  Effect { bench: after, losses }
+  Effect { bench: after, losses: losses_of(arrival, stacks[bench.stacks.size]) }
 }

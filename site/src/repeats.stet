@@ -3,7 +3,7 @@ import ./arrange { arranged }
 import ./bench { Bench, Draft }
 import ./choice { Choice, with_blocks_from }
 import ./job { Job }
-import ./losses { Effect, Loss }
+import ./losses { Effect, Loss, losses_of }
 import ./meaning
 import ./stack { Letter, Stack, max_stacks }
 
@@ -78,9 +78,7 @@ fn with_repeat(bench: Bench, repeat: Stack) -> Effect {
 
     invariant every loss in losses { meaning.is_real(loss, bench, pinning, after) }
 
-    lost_pins = was.pins.filter(pin => repeat.holds(pin))
-    if not lost_pins.is_empty() { losses.push(:pins(was, lost_pins)) }
-    if was.is_built() and not others[at].is_built() { losses.push(:stack(others[at])) }
+    losses.append(losses_of(was, others[at]))
   }
 
   Effect { bench: after, losses }
