@@ -1,6 +1,6 @@
-// What each choice means, for the claims in request.stet and choice.stet. This settles all of the
-// next job but the blocks, which are the search's to pick. It calls none of the code that makes a
-// choice, so that a slip there can't be here too.
+// What each choice, move, repeat and plan has to do, for any claim that needs to say so. This
+// settles all of the next job but what's the search's to pick. It calls none of the code that makes
+// a choice, so that a slip there can't be here too. Keep them apart, however alike they look.
 import ./bench { Bench, Draft }
 import ./choice { Choice }
 import ./job { Job }

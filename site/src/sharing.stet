@@ -17,7 +17,7 @@ pub fn fit(stacks: [Stack], supply: Supply, limit: Int, edit budget: Budget) -> 
   search.best
 }
 
-// Rearranges built stacks to use the fewest blocks in all, or the fewest that it finds within its budget.
+// Rearranges built stacks to use the fewest blocks in all, or the fewest that its budget finds.
 pub fn economize(stacks: [Stack], supply: Supply, limit: Int, edit budget: Budget) -> List<Stack> {
   var search = Search { supply, limit, goal: :fewer_blocks_than(block_count(stacks)) }
   search.run(stacks, edit budget) catch OutOfSteps(_) {}
