@@ -7,6 +7,7 @@ import ./keys
 import ./messages { Messages }
 import ./plan { plan }
 import ./request { choose, insist }
+import ./saved
 import ./session
 import ./views/box { OpenBox }
 import ./views/printout { BrowserPrinter, Printer, Printout }
@@ -31,7 +32,7 @@ with Printer = BrowserPrinter {}
 view Page() {
   <main class="page" on.keydown={keys.press(event)}>
     <Masthead/>
-    if session.is_unreadable {
+    if saved.is_unreadable {
       <p class="alert warning">
         "Your saved sheet couldn’t be read. Check the box, and strike out its blocks again."
       </p>

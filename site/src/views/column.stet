@@ -5,6 +5,7 @@ import ../length { Length, places_for, show }
 import ../news { new_blocks }
 import ../obstacles { diagnose }
 import ../offers { offer_elsewhere, offers_for }
+import ../saved
 import ../session
 import ../stack { Stack }
 import ./advice { Advice }
@@ -22,7 +23,7 @@ pub view Column(bench: Bench, stack: Stack) {
 // A length that can't be made is a sum with a number missing.
 view Waiting(bench: Bench, stack: Stack) {
   live obstacles = diagnose(bench, stack)
-  live elsewhere = offer_elsewhere(session.job, stack)
+  live elsewhere = offer_elsewhere(saved.job, stack)
   live offers = offers_for(bench, stack)
 
   <Sum stack={stack}/>
@@ -31,8 +32,8 @@ view Waiting(bench: Bench, stack: Stack) {
       if stack.is_undecided { "No stack found" } else { "Can’t be made" }
     </strong>
     <Advice
-      seen={session.job}
-      job={session.job}
+      seen={saved.job}
+      job={saved.job}
       bench={bench}
       stack={stack}
       obstacles={@obstacles}
@@ -56,7 +57,7 @@ view Sum(stack: Stack) {
       if not stack.is_built() { <li class="line unknown">"?"</li> }
     </ol>
     <Total stack={stack} places={@places}/>
-    if stack.is_built() and session.job.sittings.size > 1 {
+    if stack.is_built() and saved.job.sittings.size > 1 {
       <button
         class="plain repeat"
         aria-label="Repeat in every sitting: stack {stack.name()}"

@@ -1,6 +1,7 @@
 // The field where lengths are typed.
 import ../keys
 import ../length
+import ../saved
 import ../session
 import ../stack { max_stacks }
 
@@ -16,7 +17,7 @@ pub view LengthEntry() {
       return
     }
 
-    @problem = problem_with_count(lengths.size, max_stacks - session.job.stacks().size)
+    @problem = problem_with_count(lengths.size, max_stacks - saved.job.stacks().size)
     if @problem is not none { return }
     session.make(:add(lengths))
     @text = ""

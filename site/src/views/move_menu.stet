@@ -2,11 +2,12 @@
 import icons { Icon }
 import widgets/menus
 import ../moves { Move }
+import ../saved
 import ../session
 import ../stack { Stack }
 
 pub view MoveMenu(stack: Stack) {
-  live sittings = session.job.sittings
+  live sittings = saved.job.sittings
 
   // A new sitting would then be the one that it's already in.
   live is_last_and_alone = @sittings.last()?.stacks == [stack]

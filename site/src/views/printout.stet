@@ -1,6 +1,7 @@
 // On paper, each sitting has a page. Those that aren't shown are drawn all the time, and hidden on
 // screen, since the browser's own Print command doesn't wait for the page.
 import ../bench { Bench }
+import ../saved
 import ../session
 import ./box { PrintedBox }
 import ./sheet { PrintedSheet }
@@ -18,11 +19,11 @@ pub BrowserPrinter is Printer {
 
 // The children are the sitting that's shown.
 pub view Printout(children: view()) {
-  for at, bench in session.job.sittings key at {
+  for at, bench in saved.job.sittings key at {
     if at < session.shown { <OtherSitting at={at} bench={bench}/> }
   }
   <div class="sitting"><Title at={session.shown}/>children()</div>
-  for at, bench in session.job.sittings key at {
+  for at, bench in saved.job.sittings key at {
     if at > session.shown { <OtherSitting at={at} bench={bench}/> }
   }
 }
@@ -36,7 +37,7 @@ view OtherSitting(at: Int, bench: Bench) {
 }
 
 view Title(at: Int) {
-  live count = session.job.sittings.size
+  live count = saved.job.sittings.size
 
   if @count > 1 { <h2>"Sitting {at + 1} of {@count}"</h2> }
 }

@@ -1,5 +1,7 @@
 // The squared paper that the sums are written on.
 import ../bench { Bench, max_limit }
+import ../example { is_example }
+import ../saved
 import ../session
 import ../wording { tally }
 import ./column { Column }
@@ -33,7 +35,7 @@ pub view Sheet() {
     if not @stacks.is_empty() {
       <footer>
         <p class="tally">
-          if session.is_example {
+          if is_example(saved.job) {
             "These are examples. Clear the sheet to start your own."
           } else {
             {tally(@stacks)}

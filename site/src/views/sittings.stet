@@ -1,12 +1,13 @@
 // A tab for each sitting, with its letters.
 import widgets/tabs
+import ../saved
 import ../session
 import ../stack { Stack }
 import ./tag { Tag }
 
 // The children are the sitting that's shown. With only one, there's nothing to switch.
 pub view Sittings(children: view()) {
-  live count = session.job.sittings.size
+  live count = saved.job.sittings.size
 
   <div tabindex="-1">
     if @count > 1 {
@@ -19,7 +20,7 @@ pub view Sittings(children: view()) {
         on.select={session.switch_to(value)}
       >
         view label(at) {
-          if session.job.sittings.get(at) is some(bench) {
+          if saved.job.sittings.get(at) is some(bench) {
             <Label number={at + 1} stacks={bench.stacks}/>
           }
         }
