@@ -1,6 +1,6 @@
 import test_tabs { css, wait }
-import ./helpers { large_micrometer }
-import ./page_helpers { add, messages, open_with, open_with_small_box }
+import ./helpers { job_of, large_micrometer, small_box }
+import ./page_helpers { add, messages, open_job, open_with, open_with_small_box, press_repeat }
 
 with test_tabs
 
@@ -32,5 +32,17 @@ test "the latest three messages show, each until it's dismissed or five seconds 
   wait(3s)
   expect messages(tab) == ["Stack E has to wait."]
   tab.click("Dismiss")
+  expect messages(tab) == []
+}
+
+test "a repeat's message stays for ten seconds, and for five if there was nothing to do" {
+  tab = open_job(job_of(small_box(), 2, ["1", "2"]))
+  for _ in 0..2 { press_repeat(tab, "A") }
+  repeated = "Stack A was repeated as C in sitting 2."
+  wait(4s)
+  expect messages(tab) == ["Every sitting already has stack A, so nothing has changed.", repeated]
+  wait(5s)
+  expect messages(tab) == [repeated]
+  wait(2s)
   expect messages(tab) == []
 }

@@ -1,5 +1,6 @@
-import test_tabs { css, open_tab, wait }
-import ./page_helpers { add, open_with, strike }
+import test_tabs { css, wait }
+import ./helpers { job_of, small_box }
+import ./page_helpers { add, messages, move, open_job, open_with, strike }
 
 test "the stacks that moved are named, and their new blocks are marked" with test_tabs {
   tab = open_with("7.7 50 60")
@@ -21,4 +22,11 @@ test "waiting lengths are announced and counted" with test_tabs {
   tab.click("Remove stack C")
   add(tab, "9")
   expect tab.is_visible("2 stacks to build.")
+}
+
+test "nothing is said when a refused move's offer puts the length back" with test_tabs {
+  tab = open_job(job_of(small_box(), 2, ["1 7", "4"]))
+  move(tab, "B", "sitting 2")
+  tab.click("Build it in sitting 1")
+  expect messages(tab) == [] and tab.is_disabled("Undo")
 }

@@ -1,17 +1,15 @@
 // The page's state: the job, and what has been done to it.
 import extra/undo { History }
-import ./news { news, news_of_plan, news_of_repeat }
 import ./choice { Choice }
 import ./job { Job }
 import ./length { Length }
 import ./messages
+import ./news { news_of_change, news_of_no_room, news_of_plan, news_of_request }
 import ./place { Place }
 import ./plan { plan }
-import ./repeats { free_letters, letters_needed }
 import ./request { Outcome, Request, choose, insist }
 import ./saved
 import ./stack { Letter }
-import ./wording { no_room_to_repeat, nothing_to_repeat }
 
 var place = Place.first()
 pub live shown = @place.find_in(saved.job)
@@ -32,26 +30,21 @@ pub fn switch_to(sitting: Size) { @place = Place(saved.job, sitting) }
 pub fn make(choice: Choice) { ask(:choice(choice, @shown)) }
 
 pub fn ask(request: Request) {
+  if news_of_no_room(saved.job, request) is some(why) { return messages.say(why) }
+
   var next = copy saved.job
   outcome = choose(edit next, request)
   @refusal = if outcome.is_refused() { outcome } else { none }
-  announce(next, [request])
+  if outcome.is_refused() { return }
+  messages.say(news_of_request(saved.job, next, shown_in(next), request))
   step_to(next)
-}
-
-pub fn repeat(letter: Letter) {
-  before = copy saved.job
-  needed = letters_needed(before.sittings, before.stack(letter) else panic("no such stack"))
-  if free_letters(before).size < needed { return messages.say(no_room_to_repeat(letter, needed)) }
-  ask(:repeat(letter))
-  if @refusal is none and saved.job == before { messages.say(nothing_to_repeat(letter)) }
 }
 
 pub fn plan_the_sittings() {
   var next = copy saved.job
   is_fewest = plan(edit next)
   messages.clear()
-  messages.say(news_of_plan(saved.job, next, is_fewest), duration: 10s)
+  messages.say(news_of_plan(saved.job, next, is_fewest))
   if next == saved.job { return }
   step_to(next)
   switch_to(0)
@@ -65,13 +58,9 @@ pub fn set_pinned(letter: Letter, blocks: [Length], is_pinned: Bool) {
 pub fn go_ahead(offer: Request? = none) {
   refused = @refusal.take() else return
   var next = copy saved.job
-  outcome = insist(edit next, refused, offer)
-  announce(next, [refused.request, outcome.request])
+  _ = insist(edit next, refused, offer)
+  messages.say(news_of_request(saved.job, next, shown_in(next), refused.request, offer))
   step_to(next)
-}
-
-fn moved_by(request: Request) -> List<Letter> {
-  if request is :move(move) { [move.letter] } else { [] }
 }
 
 pub fn dismiss_refusal() { @refusal = none }
@@ -79,14 +68,14 @@ pub fn dismiss_refusal() { @refusal = none }
 pub fn go_back() {
   var next = copy saved.job
   if not @history.undo(edit next) { return }
-  announce(next)
+  messages.say(news_of_change(saved.job, next, shown_in(next)))
   save(next)
 }
 
 pub fn go_forward() {
   var next = copy saved.job
   if not @history.redo(edit next) { return }
-  announce(next)
+  messages.say(news_of_change(saved.job, next, shown_in(next)))
   save(next)
 }
 
@@ -100,16 +89,6 @@ fn save(next: Job) {
   @previous = saved.job
   @place = Place(next, shown_in(next))
   saved.set(next)
-}
-
-fn announce(next: Job, requests: [Request] = []) {
-  if next == saved.job { return }
-  sentences = news(saved.job, next, shown_in(next), requests.flat_map(moved_by))
-  if requests is [:repeat(letter), ..] {
-    messages.say(([news_of_repeat(saved.job, next, letter)] + sentences).join(" "), duration: 10s)
-  } else if not sentences.is_empty() {
-    messages.say(sentences.join(" "))
-  }
 }
 
 fn shown_in(next: Job) -> Size { Place(saved.job, @shown).find_in(next) }

@@ -1,4 +1,5 @@
-// The sentences in which the page explains itself.
+// The words on the sheet, on the box and in a refusal. The messages that come and go are in
+// news.stet, and all that's said of a repeat is in repeat_wording.stet.
 import ./bench { Bench, max_limit }
 import ./block_set { BlockSet }
 import ./choice { Choice, Offer }
@@ -6,8 +7,9 @@ import ./job { Job }
 import ./length { Length, show }
 import ./moves { Move }
 import ./obstacles { Obstacle, Unavailable }
+import ./repeat_wording { not_repeated }
 import ./request { Request }
-import ./stack { Letter, Stack, letter_name, max_stacks }
+import ./stack { Stack, letter_name }
 
 // Joins words as in "A, B and C".
 pub fn listed(words: [Text]) -> Text {
@@ -95,39 +97,6 @@ pub fn refusal_title(request: Request) -> Text {
     :move(move) => "Stack {letter_name(move.letter)} wasn’t moved to sitting {move.to + 1}"
     :repeat(letter) => not_repeated(letter)
   }
-}
-
-fn not_repeated(letter: Letter) -> Text { "Stack {letter_name(letter)} wasn’t repeated" }
-
-pub fn no_room_to_repeat(letter: Letter, needed: Int) -> Text {
-  "{not_repeated(letter)}. The sheet holds {max_stacks} lengths, and has no room for {needed} more."
-}
-
-pub fn nothing_to_repeat(letter: Letter) -> Text {
-  "Every sitting already has stack {letter_name(letter)}, so nothing has changed."
-}
-
-// The lengths that a repeat adds, as in "E in sitting 1 and F in sitting 3".
-pub fn repeats_in(before: Job, after: Job) -> Text {
-  places_of(after, stack => before.stack(stack.letter) is none)
-}
-
-// A sentence about the stacks that a repeat finds in place, if there are any.
-pub fn already_built(job: Job, letter: Letter) -> Text? {
-  original = job.stack(letter) else panic("no such stack")
-  places = places_of(job, stack => stack.letter != letter and stack.matches(original))
-  if places.is_empty() { none } else { "It’s already built as {places}." }
-}
-
-fn places_of(job: Job, is_wanted: fn(Stack) -> Bool) -> Text {
-  var places = List<Text>()
-  for at, bench in job.sittings {
-    for stack in bench.stacks.filter(is_wanted) {
-      places.push("{stack.name()} in sitting {at + 1}")
-    }
-  }
-
-  listed(places)
 }
 
 fn what_was_not_done(choice: Choice) -> Text {

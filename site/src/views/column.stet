@@ -61,7 +61,7 @@ view Sum(stack: Stack) {
       <button
         class="plain repeat"
         aria-label="Repeat in every sitting: stack {stack.name()}"
-        on.click={session.repeat(stack.letter)}
+        on.click={session.ask(:repeat(stack.letter))}
       >
         "Repeat in every sitting"
       </button>

@@ -3,10 +3,11 @@ import widgets/dialog
 import ../length { show }
 import ../obstacles { diagnose }
 import ../offers { elsewhere_after, offers_after }
+import ../repeat_wording { would_be_repeated }
 import ../request { Outcome }
 import ../session
 import ../stack { Stack }
-import ../wording { already_built, forgotten_strikes, listed, refusal_title, repeats_in, stack_in }
+import ../wording { forgotten_strikes, listed, refusal_title, stack_in }
 import ./advice { Advice }
 
 pub view RefusalDialog(refusal: Outcome) {
@@ -19,10 +20,7 @@ pub view RefusalDialog(refusal: Outcome) {
   >
     <h2 id="refusal-title">{refusal_title(refusal.request)}</h2>
     if refusal.request is :repeat(letter) {
-      <p>
-        "It would be repeated as {repeats_in(refusal.before, refusal.after)}."
-        if already_built(refusal.before, letter) is some(more) { " {more}" }
-      </p>
+      <p>{would_be_repeated(refusal.before, refusal.after, letter)}</p>
     }
     <p>
       "Your stacks and pins are as they were. If you go ahead"
