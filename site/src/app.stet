@@ -2,6 +2,7 @@ import icons { Icon }
 import widgets/dialog
 import widgets/tooltips
 import ./bench { Bench }
+import ./history
 import ./job { Job }
 import ./keys
 import ./messages { Messages }
@@ -18,14 +19,14 @@ import ./views/sheet { Sheet }
 claim never uses Bench.from_draft except [choose, insist, plan]
 claim never uses Job.from_sittings except [choose, insist, plan]
 
-claim before session.step_to(next) {
+claim before history.step_to(next) {
   (any choose(chosen, _) returned _ { chosen == next })
     or (any insist(insisted, _, _) returned _ { insisted == next })
     or any plan(planned, _) returned _ { planned == next }
 }
 
-claim never uses session.save except [session.step_to, session.go_back, session.go_forward]
-claim never uses Storage.set except [session.save]
+claim never uses history.save except [history.step_to, history.go]
+claim never uses Storage.set except [history.save]
 
 with Printer = BrowserPrinter {}
 
@@ -52,10 +53,10 @@ view Masthead() {
       <p>"Build every length from one box, and wait for them only once."</p>
     </hgroup>
     <div class="row">
-      <button class="ghost" disabled={not session.can_undo} on.click={session.go_back()}>
+      <button class="ghost" disabled={not history.can_undo} on.click={history.go(:undo)}>
         <Icon name={icons.undo_2}/>"Undo"
       </button>
-      <button class="ghost" disabled={not session.can_redo} on.click={session.go_forward()}>
+      <button class="ghost" disabled={not history.can_redo} on.click={history.go(:redo)}>
         <Icon name={icons.redo_2}/>"Redo"
       </button>
       <button class="ghost" on.click={Printer.print()}><Icon name={icons.printer}/>"Print"</button>

@@ -1,5 +1,5 @@
-// Which sitting is shown. A sitting's number changes when an earlier one goes, so it's known by its
-// letters too.
+// Finding a sitting again after a change. Its number changes when an earlier one goes, so it's
+// known by its letters too.
 import ./job { Job }
 import ./stack { Letter }
 

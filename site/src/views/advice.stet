@@ -5,7 +5,7 @@ import ../job { Job }
 import ../moves { Move }
 import ../obstacles { Obstacle }
 import ../request { Request }
-import ../session
+import ../shown
 import ../stack { Stack }
 import ../wording { explain, move_label, offer_label }
 
@@ -29,7 +29,7 @@ pub view Advice(
       <button class="small" on.click={on.accept(:move(move))}>{move_label(move, job, seen)}</button>
     }
     for i, offer in offers key i {
-      <button class="small" on.click={on.accept(:choice(:accept(offer), session.shown))}>
+      <button class="small" on.click={on.accept(:choice(:accept(offer), shown.sitting))}>
         {offer_label(offer, stack)}
       </button>
     }

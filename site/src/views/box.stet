@@ -4,6 +4,7 @@ import widgets/menus
 import ../bench { Bench }
 import ../length { Length, show }
 import ../session
+import ../shown
 import ../stack { Stack }
 import ../wording { box_summary, box_title }
 import ./box_editor { BoxEditor }
@@ -11,12 +12,12 @@ import ./tag { Tag, hue_of }
 
 pub view OpenBox() {
   var is_editing = false
-  live struck = session.bench.struck
+  live struck = shown.bench.struck
 
   <section class="box" aria-labelledby="box-title">
     <header>
-      <h2 id="box-title">{box_title(session.bench.box)}</h2>
-      <p class="summary">{box_summary(session.bench)}</p>
+      <h2 id="box-title">{box_title(shown.bench.box)}</h2>
+      <p class="summary">{box_summary(shown.bench)}</p>
       <p class="hint">"Press a block to strike it out, or to pin it in a stack."</p>
       if not @struck.is_empty() {
         <button class="small" on.click={session.make(:restore(@struck))}>
@@ -26,7 +27,7 @@ pub view OpenBox() {
       <button class="small" on.click={@is_editing = true}>"Change the box"</button>
     </header>
     <div class="lining">
-      for i, row in session.bench.box.rows key i {
+      for i, row in shown.bench.box.rows key i {
         <ul>
           for block in row { <li><Slot block={block}/></li> }
         </ul>
@@ -79,8 +80,8 @@ view Block(block: Length, holder: Stack?, is_struck: Bool) {
 }
 
 view Slot(block: Length) {
-  live holder = session.bench.holder(block)
-  live is_struck = session.bench.struck.has(block)
+  live holder = shown.bench.holder(block)
+  live is_struck = shown.bench.struck.has(block)
   live is_pinned = @holder is some(stack) and stack.pins.has(block)
   live whereabouts = match @holder {
     some(stack) => ", {if @is_pinned { "pinned in" } else { "in" }} stack {stack.name()}"
@@ -105,7 +106,7 @@ view Slot(block: Length) {
 }
 
 view PinItems(block: Length) {
-  for stack in session.bench.stacks {
+  for stack in shown.bench.stacks {
     is_pinned = stack.pins.has(block)
     if block > stack.length and not is_pinned { continue }
     <menus.MenuItem on.click={session.set_pinned(stack.letter, [block], not is_pinned)}>

@@ -4,6 +4,7 @@ import widgets/dialog
 import ../block_set { BlockSet, Mistake, Standard }
 import ../length { Misreading, Unit }
 import ../session
+import ../shown
 
 const discard_question = "Discard the sizes that you’ve typed?"
 
@@ -17,16 +18,16 @@ fn may_discard() -> Bool {
 }
 
 pub view BoxEditor(on.close) {
-  var unit = session.bench.box.unit
-  var listing = session.bench.box.listing()
-  var started_from = session.bench.box.listing()
+  var unit = shown.bench.box.unit
+  var listing = shown.bench.box.listing()
+  var started_from = shown.bench.box.listing()
   var submitted: BlockSet? = none
   var problem: Text? = none
   live has_typed = @listing != @started_from
 
   // The editor stays open behind a refusal, so that backing out doesn't lose her typing.
   task close_once_changed {
-    run while @submitted == session.bench.box
+    run while @submitted == shown.bench.box
 
     on.close()
   }
@@ -65,7 +66,7 @@ pub view BoxEditor(on.close) {
     }
 
     @submitted = box
-    if box != session.bench.box { session.make(:use_box(box)) }
+    if box != shown.bench.box { session.make(:use_box(box)) }
   }
 
   <dialog.Dialog class="editor" aria-labelledby="editor-title" on.close={dismiss()}>

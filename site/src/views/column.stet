@@ -1,6 +1,7 @@
 // One stack, set out as a sum.
 import icons { Icon }
 import ../bench { Bench }
+import ../history
 import ../length { Length, places_for, show }
 import ../news { new_blocks }
 import ../obstacles { diagnose }
@@ -99,7 +100,7 @@ view Heading(stack: Stack) {
 
 view Line(stack: Stack, block: Length, places: Int) {
   live is_pinned = stack.pins.has(block)
-  live is_new = session.previous is some(before) and new_blocks(before, stack).has(block)
+  live is_new = history.previous is some(before) and new_blocks(before, stack).has(block)
 
   <button
     class="plain line"

@@ -3,12 +3,13 @@ import ../keys
 import ../length
 import ../saved
 import ../session
+import ../shown
 import ../stack { max_stacks }
 
 pub view LengthEntry() {
   var text = ""
   var problem: Text? = none
-  live unit = session.bench.box.unit
+  live unit = shown.bench.box.unit
 
   // One mistake holds back the whole list, which stays in the field to be corrected.
   fn add_lengths() {

@@ -2,7 +2,7 @@
 // screen, since the browser's own Print command doesn't wait for the page.
 import ../bench { Bench }
 import ../saved
-import ../session
+import ../shown
 import ./box { PrintedBox }
 import ./sheet { PrintedSheet }
 
@@ -20,11 +20,11 @@ pub BrowserPrinter is Printer {
 // The children are the sitting that's shown.
 pub view Printout(children: view()) {
   for at, bench in saved.job.sittings key at {
-    if at < session.shown { <OtherSitting at={at} bench={bench}/> }
+    if at < shown.sitting { <OtherSitting at={at} bench={bench}/> }
   }
-  <div class="sitting"><Title at={session.shown}/>children()</div>
+  <div class="sitting"><Title at={shown.sitting}/>children()</div>
   for at, bench in saved.job.sittings key at {
-    if at > session.shown { <OtherSitting at={at} bench={bench}/> }
+    if at > shown.sitting { <OtherSitting at={at} bench={bench}/> }
   }
 }
 

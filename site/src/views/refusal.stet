@@ -6,6 +6,7 @@ import ../offers { elsewhere_after, offers_after }
 import ../repeat_wording { would_be_repeated }
 import ../request { Outcome }
 import ../session
+import ../shown
 import ../stack { Stack }
 import ../wording { forgotten_strikes, listed, refusal_title, stack_in }
 import ./advice { Advice }
@@ -31,7 +32,7 @@ pub view RefusalDialog(refusal: Outcome) {
         <li>
           match cost.loss {
             :whole_sheet => <strong>
-              "The sheet is cleared, since its lengths are in {session.bench.box.unit.plural}."
+              "The sheet is cleared, since its lengths are in {shown.bench.box.unit.plural}."
             </strong>
             :pins(stack, pins) => <strong>
               "{stack_in(refusal.before, cost.sitting, stack)} loses its pin on {listed(pins.map(show))}."

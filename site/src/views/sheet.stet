@@ -3,6 +3,7 @@ import ../bench { Bench, max_limit }
 import ../example { is_example }
 import ../saved
 import ../session
+import ../shown
 import ../wording { tally }
 import ./column { Column }
 import ./entry { LengthEntry }
@@ -10,7 +11,7 @@ import ./sittings { Sittings }
 import ../length { Length, Unit }
 
 pub view Sheet() {
-  live stacks = session.bench.stacks
+  live stacks = shown.bench.stacks
 
   <section class="paper" aria-label="Stacks">
     <header>
@@ -28,7 +29,7 @@ pub view Sheet() {
     <UnitNote/>
     <Sittings>
       <div class="squares" tabindex="-1">
-        for stack in @stacks { <Column bench={session.bench} stack={stack}/> }
+        for stack in @stacks { <Column bench={shown.bench} stack={stack}/> }
         if @stacks.is_empty() { <BlankSheet/> }
       </div>
     </Sittings>
@@ -59,13 +60,13 @@ pub view PrintedSheet(bench: Bench) {
 }
 
 view UnitNote() {
-  <p class="unit">"All figures are in {session.bench.box.unit.plural}."</p>
+  <p class="unit">"All figures are in {shown.bench.box.unit.plural}."</p>
 }
 
 view LimitPicker() {
   <label class="limit">
     "Blocks per stack"
-    <select value={session.bench.limit} on.change={session.make(:limit(value))}>
+    <select value={shown.bench.limit} on.change={session.make(:limit(value))}>
       for limit in 1..=max_limit { <option value="{limit}">"Up to {limit}"</option> }
     </select>
   </label>
@@ -79,7 +80,7 @@ fn clear_sheet() {
 view BlankSheet() {
   <div class="blank">
     <p>"Type every length you’ll test, and each gets blocks of its own."</p>
-    <button on.click={session.make(:add(micrometer_series(session.bench.box.unit)))}>
+    <button on.click={session.make(:add(micrometer_series(shown.bench.box.unit)))}>
       "Use the ten lengths of a micrometer check"
     </button>
   </div>

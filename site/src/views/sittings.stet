@@ -1,7 +1,7 @@
 // A tab for each sitting, with its letters.
 import widgets/tabs
 import ../saved
-import ../session
+import ../shown
 import ../stack { Stack }
 import ./tag { Tag }
 
@@ -16,8 +16,8 @@ pub view Sittings(children: view()) {
         class="sittings"
         aria-label="Sittings"
         items={List.filled_by(@count, at => at)}
-        selected={session.shown}
-        on.select={session.switch_to(value)}
+        selected={shown.sitting}
+        on.select={shown.switch_to(value)}
       >
         view label(at) {
           if saved.job.sittings.get(at) is some(bench) {

@@ -2,6 +2,7 @@
 import widgets/menus
 import ../length { show }
 import ../session
+import ../shown
 import ../stack { Stack }
 import ./figure { Figure }
 
@@ -23,7 +24,7 @@ view LengthForm(stack: Stack) {
   var problem: Text? = none
 
   fn resize() {
-    lengths = length.parse_list(@text, session.bench.box.unit) catch misreading {
+    lengths = length.parse_list(@text, shown.bench.box.unit) catch misreading {
       @problem = misreading.message()
       return
     }
