@@ -10,10 +10,8 @@ import ./plan { plan }
 import ./request { choose, insist }
 import ./saved
 import ./session
-import ./views/box { OpenBox }
-import ./views/printout { BrowserPrinter, Printer, Printout }
+import ./views/printout { BrowserPrinter, EverySitting, Printer }
 import ./views/refusal { RefusalDialog }
-import ./views/sheet { Sheet }
 
 // No handler can go round the claims of `choose`, `insist` and `plan`.
 claim never uses Bench.from_draft except [choose, insist, plan]
@@ -38,7 +36,7 @@ view Page() {
         "Your saved sheet couldn’t be read. Check the box, and strike out its blocks again."
       </p>
     }
-    <Printout><Sheet/><OpenBox/></Printout>
+    <EverySitting/>
     if session.refusal is some(refusal) { <RefusalDialog refusal={refusal}/> }
     <dialog.ConfirmDialog/>
     <Messages/>

@@ -10,26 +10,26 @@ import ../wording { box_summary, box_title }
 import ./box_editor { BoxEditor }
 import ./tag { Tag, hue_of }
 
-pub view OpenBox() {
+// Only the sitting that's shown has controls. The others are seen on paper alone.
+pub view OpenBox(bench: Bench, is_shown: Bool) {
   var is_editing = false
-  live struck = shown.bench.struck
 
-  <section class="box" aria-labelledby="box-title">
+  <section class="box" aria-labelledby={if is_shown { "box-title" } else { none }}>
     <header>
-      <h2 id="box-title">{box_title(shown.bench.box)}</h2>
-      <p class="summary">{box_summary(shown.bench)}</p>
-      <p class="hint">"Press a block to strike it out, or to pin it in a stack."</p>
-      if not @struck.is_empty() {
-        <button class="small" on.click={session.make(:restore(@struck))}>
-          "Put back all struck blocks"
-        </button>
+      <h2 id={if is_shown { "box-title" } else { none }}>
+        {box_title(bench.box)}
+      </h2>
+      <p class="summary">{box_summary(bench)}</p>
+      if is_shown {
+        <Controls struck={bench.struck} on.change_box={@is_editing = true}/>
       }
-      <button class="small" on.click={@is_editing = true}>"Change the box"</button>
     </header>
     <div class="lining">
-      for i, row in shown.bench.box.rows key i {
+      for i, row in bench.box.rows key i {
         <ul>
-          for block in row { <li><Slot block={block}/></li> }
+          for block in row {
+            <li><Slot bench={bench} block={block} is_shown={is_shown}/></li>
+          }
         </ul>
       }
     </div>
@@ -37,29 +37,25 @@ pub view OpenBox() {
   if @is_editing { <BoxEditor on.close={@is_editing = false}/> }
 }
 
-// The box as it is in a sitting that isn't shown, which is only seen on paper.
-pub view PrintedBox(bench: Bench) {
-  <section class="box">
-    <header>
-      <h2>{box_title(bench.box)}</h2>
-      <p class="summary">{box_summary(bench)}</p>
-    </header>
-    <div class="lining">
-      for i, row in bench.box.rows key i {
-        <ul>
-          for block in row {
-            <li>
-              <Block
-                block={block}
-                holder={bench.holder(block)}
-                is_struck={bench.struck.has(block)}
-              />
-            </li>
-          }
-        </ul>
-      }
-    </div>
-  </section>
+view Controls(struck: List<Length>, on.change_box) {
+  <p class="hint">"Press a block to strike it out, or to pin it in a stack."</p>
+  if not struck.is_empty() {
+    <button class="small" on.click={session.make(:restore(struck))}>
+      "Put back all struck blocks"
+    </button>
+  }
+  <button class="small" on.click={on.change_box()}>"Change the box"</button>
+}
+
+view Slot(bench: Bench, block: Length, is_shown: Bool) {
+  live holder = bench.holder(block)
+  live is_struck = bench.struck.has(block)
+
+  if is_shown {
+    <BlockMenu block={block} holder={@holder} is_struck={@is_struck}/>
+  } else {
+    <Block block={block} holder={@holder} is_struck={@is_struck}/>
+  }
 }
 
 view Block(block: Length, holder: Stack?, is_struck: Bool) {
@@ -79,20 +75,18 @@ view Block(block: Length, holder: Stack?, is_struck: Bool) {
   </span>
 }
 
-view Slot(block: Length) {
-  live holder = shown.bench.holder(block)
-  live is_struck = shown.bench.struck.has(block)
-  live is_pinned = @holder is some(stack) and stack.pins.has(block)
-  live whereabouts = match @holder {
+view BlockMenu(block: Length, holder: Stack?, is_struck: Bool) {
+  live is_pinned = holder is some(stack) and stack.pins.has(block)
+  live whereabouts = match holder {
     some(stack) => ", {if @is_pinned { "pinned in" } else { "in" }} stack {stack.name()}"
-    none => if @is_struck { ", struck out" } else { "" }
+    none => if is_struck { ", struck out" } else { "" }
   }
 
   <menus.Menu class="plain slot" aria-label="Block {show(block)}{@whereabouts}">
     view label() {
-      <Block block={block} holder={@holder} is_struck={@is_struck}/>
+      <Block block={block} holder={holder} is_struck={is_struck}/>
     }
-    if @is_struck {
+    if is_struck {
       <menus.MenuItem on.click={session.make(:restore([block]))}>
         <Icon name={icons.undo_2}/>"Put {show(block)} back"
       </menus.MenuItem>

@@ -3,8 +3,29 @@
 import ../bench { Bench }
 import ../saved
 import ../shown
-import ./box { PrintedBox }
-import ./sheet { PrintedSheet }
+import ./box { OpenBox }
+import ./sheet { Sheet }
+
+// The shown one is outside the loops, so that it keeps her typing and the focus as she switches.
+pub view EverySitting() {
+  for at, bench in saved.job.sittings key at {
+    if at < shown.sitting { <Sitting at={at} bench={bench} is_shown={false}/> }
+  }
+  <Sitting at={shown.sitting} bench={shown.bench} is_shown={true}/>
+  for at, bench in saved.job.sittings key at {
+    if at > shown.sitting { <Sitting at={at} bench={bench} is_shown={false}/> }
+  }
+}
+
+view Sitting(at: Int, bench: Bench, is_shown: Bool) {
+  live count = saved.job.sittings.size
+
+  <div class="sitting" class.other={not is_shown}>
+    if @count > 1 { <h2>"Sitting {at + 1} of {@count}"</h2> }
+    <Sheet bench={bench} is_shown={is_shown}/>
+    <OpenBox bench={bench} is_shown={is_shown}/>
+  </div>
+}
 
 // A test can't see the browser's own print dialog, so it stands in here.
 pub port Printer {
@@ -15,29 +36,4 @@ pub data BrowserPrinter {}
 
 pub BrowserPrinter is Printer {
   fn print(self) { Window.print() }
-}
-
-// The children are the sitting that's shown.
-pub view Printout(children: view()) {
-  for at, bench in saved.job.sittings key at {
-    if at < shown.sitting { <OtherSitting at={at} bench={bench}/> }
-  }
-  <div class="sitting"><Title at={shown.sitting}/>children()</div>
-  for at, bench in saved.job.sittings key at {
-    if at > shown.sitting { <OtherSitting at={at} bench={bench}/> }
-  }
-}
-
-view OtherSitting(at: Int, bench: Bench) {
-  <div class="sitting other">
-    <Title at={at}/>
-    <PrintedSheet bench={bench}/>
-    <PrintedBox bench={bench}/>
-  </div>
-}
-
-view Title(at: Int) {
-  live count = saved.job.sittings.size
-
-  if @count > 1 { <h2>"Sitting {at + 1} of {@count}"</h2> }
 }

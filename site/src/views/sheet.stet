@@ -1,6 +1,7 @@
 // The squared paper that the sums are written on.
 import ../bench { Bench, max_limit }
 import ../example { is_example }
+import ../length { Length, Unit }
 import ../saved
 import ../session
 import ../shown
@@ -8,59 +9,50 @@ import ../wording { tally }
 import ./column { Column }
 import ./entry { LengthEntry }
 import ./sittings { Sittings }
-import ../length { Length, Unit }
 
-pub view Sheet() {
-  live stacks = shown.bench.stacks
-
-  <section class="paper" aria-label="Stacks">
-    <header>
-      <LengthEntry/>
-      <LimitPicker/>
-      <div class="row">
-        <button disabled={@stacks.is_empty()} on.click={session.plan_the_sittings()}>
-          "Plan the sittings"
-        </button>
-        <button class="ghost" disabled={@stacks.is_empty()} on.click={clear_sheet()}>
-          "Clear the sheet"
-        </button>
-      </div>
-    </header>
-    <UnitNote/>
-    <Sittings>
-      <div class="squares" tabindex="-1">
-        for stack in @stacks { <Column bench={shown.bench} stack={stack}/> }
-        if @stacks.is_empty() { <BlankSheet/> }
-      </div>
-    </Sittings>
-    if not @stacks.is_empty() {
+// Only the sitting that's shown has the controls and the tabs. The others are seen on paper alone.
+pub view Sheet(bench: Bench, is_shown: Bool) {
+  <section class="paper" aria-label={if is_shown { "Stacks" } else { none }}>
+    if is_shown { <Controls/> }
+    <p class="unit">"All figures are in {bench.box.unit.plural}."</p>
+    if is_shown { <Sittings><Sums bench={bench}/></Sittings> } else { <Sums bench={bench}/> }
+    if not bench.stacks.is_empty() {
       <footer>
         <p class="tally">
           if is_example(saved.job) {
             "These are examples. Clear the sheet to start your own."
           } else {
-            {tally(@stacks)}
+            {tally(bench.stacks)}
           }
         </p>
-        <p class="hint">"Press a figure to pin that block, or a total to change it."</p>
+        if is_shown {
+          <p class="hint">"Press a figure to pin that block, or a total to change it."</p>
+        }
       </footer>
     }
   </section>
 }
 
-// The sums of a sitting that isn't shown, which are only seen on paper.
-pub view PrintedSheet(bench: Bench) {
-  <section class="paper">
-    <UnitNote/>
-    <div class="squares">
-      for stack in bench.stacks { <Column bench={bench} stack={stack}/> }
-    </div>
-    <footer><p class="tally">{tally(bench.stacks)}</p></footer>
-  </section>
+view Sums(bench: Bench) {
+  <div class="squares" tabindex="-1">
+    for stack in bench.stacks { <Column bench={bench} stack={stack}/> }
+    if bench.stacks.is_empty() { <BlankSheet/> }
+  </div>
 }
 
-view UnitNote() {
-  <p class="unit">"All figures are in {shown.bench.box.unit.plural}."</p>
+view Controls() {
+  live is_blank = shown.bench.stacks.is_empty()
+
+  <header>
+    <LengthEntry/>
+    <LimitPicker/>
+    <div class="row">
+      <button disabled={@is_blank} on.click={session.plan_the_sittings()}>
+        "Plan the sittings"
+      </button>
+      <button class="ghost" disabled={@is_blank} on.click={clear_sheet()}>"Clear the sheet"</button>
+    </div>
+  </header>
 }
 
 view LimitPicker() {
