@@ -4,8 +4,6 @@ import ../bench { Bench }
 import ../history
 import ../length { Length, places_for, show }
 import ../news { new_blocks }
-import ../obstacles { diagnose }
-import ../offers { offer_elsewhere, offers_for }
 import ../saved
 import ../session
 import ../stack { Stack }
@@ -23,25 +21,12 @@ pub view Column(bench: Bench, stack: Stack) {
 
 // A length that can't be made is a sum with a number missing.
 view Waiting(bench: Bench, stack: Stack) {
-  live obstacles = diagnose(bench, stack)
-  live elsewhere = offer_elsewhere(saved.job, stack)
-  live offers = offers_for(bench, stack)
-
   <Sum stack={stack}/>
   <div class="note">
     <strong>
       if stack.is_undecided { "No stack found" } else { "Can’t be made" }
     </strong>
-    <Advice
-      seen={saved.job}
-      job={saved.job}
-      bench={bench}
-      stack={stack}
-      obstacles={@obstacles}
-      elsewhere={@elsewhere}
-      offers={@offers}
-      on.accept={session.ask(value)}
-    />
+    <Advice stack={stack} setting={:on_the_sheet(bench)} on.accept={session.ask(value)}/>
   </div>
 }
 

@@ -1,8 +1,6 @@
 // Tells her that a choice was refused, what it would have cost, and how else she could have it.
 import widgets/dialog
 import ../length { show }
-import ../obstacles { diagnose }
-import ../offers { elsewhere_after, offers_after }
 import ../repeat_wording { would_be_repeated }
 import ../request { Outcome }
 import ../session
@@ -58,23 +56,13 @@ pub view RefusalDialog(refusal: Outcome) {
 }
 
 view LostStack(refusal: Outcome, sitting: Int, stack: Stack) {
-  live bench = refusal.effects[sitting].bench
-  live obstacles = diagnose(@bench, stack)
-  live elsewhere = elsewhere_after(refusal, stack)
-  live offers = offers_after(refusal, sitting, stack)
-
   <strong>
     "{stack_in(refusal.before, sitting, stack)} "
     if stack.is_undecided { "is left unbuilt." } else { "can’t be made." }
   </strong>
   <Advice
-    seen={refusal.before}
-    job={refusal.after}
-    bench={@bench}
     stack={stack}
-    obstacles={@obstacles}
-    elsewhere={@elsewhere}
-    offers={@offers}
+    setting={:in_refusal(refusal, sitting)}
     on.accept={session.go_ahead(offer: value)}
   />
 }
