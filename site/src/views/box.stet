@@ -28,7 +28,15 @@ pub view OpenBox(bench: Bench, is_shown: Bool) {
       for i, row in bench.box.rows key i {
         <ul>
           for block in row {
-            <li><Slot bench={bench} block={block} is_shown={is_shown}/></li>
+            holder = bench.holder(block)
+            is_struck = bench.struck.has(block)
+            <li>
+              if is_shown {
+                <Slot block={block} holder={holder} is_struck={is_struck}/>
+              } else {
+                <Block block={block} holder={holder} is_struck={is_struck}/>
+              }
+            </li>
           }
         </ul>
       }
@@ -45,17 +53,6 @@ view Controls(struck: List<Length>, on.change_box) {
     </button>
   }
   <button class="small" on.click={on.change_box()}>"Change the box"</button>
-}
-
-view Slot(bench: Bench, block: Length, is_shown: Bool) {
-  live holder = bench.holder(block)
-  live is_struck = bench.struck.has(block)
-
-  if is_shown {
-    <BlockMenu block={block} holder={@holder} is_struck={@is_struck}/>
-  } else {
-    <Block block={block} holder={@holder} is_struck={@is_struck}/>
-  }
 }
 
 view Block(block: Length, holder: Stack?, is_struck: Bool) {
@@ -75,7 +72,8 @@ view Block(block: Length, holder: Stack?, is_struck: Bool) {
   </span>
 }
 
-view BlockMenu(block: Length, holder: Stack?, is_struck: Bool) {
+// A block that can be pressed.
+view Slot(block: Length, holder: Stack?, is_struck: Bool) {
   live is_pinned = holder is some(stack) and stack.pins.has(block)
   live whereabouts = match holder {
     some(stack) => ", {if @is_pinned { "pinned in" } else { "in" }} stack {stack.name()}"
