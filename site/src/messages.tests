@@ -1,6 +1,8 @@
-import test_tabs { css, wait }
+import test_tabs { css, role, wait }
 import ./helpers { job_of, large_micrometer, small_box }
-import ./page_helpers { add, messages, open_job, open_with, open_with_small_box, press_repeat }
+import ./page_helpers {
+  add, comma_message, messages, open_job, open_with, open_with_small_box, press_repeat,
+}
 
 with test_tabs
 
@@ -20,6 +22,13 @@ test "a plan that changes nothing takes them away too, and its own stays for ten
     == ["No better plan was found, so nothing has changed. The job takes 2 sittings."]
   wait(2s)
   expect messages(tab) == []
+}
+
+test "planning leaves the message under a list that wasn't added" {
+  tab = open_with_small_box("7 7")
+  add(tab, "2,5")
+  tab.click("Plan the sittings")
+  expect tab.texts(role(:alert)) == [comma_message("2,5")]
 }
 
 test "the latest three messages show, each until it's dismissed or five seconds have passed" {

@@ -40,6 +40,13 @@ test "the page stays on its sitting as an earlier one goes and comes back" {
   expect sittings(tab) == [] and sums(tab) == ["B: 2 = 2"]
 }
 
+test "a reload shows sitting 1" {
+  tab = open_job(job_of(small_box(), 2, ["1", "2"]))
+  switch_to(tab, 2)
+  tab.reload()
+  expect shown(tab) == "Sitting 1"
+}
+
 test "a change in a sitting that isn't shown is announced, and is marked there" {
   set_time_limit(120s)
   tab = open_job(job_of(small_box(), 2, ["4", "4", "2"]))
